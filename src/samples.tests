@@ -1,0 +1,57 @@
+// Surveys for the tests of several modules.
+import ./column { Unit, UnitId }
+import ./position { Position }
+import ./survey { Contact, Survey }
+
+pub fn id_of(survey: Survey, code: Str) -> UnitId {
+  survey.column.find(code) else panic("there's no unit {code}")
+}
+
+pub fn contact_of(survey: Survey, upper: Str, lower: Str) -> Contact {
+  Contact { upper: id_of(survey, upper), lower: id_of(survey, lower) }
+}
+
+pub fn codes(survey: Survey) -> List<Text> {
+  survey.column.order.map(id => Text(survey.column.unit(id).code))
+}
+
+// Returns a line for each station, such as "K1: T/L Cq/T", with each upper unit first.
+pub fn recorded(survey: Survey) -> List<Text> {
+  survey.stations.map(station => {
+    var line = "{station.name}:"
+    for contact in station.contacts {
+      line.add(" {survey.column.unit(contact.upper).code}/{survey.column.unit(contact.lower).code}")
+    }
+
+    line
+  })
+}
+
+// The column at Knockan Crag, with no stations yet.
+pub fn legend() -> Survey {
+  var survey = Survey.new()
+  for place, (code, name) in [
+    ("L", "Lewisian Gneiss"),
+    ("M", "Moine Schist"),
+    ("T", "Torridon Sandstone"),
+    ("Cq", "Basal Quartzite"),
+    ("Cf", "Fucoid Beds"),
+    ("Od", "Durness Limestone"),
+  ] {
+    _ = survey.add_unit(place, Unit { code, name })
+  }
+
+  survey
+}
+
+// A traverse up the crag. At K2, the Moine Thrust has put old schist on younger limestone.
+pub fn knockan() -> Survey {
+  var survey = legend()
+  survey.add_station("K1", Position { latitude: 58.0335, longitude: -5.0712 })
+  survey.add_contact(0, contact_of(survey, "T", "L"))
+  survey.add_contact(0, contact_of(survey, "Cq", "T"))
+  survey.add_station("K2", Position { latitude: 58.0341, longitude: -5.0689 })
+  survey.add_contact(1, contact_of(survey, "Od", "Cq"))
+  survey.add_contact(1, contact_of(survey, "M", "Od"))
+  survey
+}
