@@ -33,6 +33,15 @@ pub fn Column.unit(self, id: UnitId) -> read Unit {
   @units.at(id)
 }
 
+// Returns how many units are older than this one.
+pub fn Column.place_of(self, id: UnitId) -> Size {
+  require @has(id)
+
+  claim result < @order.size and @order[result] == id
+
+  @order.find(id) else panic("every unit has a place in the column")
+}
+
 // Returns the unit that has exactly this code.
 pub fn Column.find(self, code: Str) -> UnitId? {
   claim if result is some(id) { @has(id) and @unit(id).code == code }
