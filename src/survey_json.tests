@@ -1,0 +1,50 @@
+import ./samples { codes, id_of, knockan, recorded }
+
+const by_hand: Text = `{"column": [{"code": "L", "name": "Lewisian Gneiss"}, {"code": "T"}],`
+  + ` "stations": [{"name": "K1", "latitude": 58.0335, "longitude": -5,`
+  + ` "contacts": [{"upper": "T", "lower": "L"}]}]}`
+
+fn refusal(text: Str) -> Text {
+  _ = decode(text) catch e { return e.reason }
+  "accepted"
+}
+
+test "a file that was written by hand is read" {
+  survey = decode(by_hand)
+  expect codes(survey) == ["L", "T"] and recorded(survey) == ["K1: T/L"]
+  expect survey.stations[0].position == Position { latitude: 58.0335, longitude: -5 }
+  expect codes(decode(`{"column": [{"code": "L"}]}`)) == ["L"]
+}
+
+test "an edited survey reads back as it was" (name: StationName, position: Position, title: Text) {
+  var survey = knockan()
+  survey.remove_unit(4)
+  survey.swap_units(0, 3)
+  survey.rename_unit(id_of(survey, "Cq"), Unit { code: "Ꞓq", name: title })
+  survey.amend_station(0, name, position)
+
+  loaded = decode(encode(survey))
+  expect codes(loaded) == ["Ꞓq", "M", "T", "L", "Od"] and recorded(loaded) == recorded(survey)
+  expect loaded.column.unit(id_of(loaded, "Ꞓq")).name == title
+  expect loaded.stations[0].position == position
+}
+
+test "a file that breaks a rule is refused, with the reason" {
+  expect refusal(by_hand.replace(`"code": "T"`, `"code": "L"`)) == "two units have the code L"
+  expect refusal(by_hand.replace(`"lower": "L"`, `"lower": "X"`))
+    == "station K1 names X, which isn't in the column"
+  expect refusal(by_hand.replace(`"lower": "L"`, `"lower": "T"`))
+    == "station K1 has T on top of itself"
+  expect refusal(by_hand.replace("58.0335", "98.0335")).contains("stations[0].latitude")
+  expect refusal(by_hand.replace(`"K1"`, `" "`)).contains("can't be blank")
+  expect refusal(by_hand.replace(`"contacts"`, `"contact"`)).contains("isn't known to this version")
+  expect decode(each("", "\{}", "[]", "shopping list")) fails Invalid { .. }
+}
+
+test "a damaged file is refused, or else can be saved again" (position: u16, new_byte: u8?) {
+  var bytes = copy by_hand.bytes
+  index = Int(position) % bytes.size
+  if new_byte is some(byte) { bytes[index] = byte } else { bytes.truncate(index) }
+  survey = decode(bytes) catch _ { return }
+  expect recorded(decode(encode(survey))) == recorded(survey)
+}
