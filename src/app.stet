@@ -23,6 +23,8 @@ pub type App {
   pub unit: Size = 0,
   pub dialog: Dialog? = none,
   pub notice: Notice? = none,
+  // Why the file is behind the screen, if it is.
+  pub save_failure: Text? = none,
 }
 
 pub fn App.new(take survey: Survey) -> App { App { survey } }

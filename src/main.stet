@@ -1,44 +1,92 @@
-// contacts
+// contacts FILE
 //
-// Shows a screen on the terminal until the user quits.
+// Logs the contacts between rock units along a mapping traverse, and saves each change in FILE.
 import cli
 import io
 import screen_io { ScreenIo }
+import system
 import terminal
 import extra/term_ui as ui
 import ./app { App }
 import ./survey { Survey }
+import ./survey_file { SurveyFile }
+import ./survey_json
 import ./view
 
-// Logs the contacts between rock units along a mapping traverse.
-data Options is cli.Cli {}
+// Logs the contacts between rock units in FILE, and lists those that are out of order.
+data Options { file: cli.File }
+
+Options is cli.Cli { file as "FILE" }
 
 // How long the program has to finish after a signal such as SIGTERM.
 const time_to_stop = 5s
 
+const time_between_retries = 2s
+
+type Failure { message: LogLine }
+
+// `tried` and `saved` are the last revisions of the survey that a save began and finished with.
+type Saver { file: SurveyFile, tried: Int = 0, saved: Int = 0 }
+
+fn Saver.save_changes(edit self, app: App) {
+  if @saved == app.revision { return }
+  @tried = app.revision
+  @file.save(app.survey)
+  @saved = app.revision
+}
+
+// Saves a change before the screen shows it. After a failure the work goes on under a warning, and
+// the save is tried again.
+fn Saver.autosave(edit self, edit app: App) {
+  if @saved == app.revision { return }
+  if @tried != app.revision or ui.every("retry", time_between_retries) {
+    app.save_failure = none
+    @save_changes(app) catch e { app.save_failure = "{e}" }
+  }
+}
+
+fn open(path: Path) -> (SurveyFile, Survey?) {
+  file = SurveyFile.open(path) catch e { fail Failure { message: "can't read the survey: {e}" } }
+  survey = file.survey() catch e {
+    fail Failure { message: "that file isn't a valid survey: {system.unquoted_line(e.reason)}" }
+  }
+
+  (file, survey)
+}
+
 // Takes over the terminal, runs the view until it ends, and then puts the terminal back.
-fn run_on_screen(edit app: App) -> ui.Ending {
+fn run_on_screen(edit app: App, edit saver: Saver) -> ui.Ending {
   (ending, received) = terminal.full_screen(time_to_stop, screen => with ScreenIo = screen.io() {
-    ui.run(edit app, (edit draft, edit provider) => with ui.View = edit provider {
-      view.show(edit draft)
+    // `ui.run` would undo an event that panics, and the saver would forget what it had written.
+    ui.run_without_undo((edit provider) => with ui.View = edit provider {
+      view.show(edit app)
+      saver.autosave(edit app)
     })
-  })
+  }) catch e {
+    fail Failure { message: "can't use the terminal: {e}" }
+  }
 
   // If a signal stopped the program, it exits by that signal once main has returned.
   if received is some(signal) { Signals.exit_with_signal(signal) }
   ending
 }
 
-fn main() -> u8 {
-  _ = cli.read<Options>("contacts") catch e { return cli.report(e) }
-  var app = App.new(Survey.new())
-  ending = run_on_screen(edit app) catch e {
-    return io.report(1, "contacts: can't use the terminal: {e}")
+fn log_contacts(path: Path) -> u8 {
+  (file, survey) = open(path)
+  var app = App.new(survey else Survey.new()), saver = Saver { file }
+  ending = run_on_screen(edit app, edit saver)
+  saver.save_changes(app) catch e {
+    Console.print(survey_json.encode(app.survey).trim_end())
+    fail Failure { message: "can't save the survey, so it's printed above: {e}" }
   }
 
-  // Save the user's work however it ended, but act on what they chose only after a quit.
   match ending {
     :quit => 0
     :interrupted => 130  // as a shell reports Ctrl-C
   }
+}
+
+fn main() -> u8 {
+  options = cli.read<Options>("contacts") catch e { return cli.report(e) }
+  log_contacts(options.file.path()) catch failure { io.report(1, "contacts: {failure.message}") }
 }

@@ -1,37 +1,128 @@
-// These tests run the real main on a fake terminal. Time is simulated, so waiting takes no time.
-import sockets { FakeSignals }
-import system { FakeEnv, FakeLog, FakeStdin, FakeStdout }
-import unix { FakeTerminal }
+// These tests run the real main on a simulated machine, so waiting takes no time.
+import extra/tui
+import server/scenarios {
+  HostProcess, becomes_true, main_host, read_file, run_command, start_command, wait, write_file,
+}
+import ./samples { codes, legend }
 
-with Env = FakeEnv.new(),
-  Log = FakeLog.new(),
-  Signals = FakeSignals.new(),
-  Stdin = FakeStdin { input: [], stays_open: true },
-  Stdout, Console = FakeStdout.new(),
-  Terminal = FakeTerminal.new()
-
-test "q quits, and the terminal is put back" {
-  // If the q were lost, the program would rightly keep running.
-  run_as_written()
-  Stdin.after(2s, "q")
-  expect main() == 0 and Terminal.mode is :normal
-  expect Stdout.out.contains("Column")
+fn with_legend(scene: fn()) {
+  scenarios.run(
+    main,
+    autostart: false,
+    files: [("survey.json", survey_json.encode(legend()))],
+    scene,
+  )
 }
 
-test "Ctrl-C isn't a success" {
-  run_as_written()
-  Stdin.after(1s, "\x03")
-  expect main() == 130
+fn start(file: Str = "survey.json") -> HostProcess { start_command(file, has_terminal: true) }
+
+fn screen(program: HostProcess) -> Text {
+  var pane = tui.Pane.new(80, 24, 0)
+  _ = pane.push(program.terminal_output().bytes)
+  pane.frame(0).text()
 }
 
-test "the terminal is put back after SIGTERM" {
-  run_as_written()  // If the signal were lost, the program would rightly keep running.
-  Signals.after(1s, :term)
-  _ = main()
-  expect Terminal.mode is :normal and Signals.exit_signal == :term
+// Types the keys, and waits for the screen to show the text.
+fn press(program: HostProcess, keys: Str, expected: Str) {
+  program.type_text(keys)
+  expect becomes_true(1s, () => screen(program).contains(expected))
 }
 
-test "it says so if there's no terminal" {
-  Terminal.attached = false
-  expect main() == 1 and Log.lines.any(line => line.contains("can't use the terminal"))
+fn quit(program: HostProcess) -> Int? {
+  program.type_text("q")
+  program.wait_for_exit(10s)
+}
+
+fn saved(file: Str = "survey.json") -> Survey {
+  survey_json.decode(read_file(file) else panic("there's no {file}"))
+}
+
+test "a new file is made at the first change, and the next run carries on from it" with scenarios {
+  with_legend(() => {
+    expect quit(start("new.json")) == 0 and read_file("new.json") is none
+    first = start("new.json")
+    press(first, "nL\r\r", "Recorded unit L.")
+    first.signal(:kill)
+
+    second = start("new.json")
+    press(second, "nT\r\r", "Recorded unit T.")
+    expect quit(second) == 0 and codes(saved("new.json")) == ["L", "T"]
+  })
+}
+
+test "Ctrl-C and SIGTERM aren't a success, and give the terminal back" with scenarios {
+  with_legend(() => {
+    program = start()
+    press(program, "", "quit")
+    by_signal = each(false, true)
+    if by_signal { program.signal(:term) } else { program.type_text("\x03") }
+    expect program.wait_for_exit(10s) == if by_signal { 143 } else { 130 }
+    expect program.terminal_output().contains("\x1b[?1049l")
+  })
+}
+
+test "it says so if there's no terminal" with scenarios {
+  with_legend(() => {
+    result = run_command("survey.json")
+    expect result.exit_code == 1 and result.stderr.contains("can't use the terminal")
+  })
+}
+
+test "a file that isn't a survey is left alone" with scenarios {
+  with_legend(() => {
+    write_file("list", "shopping")
+    result = run_command("list")
+    expect result.exit_code == 1 and result.stderr.contains("isn't a valid survey")
+    expect read_file("list") == "shopping"
+  })
+}
+
+test "a full disk gets a warning, until the save works" with scenarios {
+  with_legend(() => {
+    program = start()
+    main_host().edit_disk(disk => disk.free_bytes = 0)
+    press(program, "nX\r\r", "NOT SAVED")
+    press(program, "n", "New unit")
+    main_host().edit_disk(disk => disk.free_bytes = 1 << 20)
+    wait(time_between_retries + 1s)
+    expect not screen(program).contains("NOT SAVED") and codes(saved()).has("X")
+  })
+}
+
+test "of two copies at once, one saves, and the other warns and prints its survey" with scenarios {
+  with_legend(() => {
+    copies = [(start(), "X"), (start(), "Y")]
+    for (program, _) in copies { press(program, "", "quit") }
+    for (program, code) in copies { program.type_text("n{code}\r\r") }
+    wait(5s)
+
+    expect codes(saved()).has("X") != codes(saved()).has("Y")
+    for (program, code) in copies {
+      is_saved = codes(saved()).has(code)
+      expect screen(program).contains("NOT SAVED: another program") == not is_saved
+      expect quit(program) == if is_saved { 0 } else { 1 }
+      expect program.terminal_output().contains(`"code": "` + code) == not is_saved
+    }
+  })
+}
+
+test "whatever fails, the file stays whole and has all that was shown as saved" with scenarios {
+  with_legend(() => {
+    var confirmed = List<Text>()
+    simulate(() => {
+      program = start()
+      for code in ["X", "Y"] {
+        program.type_text("n{code}\r\r")
+        wait(1s)
+        shown = screen(program)
+        if shown.contains("Recorded unit {code}.") and not shown.contains("NOT SAVED") {
+          confirmed.push(code)
+        }
+      }
+
+      if quit(program) == 0 { confirmed = ["X", "Y"] }
+    })
+
+    expect (codes(legend()) + confirmed).all(code => codes(saved()).has(code))
+  })
 }

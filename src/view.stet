@@ -11,6 +11,10 @@ const notice_time = 6s
 pub fn show(edit app: App) {
   column_page(edit app)
   if ui.is_pressed(:char('q'), help: "quit") { ui.quit() }
+  if app.save_failure is some(reason) {
+    ui.text("NOT SAVED: {reason}", style: Style { color: :red, bold: true, reverse: true })
+  }
+
   notice_line(edit app)
   ui.key_help()
   dialogs.show(edit app)
