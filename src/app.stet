@@ -2,15 +2,21 @@
 // screen or the disk.
 import unicode
 import ./column { Code, Unit, UnitId }
-import ./survey { Survey }
+import ./position { Position, degrees_text, read_latitude, read_longitude }
+import ./survey { Station, StationName, Survey }
+
+pub type Page = stations | column
 
 // `amends` is none for a new unit.
 pub data UnitForm { amends: UnitId?, code: Text = "", name: Text = "" }
 
-// Something that the user has asked to remove, and has yet to confirm.
-pub type Removal = unit(place: Size)
+// `amends` is none for a new station.
+pub data StationForm { amends: Size?, name: Text, latitude: Text = "", longitude: Text = "" }
 
-pub type Dialog = unit(UnitForm) | removal(Removal)
+// Something that the user has asked to remove, and has yet to confirm.
+pub type Removal = unit(place: Size) | station(index: Size)
+
+pub type Dialog = unit(UnitForm) | station(StationForm) | removal(Removal)
 
 // What came of the user's last action.
 pub type Notice = done(Text) | warning(Text)
@@ -19,15 +25,22 @@ pub type App {
   pub readonly survey: Survey,
   // Counts the changes to the survey, so that it's cheap to tell whether it needs saving.
   pub readonly revision: Int = 0,
-  // The selected place in the column, or 0 if that's empty.
+  pub page: Page,
+  // The selected row of each list, or 0 if it's empty.
   pub unit: Size = 0,
+  pub station: Size,
   pub dialog: Dialog? = none,
   pub notice: Notice? = none,
   // Why the file is behind the screen, if it is.
   pub save_failure: Text? = none,
 }
 
-pub fn App.new(take survey: Survey) -> App { App { survey } }
+// Work resumes at the last station, but a new survey needs its column first.
+pub fn App.new(take survey: Survey) -> App {
+  page: Page = if survey.column.order.is_empty() { :column } else { :stations }
+  station = max(survey.stations.size - 1, 0)
+  App { survey, page, station }
+}
 
 pub fn App.open(edit self, take dialog: Dialog) {
   @dialog = dialog
@@ -91,8 +104,54 @@ pub fn App.move_unit(edit self, direction: Direction) {
   @changed(:done("{@code(id)} is now {direction.name} than {@code(passed)}."))
 }
 
-pub fn App.begin_removing_unit(edit self) {
-  if @selected_unit() is not none { @open(:removal(:unit(@unit))) }
+pub fn App.selected_station(self) -> read Station? { @survey.stations.get(@station) }
+
+pub fn App.begin_station(edit self) {
+  name = if @survey.stations.last() is some(last) { next_name(last.name) } else { "1" }
+  @open(:station(StationForm { amends: none, name }))
+}
+
+// Suggests JS-010 after JS-009. After a name that doesn't end in a number, it suggests nothing.
+fn next_name(name: Str) -> Text {
+  digits_start = if name.bytes.find_last_where(byte => not byte.is_digit()) is some(at) {
+    at + 1
+  } else {
+    0
+  }
+
+  digits = name[digits_start..]
+  next = digits.to_int()?.checked_add(1) else return ""
+  "{name[..digits_start]}{next.zero_pad(digits.size)}"
+}
+
+expect next_name("JS-009") == "JS-010" and next_name("99") == "100" and next_name("Å1") == "Å2"
+expect next_name(each("Cairn", "12é", "9223372036854775807", "99999999999999999999")) == ""
+
+pub fn App.begin_amending_station(edit self) {
+  station = @selected_station() else return
+  @open(:station(StationForm {
+    amends: @station,
+    name: station.name,
+    latitude: degrees_text(station.position.latitude),
+    longitude: degrees_text(station.position.longitude),
+  }))
+}
+
+pub fn App.submit_station(edit self, form: StationForm) {
+  name = StationName.of(unicode.trim(form.name)) else return @refuse("A station needs a name.")
+  latitude = read_latitude(form.latitude)
+    else return @refuse("The latitude has to be in decimal degrees, from -90 to 90.")
+  longitude = read_longitude(form.longitude)
+    else return @refuse("The longitude has to be in decimal degrees, from -180 to 180.")
+
+  if form.amends is some(index) {
+    @survey.amend_station(index, name, Position { latitude, longitude })
+  } else {
+    @station = @survey.stations.size
+    @survey.add_station(name, Position { latitude, longitude })
+  }
+
+  @changed(:done("Recorded station {name}."))
 }
 
 pub fn App.remove(edit self, removal: Removal) {
@@ -106,6 +165,12 @@ pub fn App.remove(edit self, removal: Removal) {
 
       @unit = row_after_removal(place, @survey.column.order.size)
       @changed(:done("Removed unit {code}."))
+    }
+    :station(index) => {
+      name = @survey.stations[index].name
+      @survey.remove_station(index)
+      @station = row_after_removal(index, @survey.stations.size)
+      @changed(:done("Removed station {name}."))
     }
   }
 }

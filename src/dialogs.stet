@@ -1,13 +1,14 @@
 // The forms and questions that open over a page.
 import extra/term_ui as ui
 import extra/tui { Style }
-import ./app { App, Notice, Removal, UnitForm }
+import ./app { App, Notice, Removal, StationForm, UnitForm }
 
 const label_width = 11
 
 pub fn show(edit app: App) {
   match app.dialog else return {
     :unit(form) => unit_dialog(edit app, form)
+    :station(form) => station_dialog(edit app, form)
     :removal(removal) => removal_dialog(edit app, removal)
   }
 }
@@ -47,6 +48,20 @@ fn unit_dialog(edit app: App, take form: UnitForm) {
   })
 }
 
+fn station_dialog(edit app: App, take form: StationForm) {
+  ui.dialog("station", if form.amends is none { "New station" } else { "Edit station" }, () => {
+    if field("Name", edit form.name) { ui.focus("Latitude") }
+    if field("Latitude", edit form.latitude, "degrees, negative for south") {
+      ui.focus("Longitude")
+    }
+
+    is_submitted = field("Longitude", edit form.longitude, "degrees, negative for west")
+    app.dialog = :station(form)
+    if is_submitted { app.submit_station(form) }
+    footer(edit app, "Enter next/save  Tab move")
+  })
+}
+
 fn removal_dialog(edit app: App, removal: Removal) {
   ui.dialog("removal", "Remove", () => {
     ui.text(question(app, removal))
@@ -59,5 +74,9 @@ fn removal_dialog(edit app: App, removal: Removal) {
 fn question(app: App, removal: Removal) -> Text {
   match removal {
     :unit(place) => "Remove unit {app.code(app.survey.column.order[place])} from the column?"
+    :station(index) => {
+      station = app.survey.stations[index]
+      "Remove station {station.name} and its {station.contacts.size.with_noun("contact", "contacts")}?"
+    }
   }
 }

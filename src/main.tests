@@ -45,7 +45,7 @@ test "a new file is made at the first change, and the next run carries on from i
     first.signal(:kill)
 
     second = start("new.json")
-    press(second, "nT\r\r", "Recorded unit T.")
+    press(second, "2nT\r\r", "Recorded unit T.")
     expect quit(second) == 0 and codes(saved("new.json")) == ["L", "T"]
   })
 }
@@ -81,7 +81,7 @@ test "a full disk gets a warning, until the save works" with scenarios {
   with_legend(() => {
     program = start()
     main_host().edit_disk(disk => disk.free_bytes = 0)
-    press(program, "nX\r\r", "NOT SAVED")
+    press(program, "2nX\r\r", "NOT SAVED")
     press(program, "n", "New unit")
     main_host().edit_disk(disk => disk.free_bytes = 1 << 20)
     wait(time_between_retries + 1s)
@@ -93,7 +93,7 @@ test "of two copies at once, one saves, and the other warns and prints its surve
   with_legend(() => {
     copies = [(start(), "X"), (start(), "Y")]
     for (program, _) in copies { press(program, "", "quit") }
-    for (program, code) in copies { program.type_text("n{code}\r\r") }
+    for (program, code) in copies { program.type_text("2n{code}\r\r") }
     wait(5s)
 
     expect codes(saved()).has("X") != codes(saved()).has("Y")
@@ -112,7 +112,7 @@ test "whatever fails, the file stays whole and has all that was shown as saved" 
     simulate(() => {
       program = start()
       for code in ["X", "Y"] {
-        program.type_text("n{code}\r\r")
+        program.type_text("2n{code}\r\r")
         wait(1s)
         shown = screen(program)
         if shown.contains("Recorded unit {code}.") and not shown.contains("NOT SAVED") {

@@ -1,7 +1,7 @@
 // What the screen shows, and what each key does.
 import extra/term_ui as ui
 import extra/tui { Style }
-import ./app { App, UnitForm }
+import ./app { App, Page, UnitForm }
 import ./dialogs
 
 const notice_time = 6s
@@ -9,7 +9,12 @@ const notice_time = 6s
 // This runs again after every key or timer, so change the state only inside a handler, such as
 // `if ui.is_pressed(…)` or `if ui.every(…)`.
 pub fn show(edit app: App) {
-  column_page(edit app)
+  page_tabs(edit app)
+  match app.page {
+    :stations => stations_page(edit app)
+    :column => column_page(edit app)
+  }
+
   if ui.is_pressed(:char('q'), help: "quit") { ui.quit() }
   if app.save_failure is some(reason) {
     ui.text("NOT SAVED: {reason}", style: Style { color: :red, bold: true, reverse: true })
@@ -18,6 +23,14 @@ pub fn show(edit app: App) {
   notice_line(edit app)
   ui.key_help()
   dialogs.show(edit app)
+}
+
+fn page_tabs(edit app: App) {
+  var tab: Size = Int(app.page)
+  ui.tabs("pages", ["1 Stations", "2 Column"], edit tab, takes_focus: false)
+  app.page = Page.all[tab]
+  if ui.is_pressed(:char('1')) { app.page = :stations }
+  if ui.is_pressed(:char('2')) { app.page = :column }
 }
 
 // A dialog shows the notice itself, for as long as it's open.
@@ -32,6 +45,37 @@ fn notice_line(edit app: App) {
       if ui.after("{app.revision} {notice}", notice_time) { app.notice = none }
     }
   }
+}
+
+fn stations_page(edit app: App) {
+  if ui.is_pressed(:char('n'), help: "new station") { app.begin_station() }
+  station_list(edit app)
+}
+
+const station_columns = [
+  ui.TableColumn { title: "Name" },
+  ui.TableColumn { title: "Position", width: :fit },
+]
+
+fn station_list(edit app: App) {
+  ui.panel("Stations", width: :fill, height: :fill, () => {
+    count = app.survey.stations.size
+    if count == 0 {
+      return ui.text("There are no stations yet. Press n to add one.")
+    }
+
+    app.station = ui.table_list("stations", station_columns, count, app.station, (row, cell) => {
+      station = app.survey.stations[row]
+      if cell == 0 {
+        ui.label(station.name, style: Style { bold: true })
+      } else {
+        ui.label("{station.position}")
+      }
+    })
+
+    if ui.is_pressed(:char('e'), help: "edit") { app.begin_amending_station() }
+    if ui.is_pressed(:char('x'), help: "remove") { app.open(:removal(:station(app.station))) }
+  })
 }
 
 const unit_columns = [
@@ -60,6 +104,6 @@ fn column_page(edit app: App) {
     if ui.is_pressed(:char('e'), help: "edit") { app.begin_amending_unit() }
     if ui.is_pressed(:char('o'), help: "older") { app.move_unit(:older) }
     if ui.is_pressed(:char('y'), help: "younger") { app.move_unit(:younger) }
-    if ui.is_pressed(:char('x'), help: "remove") { app.begin_removing_unit() }
+    if ui.is_pressed(:char('x'), help: "remove") { app.open(:removal(:unit(app.unit))) }
   })
 }

@@ -34,7 +34,7 @@ test "a legend is typed in from oldest to youngest" {
 
 test "a blank or taken code is refused, and the form stays open to be corrected" {
   var desk = Desk(legend())
-  expect desk.press("n \rSalterella Grit\r").contains("A unit needs a code.")
+  expect desk.press("2n \rSalterella Grit\r").contains("A unit needs a code.")
   expect desk.press("\tCq\r\r").contains("Another unit has the code Cq.")
   expect desk.press("\t{clear_field}Cs\r\r").contains("Salterella Grit")
   expect codes(desk.app.survey) == ["L", "Cs", "M", "T", "Cq", "Cf", "Od"]
@@ -42,7 +42,7 @@ test "a blank or taken code is refused, and the form stays open to be corrected"
 
 test "a unit is renamed, unless the form is canceled" {
   var desk = Desk(knockan())
-  _ = desk.press("ex{escape}")
+  _ = desk.press("2ex{escape}")
   expect desk.app.revision == 0
   expect desk.press("eg\r Complex\r").contains("Lewisian Gneiss Complex")
   expect recorded(desk.app.survey)[0] == "K1: T/Lg Cq/T"
@@ -50,7 +50,7 @@ test "a unit is renamed, unless the form is canceled" {
 
 test "a unit moves along the column, and stops at its ends" {
   var desk = Desk(legend())
-  expect desk.press("oyy").contains("L is now younger than T.")
+  expect desk.press("2oyy").contains("L is now younger than T.")
   expect codes(desk.app.survey) == ["M", "T", "L", "Cq", "Cf", "Od"]
   _ = desk.press("yyyyyo")
   expect codes(desk.app.survey) == ["M", "T", "Cq", "Cf", "L", "Od"]
@@ -58,7 +58,7 @@ test "a unit moves along the column, and stops at its ends" {
 
 test "a unit is removed only after y, and only if no contact uses it" {
   var desk = Desk(knockan())
-  expect desk.press("xy").contains("Can't remove L: a contact at station K1 uses it.")
+  expect desk.press("2xy").contains("Can't remove L: a contact at station K1 uses it.")
   expect desk.press("{down.repeat(4)}x").contains("Remove unit Cf from the column?")
   _ = desk.press("n")
   expect desk.app.revision == 0
@@ -68,7 +68,33 @@ test "a unit is removed only after y, and only if no contact uses it" {
 
 test "a notice goes after a few seconds" {
   var desk = Desk(legend())
-  expect desk.press("y").contains("is now younger")
+  expect desk.press("2y").contains("is now younger")
   desk.session.advance(notice_time)
   expect not desk.press("").contains("is now younger")
+}
+
+test "stations are added with their positions, and each suggests the next name" {
+  var desk = Desk(legend())
+  expect desk.press("").contains("There are no stations yet")
+  _ = desk.press("n{clear_field}K09\r58.0335\r-5.0712\r")
+  expect desk.press("n\r-33.9\r18\r").contains("-33.9, 18")
+  expect recorded(desk.app.survey) == ["K09:", "K10:"] and desk.app.station == 1
+  expect "{desk.app.survey.stations[0].position}" == "58.0335, -5.0712"
+}
+
+test "a station needs a name and a position on the globe" {
+  var desk = Desk(legend())
+  expect desk.press("n{clear_field}\r\r\r").contains("A station needs a name.")
+  expect desk.press("\tK1\r91\r\r").contains("from -90 to 90")
+  expect desk.press("\t\t{clear_field}58\rwest\r").contains("-180")
+  expect desk.app.revision == 0
+}
+
+test "a station keeps its contacts when it's edited, and loses them when it's removed" {
+  var desk = Desk(knockan())
+  expect desk.press("ea\r\r9\r").contains("58.0341, -5.06899")
+  expect desk.press("{up}x").contains("Remove station K1 and its 2 contacts?")
+  _ = desk.press("y")
+  expect recorded(desk.app.survey) == ["K2a: Od/Cq M/Od"]
+  expect desk.press("xy").contains("There are no stations yet")
 }
