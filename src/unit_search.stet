@@ -1,0 +1,33 @@
+// Finds units from a few letters of their codes or names.
+import unicode
+import extra/fuzzy
+import ./column { Column, Unit, UnitId }
+
+// The text that's searched, and that's shown for a match.
+pub fn legend_line(unit: Unit) -> Text { "{unit.code.pad_end(4)} {unit.name}" }
+
+// Returns the units whose legend lines have the typed letters in order, with the closest first. If
+// nothing is typed, that's the whole column.
+pub fn matches(column: Column, typed: Str) -> List<UnitId> {
+  claim every id in result { column.has(id) }
+
+  // A unit's whole code always picks that unit.
+  claim every id in column.order {
+    if column.unit(id).code == typed { result.first() == id }
+  }
+
+  lines = column.order.map(id => legend_line(column.unit(id)))
+  var found = query(typed).best_match_indexes(lines, lines.size).map(at => column.order[at])
+
+  // A fuzzy score can't tell the code Jm from the start of Jms, so whole codes go first.
+  key = unicode.name_key(typed)
+  found.sort_by(id => unicode.name_key(column.unit(id).code) != key)
+  exact = column.find(typed) else column.find(unicode.trim(typed)) else return found
+  [exact] + found.filter(id => id != exact)
+}
+
+// Returns the byte offsets of the letters in `line` that matched.
+pub fn matched_offsets(line: Str, typed: Str) -> List<Size> { query(typed).match_offsets(line) }
+
+// A capital would make the search case-sensitive, and Caps Lock shouldn't hide a unit.
+fn query(typed: Str) -> fuzzy.Query { fuzzy.query(unicode.lower(typed)) }
