@@ -2,8 +2,10 @@
 // screen or the disk.
 import unicode
 import ./column { Code, Unit, UnitId }
+import ./inversions { is_inversion }
 import ./position { Position, degrees_text, read_latitude, read_longitude }
-import ./survey { Station, StationName, Survey }
+import ./survey { Contact, Station, StationName, Survey }
+import ./unit_search
 
 pub type Page = stations | column
 
@@ -13,10 +15,14 @@ pub data UnitForm { amends: UnitId?, code: Text = "", name: Text = "" }
 // `amends` is none for a new station.
 pub data StationForm { amends: Size?, name: Text, latitude: Text = "", longitude: Text = "" }
 
-// Something that the user has asked to remove, and has yet to confirm.
-pub type Removal = unit(place: Size) | station(index: Size)
+// A new contact at the selected station. Its upper unit is picked first, and then its lower one.
+// `choice` is a row among the matches for what's typed.
+pub data ContactForm { upper: UnitId? = none, typed: Text = "", choice: Size = 0 }
 
-pub type Dialog = unit(UnitForm) | station(StationForm) | removal(Removal)
+// Something that the user has asked to remove, and has yet to confirm.
+pub type Removal = unit(place: Size) | station(index: Size) | contact(station: Size, row: Size)
+
+pub type Dialog = unit(UnitForm) | station(StationForm) | contact(ContactForm) | removal(Removal)
 
 // What came of the user's last action.
 pub type Notice = done(Text) | warning(Text)
@@ -28,7 +34,8 @@ pub type App {
   pub page: Page,
   // The selected row of each list, or 0 if it's empty.
   pub unit: Size = 0,
-  pub station: Size,
+  pub readonly station: Size,
+  pub contact: Size = 0,
   pub dialog: Dialog? = none,
   pub notice: Notice? = none,
   // Why the file is behind the screen, if it is.
@@ -106,6 +113,11 @@ pub fn App.move_unit(edit self, direction: Direction) {
 
 pub fn App.selected_station(self) -> read Station? { @survey.stations.get(@station) }
 
+pub fn App.select_station(edit self, index: Size) {
+  if index != @station { @contact = 0 }
+  @station = index
+}
+
 pub fn App.begin_station(edit self) {
   name = if @survey.stations.last() is some(last) { next_name(last.name) } else { "1" }
   @open(:station(StationForm { amends: none, name }))
@@ -147,11 +159,49 @@ pub fn App.submit_station(edit self, form: StationForm) {
   if form.amends is some(index) {
     @survey.amend_station(index, name, Position { latitude, longitude })
   } else {
-    @station = @survey.stations.size
+    @select_station(@survey.stations.size)
     @survey.add_station(name, Position { latitude, longitude })
   }
 
   @changed(:done("Recorded station {name}."))
+}
+
+pub fn App.begin_contact(edit self) {
+  if @survey.column.order.size < 2 { return @refuse("Add two units to the column first.") }
+  if @selected_station() is none { return @refuse("Add a station first.") }
+  @open(:contact(ContactForm {}))
+}
+
+// Takes the chosen match as the contact's next unit, and records the contact once it has both.
+pub fn App.pick_unit(edit self, form: ContactForm) {
+  picked = unit_search.matches(@survey.column, form.typed).get(form.choice)
+    else return @refuse("No unit matches that.")
+  upper = form.upper else return @open(:contact(ContactForm { upper: picked }))
+
+  contact = Contact { upper, lower: picked }
+  @survey.add_contact(@station, contact) catch _ {
+    return @refuse("{@code(upper)} is the upper unit. Pick another for the lower.")
+  }
+
+  @contact = @survey.stations[@station].contacts.size - 1
+  @contact_changed(contact)
+}
+
+pub fn App.flip_contact(edit self) {
+  @survey.flip_contact(@station, @contact)
+  @contact_changed(@survey.stations[@station].contacts[@contact])
+}
+
+// An inversion is pointed out at once, while the geologist can still look at the outcrop again.
+fn App.contact_changed(edit self, contact: Contact) {
+  recorded = "Recorded {@contact_text(contact)}"
+  @changed(
+    if is_inversion(@survey.column, contact) {
+      :warning("{recorded}, an inversion: the upper unit is the older.")
+    } else {
+      :done("{recorded}.")
+    }
+  )
 }
 
 pub fn App.remove(edit self, removal: Removal) {
@@ -170,7 +220,14 @@ pub fn App.remove(edit self, removal: Removal) {
       name = @survey.stations[index].name
       @survey.remove_station(index)
       @station = row_after_removal(index, @survey.stations.size)
+      @contact = 0
       @changed(:done("Removed station {name}."))
+    }
+    :contact(station, row) => {
+      text = @contact_text(@survey.stations[station].contacts[row])
+      @survey.remove_contact(station, row)
+      @contact = row_after_removal(row, @survey.stations[station].contacts.size)
+      @changed(:done("Removed {text}."))
     }
   }
 }
@@ -179,3 +236,7 @@ pub fn App.remove(edit self, removal: Removal) {
 fn row_after_removal(removed: Size, rows: Size) -> Size { max(min(removed, rows - 1), 0) }
 
 pub fn App.code(self, id: UnitId) -> Text { @survey.column.unit(id).code }
+
+pub fn App.contact_text(self, contact: Contact) -> Text {
+  "{@code(contact.upper)} over {@code(contact.lower)}"
+}

@@ -1,14 +1,18 @@
 // The forms and questions that open over a page.
+import unicode
 import extra/term_ui as ui
-import extra/tui { Style }
-import ./app { App, Notice, Removal, StationForm, UnitForm }
+import extra/tui { Run, Style }
+import ./app { App, ContactForm, Notice, Removal, StationForm, UnitForm }
+import ./unit_search { legend_line }
 
 const label_width = 11
+const visible_matches = 8
 
 pub fn show(edit app: App) {
   match app.dialog else return {
     :unit(form) => unit_dialog(edit app, form)
     :station(form) => station_dialog(edit app, form)
+    :contact(form) => contact_dialog(edit app, form)
     :removal(removal) => removal_dialog(edit app, removal)
   }
 }
@@ -62,6 +66,57 @@ fn station_dialog(edit app: App, take form: StationForm) {
   })
 }
 
+fn contact_dialog(edit app: App, take form: ContactForm) {
+  ui.dialog("contact", "New contact at station {app.survey.stations[app.station].name}", () => {
+    if form.upper is some(upper) {
+      ui.label("On top".pad_end(label_width) + legend_line(app.survey.column.unit(upper)))
+    }
+
+    before = copy form.typed
+    title = if form.upper is none { "On top" } else { "Beneath" }
+    is_picked = field(title, edit form.typed, "a few letters of a code or name")
+    if form.typed != before {
+      form.choice = 0
+      app.notice = none
+    }
+
+    ui.separator()
+    form.choice = match_list(app, form)
+    app.dialog = :contact(form)
+    if is_picked { app.pick_unit(form) }
+    footer(edit app, "Up/Down choose  Enter pick")
+  })
+}
+
+// Returns the chosen row. The arrows move it while the focus stays in the field.
+fn match_list(app: App, form: ContactForm) -> Size {
+  matches = unit_search.matches(app.survey.column, form.typed)
+  ui.list(
+    "matches",
+    matches.size,
+    form.choice,
+    takes_focus: false,
+    height: :fixed(visible_matches),
+    row => {
+      line = legend_line(app.survey.column.unit(matches[row]))
+      ui.styled_text(underlined(line, unit_search.matched_offsets(line, form.typed)), wraps: false)
+    },
+  )
+}
+
+// Marks the letters that start at these byte offsets. A letter and its accents share a run, or the
+// accents wouldn't be drawn.
+fn underlined(line: Str, offsets: [Size]) -> List<Run> {
+  var runs = List<Run>(), at = 0
+  for letter in unicode.graphemes(line) {
+    is_marked = offsets.has(at)
+    runs.push(Run { text: letter, style: Style { bold: is_marked, underline: is_marked } })
+    at += letter.size
+  }
+
+  runs
+}
+
 fn removal_dialog(edit app: App, removal: Removal) {
   ui.dialog("removal", "Remove", () => {
     ui.text(question(app, removal))
@@ -77,6 +132,10 @@ fn question(app: App, removal: Removal) -> Text {
     :station(index) => {
       station = app.survey.stations[index]
       "Remove station {station.name} and its {station.contacts.size.with_noun("contact", "contacts")}?"
+    }
+    :contact(index, row) => {
+      station = app.survey.stations[index]
+      "Remove {app.contact_text(station.contacts[row])} from station {station.name}?"
     }
   }
 }

@@ -3,8 +3,11 @@ import extra/term_ui as ui
 import extra/tui { Style }
 import ./app { App, Page, UnitForm }
 import ./dialogs
+import ./inversions { is_inversion }
+import ./unit_search { legend_line }
 
 const notice_time = 6s
+const inverted = Style { color: :red, bold: true }
 
 // This runs again after every key or timer, so change the state only inside a handler, such as
 // `if ui.is_pressed(…)` or `if ui.every(…)`.
@@ -49,7 +52,11 @@ fn notice_line(edit app: App) {
 
 fn stations_page(edit app: App) {
   if ui.is_pressed(:char('n'), help: "new station") { app.begin_station() }
-  station_list(edit app)
+  if ui.is_pressed(:char('c'), help: "new contact") { app.begin_contact() }
+  ui.row(height: :fill, () => {
+    station_list(edit app)
+    contact_list(edit app)
+  })
 }
 
 const station_columns = [
@@ -64,7 +71,7 @@ fn station_list(edit app: App) {
       return ui.text("There are no stations yet. Press n to add one.")
     }
 
-    app.station = ui.table_list("stations", station_columns, count, app.station, (row, cell) => {
+    selected = ui.table_list("stations", station_columns, count, app.station, (row, cell) => {
       station = app.survey.stations[row]
       if cell == 0 {
         ui.label(station.name, style: Style { bold: true })
@@ -73,8 +80,33 @@ fn station_list(edit app: App) {
       }
     })
 
+    app.select_station(selected)
     if ui.is_pressed(:char('e'), help: "edit") { app.begin_amending_station() }
     if ui.is_pressed(:char('x'), help: "remove") { app.open(:removal(:station(app.station))) }
+    has_contacts = not app.survey.stations[app.station].contacts.is_empty()
+    if has_contacts and ui.is_pressed(:tab, help: "contacts") { ui.focus("contacts") }
+  })
+}
+
+fn contact_list(edit app: App) {
+  station = copy (app.selected_station() else return)
+  ui.panel("Contacts at {station.name}", width: :fill, height: :fill, () => {
+    if station.contacts.is_empty() { return ui.text("There are none yet. Press c to add one.") }
+    app.contact = ui.list("contacts", station.contacts.size, app.contact, row => {
+      contact = station.contacts[row]
+      ui.row(gap: 1, () => {
+        ui.label("     " + legend_line(app.survey.column.unit(contact.upper)), width: :fill)
+        if is_inversion(app.survey.column, contact) { ui.label("INVERSION", style: inverted) }
+      })
+
+      ui.label("over " + legend_line(app.survey.column.unit(contact.lower)))
+    })
+
+    if ui.is_pressed(:tab, help: "stations") { ui.focus("stations") }
+    if ui.is_pressed(:char('f'), help: "flip") { app.flip_contact() }
+    if ui.is_pressed(:char('x'), help: "remove") {
+      app.open(:removal(:contact(app.station, app.contact)))
+    }
   })
 }
 

@@ -98,3 +98,47 @@ test "a station keeps its contacts when it's edited, and loses them when it's re
   expect recorded(desk.app.survey) == ["K2a: Od/Cq M/Od"]
   expect desk.press("xy").contains("There are no stations yet")
 }
+
+test "a contact is recorded from a few letters of each unit" {
+  var desk = Desk(knockan())
+  _ = desk.press("cdur")
+  expect ui.highlighted_text(desk.frame()).contains("Durness Limestone")
+  expect desk.press("\rfuc\r").contains("Recorded Od over Cf.")
+  expect recorded(desk.app.survey) == ["K1: T/L Cq/T", "K2: Od/Cq M/Od Od/Cf"]
+}
+
+test "the arrows choose among the matches, and typing goes back to the closest" {
+  var desk = Desk(knockan())
+  _ = desk.press("{up}c{down}{down}\r{down}l\r")
+  expect recorded(desk.app.survey)[0] == "K1: T/L Cq/T T/L"
+}
+
+test "a contact isn't recorded without two different units" {
+  var desk = Desk(knockan())
+  expect desk.press("czzz\r").contains("No unit matches that.")
+  expect desk.press("{clear_field}T\rT\r").contains("T is the upper unit.")
+  _ = desk.press(escape)
+  expect desk.app.revision == 0 and desk.app.dialog is none
+}
+
+test "a contact needs a column and a station" {
+  var empty = Desk(Survey.new()), unvisited = Desk(legend())
+  expect empty.press("1c").contains("Add two units to the column first.")
+  expect unvisited.press("c").contains("Add a station first.")
+}
+
+test "an inversion is pointed out as it's recorded, and can be flipped or removed" {
+  var desk = Desk(knockan())
+  expect not desk.press(up).contains("INVERSION")
+  screen = desk.press("cL\rCq\r")
+  expect screen.contains("L over Cq, an inversion") and screen.contains("INVERSION")
+  expect not desk.press("\tf").contains("INVERSION")
+  expect desk.press("{up}x").contains("Remove Cq over T from station K1?")
+  _ = desk.press("y")
+  expect recorded(desk.app.survey) == ["K1: T/L Cq/L", "K2: Od/Cq M/Od"]
+}
+
+test "a match keeps an accent that's a character of its own" {
+  var desk = Desk(knockan())
+  expect desk.press("2nG\rGre\u{300}s\r1cgres").contains("Gre\u{300}s")
+}
