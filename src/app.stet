@@ -7,7 +7,11 @@ import ./position { Position, degrees_text, read_latitude, read_longitude }
 import ./survey { Contact, Station, StationName, Survey }
 import ./unit_search
 
-pub type Page = stations | column
+pub table Page | key: Char | title: Str {
+  stations     | '1'       | "1 Stations"
+  column       | '2'       | "2 Column"
+  inversions   | '3'       | "3 Inversions"
+}
 
 // `amends` is none for a new unit.
 pub data UnitForm { amends: UnitId?, code: Text = "", name: Text = "" }
@@ -36,6 +40,7 @@ pub type App {
   pub unit: Size = 0,
   pub readonly station: Size,
   pub contact: Size = 0,
+  pub report_line: Size = 0,
   pub dialog: Dialog? = none,
   pub notice: Notice? = none,
   // Why the file is behind the screen, if it is.

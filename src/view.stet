@@ -3,7 +3,8 @@ import extra/term_ui as ui
 import extra/tui { Style }
 import ./app { App, Page, UnitForm }
 import ./dialogs
-import ./inversions { is_inversion }
+import ./inversions { Candidate, is_inversion }
+import ./report
 import ./unit_search { legend_line }
 
 const notice_time = 6s
@@ -12,10 +13,20 @@ const inverted = Style { color: :red, bold: true }
 // This runs again after every key or timer, so change the state only inside a handler, such as
 // `if ui.is_pressed(…)` or `if ui.every(…)`.
 pub fn show(edit app: App) {
-  page_tabs(edit app)
+  candidates = inversions.candidates(app.survey)
+  ui.row(() => {
+    page_tabs(edit app)
+    ui.spacer()
+    ui.label(
+      report.summary(candidates),
+      style: if candidates.is_empty() { Style {} } else { inverted },
+    )
+  })
+
   match app.page {
     :stations => stations_page(edit app)
     :column => column_page(edit app)
+    :inversions => inversions_page(edit app, candidates)
   }
 
   if ui.is_pressed(:char('q'), help: "quit") { ui.quit() }
@@ -30,10 +41,11 @@ pub fn show(edit app: App) {
 
 fn page_tabs(edit app: App) {
   var tab: Size = Int(app.page)
-  ui.tabs("pages", ["1 Stations", "2 Column"], edit tab, takes_focus: false)
+  ui.tabs("pages", Page.all.map(page => page.title), edit tab, takes_focus: false)
   app.page = Page.all[tab]
-  if ui.is_pressed(:char('1')) { app.page = :stations }
-  if ui.is_pressed(:char('2')) { app.page = :column }
+  for page in Page.all {
+    if ui.is_pressed(:char(page.key)) { app.page = page }
+  }
 }
 
 // A dialog shows the notice itself, for as long as it's open.
@@ -137,5 +149,23 @@ fn column_page(edit app: App) {
     if ui.is_pressed(:char('o'), help: "older") { app.move_unit(:older) }
     if ui.is_pressed(:char('y'), help: "younger") { app.move_unit(:younger) }
     if ui.is_pressed(:char('x'), help: "remove") { app.open(:removal(:unit(app.unit))) }
+  })
+}
+
+fn inversions_page(edit app: App, candidates: [Candidate]) {
+  ui.panel(report.title, height: :fill, () => {
+    lines = report.lines(app.survey, candidates)
+    if lines.is_empty() {
+      return ui.text("No contact has an older unit on top of a younger one.")
+    }
+
+    app.report_line = ui.list("inversions", lines.size, app.report_line, row => {
+      ui.text(lines[row].text, style: Style { bold: lines[row].is_heading })
+    })
+
+    if ui.is_pressed(:enter, help: "go to the station") {
+      app.select_station(lines[app.report_line].station)
+      app.page = :stations
+    }
   })
 }

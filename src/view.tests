@@ -1,6 +1,7 @@
 // A Session runs the view with no terminal.
 import ./samples { codes, knockan, legend, recorded }
 import ./survey { Survey }
+import ./survey_json
 
 const up = "\x1b[A"
 const down = "\x1b[B"
@@ -141,4 +142,51 @@ test "an inversion is pointed out as it's recorded, and can be flipped or remove
 test "a match keeps an accent that's a character of its own" {
   var desk = Desk(knockan())
   expect desk.press("2nG\rGre\u{300}s\r1cgres").contains("Gre\u{300}s")
+}
+
+test "the inversions follow the column as it's reordered" {
+  var desk = Desk(knockan())
+  expect desk.press("").contains("1 inversion at 1 station")
+  expect desk.press("3").contains("  M (Moine Schist) over younger Od (Durness Limestone)")
+  expect desk.press("2{down}yyyy").contains("No inversions")
+  expect desk.press("3").contains("No contact has an older unit")
+  expect desk.press("2{up.repeat(5)}y3").contains("T (Torridon Sandstone) over younger L")
+  expect recorded(desk.app.survey) == recorded(knockan())
+}
+
+test "Enter goes from an inversion to its station" {
+  var desk = Desk(knockan())
+  expect desk.press(up).contains("Contacts at K1")
+  expect desk.press("3{down}\r").contains("Contacts at K2")
+}
+
+// These are the keys that the view listens for, and a few that fill in a form.
+test "no keys or clicks change the survey without asking for a save" (
+  choices: List<u8>,
+  starts_empty: Bool,
+) {
+  phrases = ["1\r2\r3\r", "c\r{down}\r", "xy", "\txy"]
+  var desk = Desk(if starts_empty { Survey.new() } else { knockan() })
+  _ = desk.frame()
+  for choice in choices {
+    (revision, before) = (desk.app.revision, survey_json.encode(desk.app.survey))
+    events = desk.session.active_events()
+    pick = Int(choice) % (events.size + phrases.size)
+    if pick < events.size {
+      desk.session.send_event(events[pick])
+    } else {
+      desk.session.send_keys(phrases[pick - events.size])
+    }
+
+    _ = desk.frame()
+    expect desk.app.revision > revision or survey_json.encode(desk.app.survey) == before
+    if desk.session.has_quit() { desk.session = ui.Session.new((80, 24)) }
+  }
+}
+
+test "every page and dialog can be drawn at any size" (columns: u8, rows: u8, screen: u8) {
+  var desk = Desk(knockan())
+  desk.session.resize((Int(columns), Int(rows)))
+  keys = ["1", "2", "3", "n", "cl\r", "x", "2e"]
+  _ = desk.press(keys[screen % keys.size])
 }
