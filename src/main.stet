@@ -1,20 +1,26 @@
-// contacts FILE
+// contacts FILE [--report]
 //
 // Logs the contacts between rock units along a mapping traverse, and saves each change in FILE.
 import cli
 import io
+import printf
 import screen_io { ScreenIo }
 import system
 import terminal
 import extra/term_ui as ui
 import ./app { App }
+import ./inversions
+import ./report
 import ./survey { Survey }
 import ./survey_file { SurveyFile }
 import ./survey_json
 import ./view
 
 // Logs the contacts between rock units in FILE, and lists those that are out of order.
-data Options { file: cli.File }
+data Options {
+  file: cli.File,
+  report: Bool,  // print the inversions by station, and exit
+}
 
 Options is cli.Cli { file as "FILE" }
 
@@ -86,7 +92,23 @@ fn log_contacts(path: Path) -> u8 {
   }
 }
 
+fn print_report(path: Path) -> u8 {
+  // A mistyped name mustn't look like a survey that has no inversions.
+  (_, some(survey)) = open(path) else fail Failure { message: "there's no such file" }
+  candidates = inversions.candidates(survey)
+  Console.print("{report.title}: {report.summary(candidates).lower_ascii()}")
+  for line in report.lines(survey, candidates) {
+    if line.is_heading { Console.print("") }
+    Console.print(printf.replace_control_chars(line.text))
+  }
+
+  0
+}
+
 fn main() -> u8 {
   options = cli.read<Options>("contacts") catch e { return cli.report(e) }
-  log_contacts(options.file.path()) catch failure { io.report(1, "contacts: {failure.message}") }
+  path = options.file.path()
+  (if options.report { print_report(path) } else { log_contacts(path) }) catch failure {
+    io.report(1, "contacts: {failure.message}")
+  }
 }

@@ -1,9 +1,10 @@
 // These tests run the real main on a simulated machine, so waiting takes no time.
 import extra/tui
 import server/scenarios {
-  HostProcess, becomes_true, main_host, read_file, run_command, start_command, wait, write_file,
+  CommandResult, HostProcess, becomes_true, main_host, read_file, run_command, start_command, wait,
+  write_file,
 }
-import ./samples { codes, legend }
+import ./samples { codes, knockan, legend }
 
 fn with_legend(scene: fn()) {
   scenarios.run(
@@ -74,6 +75,31 @@ test "a file that isn't a survey is left alone" with scenarios {
     result = run_command("list")
     expect result.exit_code == 1 and result.stderr.contains("isn't a valid survey")
     expect read_file("list") == "shopping"
+  })
+}
+
+test "--report prints the inversions, and needs no terminal" with scenarios {
+  with_legend(() => {
+    expect run_command("survey.json --report")
+      == CommandResult { stdout: "Candidate faults or overturned beds: no inversions\n" }
+    expect run_command("missing.json --report")
+      == CommandResult { exit_code: 1, stderr: "contacts: there's no such file\n" }
+
+    write_file("survey.json", survey_json.encode(knockan()))
+    expect run_command("survey.json --report").stdout.lines() == [
+      "Candidate faults or overturned beds: 1 inversion at 1 station",
+      "",
+      "Station K2 at 58.0341, -5.0689",
+      "  M (Moine Schist) over younger Od (Durness Limestone)",
+    ]
+  })
+}
+
+test "a name can't forge a line of the report, or control the terminal" with scenarios {
+  with_legend(() => {
+    write_file("survey.json", survey_json.encode(knockan()).replace("K2", `K2\n\u001b[2J`))
+    printed = run_command("survey.json --report").stdout
+    expect printed.lines().size == 4 and not printed.contains("\x1b")
   })
 }
 
