@@ -11,3 +11,16 @@
 4. Reordering the column recomputes every inversion, and no contact is lost or changed.
 5. A code means one unit, and if I type a unit's whole code, that unit is the first match.
 6. What I've recorded is still there after the battery dies, or else the screen told me that it wasn't saved.
+
+## Other rules
+- A unit needs a code, but not a name. Codes that differ only in case are different units.
+- Searching ignores case and accents. The exact code comes first, then that code in another case, and then the closest of the rest.
+- The upper unit is still offered as the lower one, and is refused if it's picked. Hiding it would let its code pick some other unit.
+- A station may have the same contact twice, since a fault can repeat it. Two stations may share a name or a position.
+- A new station's suggested name is the last one's with its number raised, as JS-010 follows JS-009.
+- Latitude is from -90 to 90 and longitude from -180 to 180. What's typed is rounded to six places, and a file may have no more than six.
+- Stations and their contacts are listed in the order that they were recorded.
+- Every removal asks first, and there's no undo. Removing a station removes its contacts.
+- A new file is made at the first change. One that's damaged, breaks a rule or has an unknown field is refused and left alone, with exit code 1.
+- If a save fails, the screen says NOT SAVED, work goes on, and the save is tried again every two seconds. If it still fails on quitting, the survey is printed as JSON and the exit code is 1.
+- If another program or a second copy has changed the file, it isn't overwritten, and that counts as a failed save.
