@@ -28,9 +28,54 @@ pub fn Survey.new() -> Survey { Survey { column: Column.new(), stations: [] } }
 
 pub fn Contact.names(self, unit: UnitId) -> Bool { @upper == unit or @lower == unit }
 
+// True if any contact has the unit on either side.
+pub spec fn is_used(survey: Survey, unit: UnitId) -> Bool {
+  any station in survey.stations {
+    any contact in station.contacts { contact.upper == unit or contact.lower == unit }
+  }
+}
+
+// True if `now` is `was` with these units in this order, and with nothing else changed.
+pub spec fn has_only_new_order(now: Survey, was: Survey, order: [UnitId]) -> Bool {
+  now.column.order == order and now.stations == was.stations and every id in was.column.order {
+    if now.column.has(id) { now.column.unit(id) == was.column.unit(id) }
+  }
+}
+
+// True if `now` is `was` with these contacts at one station, and with nothing else changed.
+pub spec fn has_only_new_contacts(now: Survey, was: Survey, at: Int, contacts: [Contact]) -> Bool {
+  identical(now.column, was.column)
+    and 0 <= at < was.stations.size
+    and now.stations.size == was.stations.size
+    and now.stations[at].name == was.stations[at].name
+    and now.stations[at].position == was.stations[at].position
+    and now.stations[at].contacts == contacts
+    and every i in 0..now.stations.size { i == at or now.stations[i] == was.stations[i] }
+}
+
+pub spec fn swapped(order: [UnitId], a: Int, b: Int) -> [UnitId] {
+  require 0 <= a < order.size and 0 <= b < order.size
+
+  order.with_item_at(a, order[b]).with_item_at(b, order[a])
+}
+
+pub spec fn flipped(contacts: [Contact], row: Int) -> [Contact] {
+  require 0 <= row < contacts.size
+
+  contacts.with_item_at(row, Contact { upper: contacts[row].lower, lower: contacts[row].upper })
+}
+
 // Adds a unit that's younger than the first `place` units, and older than the rest.
 pub fn Survey.add_unit(edit self, place: Size, take unit: Unit) -> UnitId {
   require place <= @column.order.size
+
+  spec order = (old @column).order
+  claim fails == ((old @column).find(old unit.code) is not none)
+  claim if fails { identical(self, old self) }
+  claim if succeeds {
+    has_only_new_order(self, old self, order[..place] + [result] + order[place..])
+      and @column.unit(result) == old unit
+  }
 
   claim @stations == old @stations
 
@@ -40,7 +85,12 @@ pub fn Survey.add_unit(edit self, place: Size, take unit: Unit) -> UnitId {
 pub fn Survey.rename_unit(edit self, id: UnitId, take unit: Unit) {
   require @column.has(id)
 
-  claim @stations == old @stations
+  claim fails == ((old @column).find(old unit.code) is some(holder) and holder != id)
+  claim if fails { identical(self, old self) } else { @column.unit(id) == old unit }
+  claim @stations == old @stations and @column.order == (old @column).order
+  claim every other in @column.order {
+    other == id or @column.unit(other) == (old @column).unit(other)
+  }
 
   @column.rename(id, unit)
 }
@@ -49,7 +99,7 @@ pub fn Survey.rename_unit(edit self, id: UnitId, take unit: Unit) {
 pub fn Survey.swap_units(edit self, a: Size, b: Size) {
   require a < @column.order.size and b < @column.order.size
 
-  claim @column.order[a] == (old @column).order[b] and @column.order[b] == (old @column).order[a]
+  claim @column.order == swapped((old @column).order, a, b)
 
   // No contact is lost or changed, and nor are the units that they name.
   claim @stations == old @stations and identical(@column.units, old @column.units)
@@ -61,12 +111,11 @@ pub fn Survey.remove_unit(edit self, place: Size) {
   require place < @column.order.size
 
   spec removed = (old @column).order[place]
-  claim fails == any station in old @stations {
-    any contact in station.contacts { contact.upper == removed or contact.lower == removed }
-  }
-
+  claim fails == is_used(old self, removed)
   claim if fails { identical(self, old self) } else { not @column.has(removed) }
-  claim @stations == old @stations
+  claim if succeeds {
+    has_only_new_order(self, old self, (old @column).order.without(place))
+  }
 
   id = @column.order[place]
   if @stations.first_where(station => station.contacts.any(each => each.names(id))) is some(user) {
@@ -78,6 +127,7 @@ pub fn Survey.remove_unit(edit self, place: Size) {
 
 pub fn Survey.add_station(edit self, take name: StationName, position: Position) {
   claim @stations == old @stations + [Station { name: old name, position }]
+  claim identical(@column, old @column)
 
   @stations.push(Station { name, position })
 }
@@ -86,8 +136,9 @@ pub fn Survey.add_station(edit self, take name: StationName, position: Position)
 pub fn Survey.amend_station(edit self, station: Size, take name: StationName, position: Position) {
   require station < @stations.size
 
-  claim @stations.size == old @stations.size
-  claim every i in 0..@stations.size { @stations[i].contacts == (old @stations)[i].contacts }
+  spec amended = Station { ..(old @stations)[station], name: old name, position }
+  claim @stations == (old @stations).with_item_at(station, amended)
+  claim identical(@column, old @column)
 
   @stations[station].name = name
   @stations[station].position = position
@@ -98,6 +149,7 @@ pub fn Survey.remove_station(edit self, station: Size) {
   require station < @stations.size
 
   claim @stations == (old @stations)[..station] + (old @stations)[station + 1..]
+  claim identical(@column, old @column)
 
   @stations.remove(station)
 }
@@ -108,10 +160,8 @@ pub fn Survey.add_contact(edit self, station: Size, contact: Contact) {
   claim fails == (contact.upper == contact.lower)
   claim if fails { identical(self, old self) }
   claim if succeeds {
-    @stations[station].contacts == (old @stations)[station].contacts + [contact]
+    has_only_new_contacts(self, old self, station, (old @stations)[station].contacts + [contact])
   }
-
-  claim is_same_elsewhere(self, old self, station)
 
   if contact.upper == contact.lower { fail SameUnit {} }
   @stations[station].contacts.push(contact)
@@ -121,7 +171,8 @@ pub fn Survey.add_contact(edit self, station: Size, contact: Contact) {
 pub fn Survey.flip_contact(edit self, station: Size, row: Size) {
   require station < @stations.size and row < @stations[station].contacts.size
 
-  claim is_same_elsewhere(self, old self, station)
+  spec before = (old @stations)[station].contacts
+  claim has_only_new_contacts(self, old self, station, flipped(before, row))
 
   edit contact = @stations[station].contacts[row]
   contact = Contact { upper: contact.lower, lower: contact.upper }
@@ -130,14 +181,8 @@ pub fn Survey.flip_contact(edit self, station: Size, row: Size) {
 pub fn Survey.remove_contact(edit self, station: Size, row: Size) {
   require station < @stations.size and row < @stations[station].contacts.size
 
-  claim is_same_elsewhere(self, old self, station)
+  spec before = (old @stations)[station].contacts
+  claim has_only_new_contacts(self, old self, station, before.without(row))
 
   @stations[station].contacts.remove(row)
-}
-
-// True if the two surveys differ at most in one station.
-spec fn is_same_elsewhere(a: Survey, b: Survey, station: Size) -> Bool {
-  identical(a.column, b.column)
-    and a.stations.size == b.stations.size
-    and every i in 0..a.stations.size { i == station or a.stations[i] == b.stations[i] }
 }
