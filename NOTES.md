@@ -3,17 +3,19 @@
 ## Open questions about the spec
 - **What is a position?** The spec names no coordinate system. The program takes latitude and longitude in decimal degrees, so it has no place for a grid reference.
 - **Fault or overturned bed?** One contact can't tell them apart, and nor can it show an intrusion. So every inversion is listed under the one heading, for the geologist to judge.
+- **Which codes look alike?** Spaces, invisible characters and the way that an accent is typed don't make a new code. Letters from different alphabets do, even a Latin A and a Cyrillic А, since a legend may mix alphabets.
 
 ## Rules that must always hold
 1. Every contact that I record names two units that are in the column, and the two are different.
 2. A contact is reported as an inversion exactly when its upper unit comes earlier in the column than its lower one, and it's listed under its own station.
 3. I can't remove a unit from the column while any contact still uses it.
 4. Reordering the column recomputes every inversion, and no contact is lost or changed.
-5. A code means one unit, and if I type a unit's whole code, that unit is the first match.
+5. A code means one unit, however it's spelled, and if I type a unit's whole code, that unit is the first match.
 6. What I've recorded is still there after the battery dies, or else the screen told me that it wasn't saved.
 
 ## Other rules
 - A unit needs a code, but not a name. Codes that differ only in case are different units.
+- A code, whether it's typed or in a file, loses its invisible characters and the spaces around it. Spaces inside it become one plain space, and an accent is joined to its letter (NFC). It's saved that way, and a file in which two codes then match is refused.
 - Searching ignores case and accents. The exact code comes first, then that code in another case, and then the closest of the rest.
 - The upper unit is still offered as the lower one, and is refused if it's picked. Hiding it would let its code pick some other unit.
 - A station may have the same contact twice, since a fault can repeat it. Two stations may share a name or a position.

@@ -1,10 +1,11 @@
 // The state of the interface, and what the user can do to it. This module knows nothing about the
 // screen or the disk.
 import unicode
-import ./column { Code, Unit, UnitId }
+import ./column { Unit, UnitId }
 import ./inversions { is_inversion }
 import ./position { Position, degrees_text, read_latitude, read_longitude }
 import ./survey { Contact, Station, StationName, Survey }
+import ./unit_code { read_code }
 import ./unit_search
 
 pub table Page | key: Char | title: Str {
@@ -84,7 +85,7 @@ pub fn App.begin_amending_unit(edit self) {
 
 // A new unit goes just after the selected one, so a legend can be typed from oldest to youngest.
 pub fn App.submit_unit(edit self, form: UnitForm) {
-  code = Code.of(unicode.trim(form.code)) else return @refuse("A unit needs a code.")
+  code = read_code(form.code) else return @refuse("A unit needs a code.")
   unit = Unit { code, name: unicode.trim(form.name) }
   {
     if form.amends is some(id) {

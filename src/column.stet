@@ -1,8 +1,7 @@
 // The stratigraphic column: an area's rock units, from the oldest to the youngest.
 import idmap { Id, IdMap }
-
-// A unit's symbol on the map. Case matters, since a legend may have both "pC" and "PC".
-pub type Code = Text where not it.is_blank(), "can't be blank"
+import unicode
+import ./unit_code { Code }
 
 pub data Unit { code: Code, name: Text = "" }
 
@@ -103,4 +102,12 @@ pub fn Column.remove(edit self, place: Size) {
 
   _ = @units.remove(@order[place])
   @order.remove(place)
+}
+
+// No two codes differ only in the spaces around them, or in how an accent was typed.
+pub proof fn codes_look_different(column: Column, a: UnitId, b: UnitId) {
+  require column.has(a) and column.has(b) and a != b
+
+  claim unicode.nfc(unicode.trim(column.unit(a).code))
+    != unicode.nfc(unicode.trim(column.unit(b).code))
 }

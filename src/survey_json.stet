@@ -1,12 +1,13 @@
 // The survey as a JSON file, which a person can read and edit. There a contact names its units by
 // their codes.
 import json { Json }
-import ./column { Code, Unit, UnitId }
+import ./column { Unit, UnitId }
 import ./position { Latitude, Longitude, Position }
 import ./survey { Contact, Station, StationName, Survey }
+import ./unit_code { read_code }
 
 data SavedSurvey { column: List<SavedUnit>, stations: List<SavedStation> = [] }
-data SavedUnit { code: Code, name: Text = "" }
+data SavedUnit { code: Text, name: Text = "" }
 data SavedContact { upper: Text, lower: Text }
 
 data SavedStation {
@@ -48,8 +49,9 @@ pub fn decode(bytes: [u8]) -> Survey {
   saved = json.decode_saved<SavedSurvey>(bytes) catch e { fail Invalid { reason: "{e}" } }
   var survey = Survey.new()
   for place, unit in saved.column {
-    _ = survey.add_unit(place, Unit { code: unit.code, name: unit.name }) catch _ {
-      fail Invalid { reason: "two units have the code {unit.code}" }
+    code = read_code(unit.code) else fail Invalid { reason: "unit {place + 1} has a blank code" }
+    _ = survey.add_unit(place, Unit { code, name: unit.name }) catch _ {
+      fail Invalid { reason: "two units have the code {code}" }
     }
   }
 
@@ -68,7 +70,9 @@ pub fn decode(bytes: [u8]) -> Survey {
   survey
 }
 
-fn find_unit(survey: Survey, station: SavedStation, code: Str) -> UnitId {
+fn find_unit(survey: Survey, station: SavedStation, written: Str) -> UnitId {
+  code = read_code(written)
+    else fail Invalid { reason: "station {station.name} names a blank code" }
   survey.column.find(code)
     else fail Invalid { reason: "station {station.name} names {code}, which isn't in the column" }
 }

@@ -41,6 +41,24 @@ test "a file that breaks a rule is refused, with the reason" {
   expect decode(each("", "\{}", "[]", "shopping list")) fails Invalid { .. }
 }
 
+test "a file whose codes look alike is refused" {
+  expect refusal(`{"column": [{"code": "A"}, {"code": "A "}]}`) == "two units have the code A"
+  expect refusal(`{"column": [{"code": "\u00e9"}, {"code": "e\u0301"}]}`)
+    == "two units have the code \u{e9}"
+  expect refusal(by_hand.replace(`"code": "T"`, each(`"code": " "`, `"code": "\u00ad"`)))
+    == "unit 2 has a blank code"
+  expect refusal(by_hand.replace(`"lower": "L"`, `"lower": ""`)) == "station K1 names a blank code"
+  expect refusal(by_hand.replace(`"lower": "L"`, `"lower": "T "`))
+    == "station K1 has T on top of itself"
+}
+
+test "a file may spell a code in any way that looks the same" {
+  spellings = [`"\u00e9"`, `"e\u0301"`, `" \u00e9\u200b"`]
+  text = by_hand.replace(`"code": "L"`, `"code": ` + spellings[each(0..3)])
+  survey = decode(text.replace(`"L"`, spellings[each(0..3)]))
+  expect codes(survey) == ["\u{e9}", "T"] and recorded(survey) == ["K1: T/\u{e9}"]
+}
+
 test "a damaged file is refused, or else can be saved again" (position: u16, new_byte: u8?) {
   var bytes = copy by_hand.bytes
   index = Int(position) % bytes.size

@@ -2,6 +2,7 @@
 import unicode
 import extra/fuzzy
 import ./column { Column, Unit, UnitId }
+import ./unit_code { read_code }
 
 // The text that's searched, and that's shown for a match.
 pub fn legend_line(unit: Unit) -> Text { "{unit.code.pad_end(4)} {unit.name}" }
@@ -11,18 +12,21 @@ pub fn legend_line(unit: Unit) -> Text { "{unit.code.pad_end(4)} {unit.name}" }
 pub fn matches(column: Column, typed: Str) -> List<UnitId> {
   claim every id in result { column.has(id) }
 
-  // A unit's whole code always picks that unit.
+  // A unit's whole code always picks that unit, however it's spelled.
   claim every id in column.order {
-    if column.unit(id).code == typed { result.first() == id }
+    if column.unit(id).code == typed or read_code(typed) == column.unit(id).code {
+      result.first() == id
+    }
   }
 
   lines = column.order.map(id => legend_line(column.unit(id)))
   var found = query(typed).best_match_indexes(lines, lines.size).map(at => column.order[at])
 
   // A fuzzy score can't tell the code Jm from the start of Jms, so whole codes go first.
-  key = unicode.name_key(typed)
+  code = read_code(typed) else return found
+  key = unicode.name_key(code)
   found.sort_by(id => unicode.name_key(column.unit(id).code) != key)
-  exact = column.find(typed) else column.find(unicode.trim(typed)) else return found
+  exact = column.find(code) else return found
   [exact] + found.filter(id => id != exact)
 }
 

@@ -28,6 +28,11 @@ test "a whole code beats a closer name, and its own case beats another" {
   expect found(column, "jm")[2] == "Jms"
 }
 
+test "a whole code comes first however its accent is typed" {
+  column = column_of([("es", ""), ("e", ""), ("\u{c9}", ""), ("\u{e9}", "")])
+  expect found(column, each("\u{e9}", "e\u{301}", " e\u{301}\u{a0}"))[0] == "\u{e9}"
+}
+
 test "accents needn't be typed" {
   expect found(column_of([("a", "Marnes"), ("b", "Grès d'Annot")]), "gres") == ["b"]
 }

@@ -41,6 +41,15 @@ test "a blank or taken code is refused, and the form stays open to be corrected"
   expect codes(desk.app.survey) == ["L", "Cs", "M", "T", "Cq", "Cf", "Od"]
 }
 
+test "a code that looks like another unit's is refused, for a new unit or an old one" {
+  var desk = Desk(legend())
+  _ = desk.press("2n\u{e9}\r\r{up}")
+  code = each("e\u{301}", "\u{e9} ", "\u{e9}\u{200b}")
+  screen = desk.press("{each("n", "e")}{clear_field}{code}\r\r")
+  expect screen.contains("Another unit has the code \u{e9}.")
+  expect codes(desk.app.survey) == ["L", "\u{e9}", "M", "T", "Cq", "Cf", "Od"]
+}
+
 test "a unit is renamed, unless the form is canceled" {
   var desk = Desk(knockan())
   _ = desk.press("2ex{escape}")
