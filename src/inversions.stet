@@ -8,13 +8,13 @@ import ./survey { Contact, Survey }
 pub data Candidate { station: Size, inversions: List<Contact> }
 
 // The rule in the spec's words, which the claims hold the code to.
-spec fn comes_earlier(order: [UnitId], a: UnitId, b: UnitId) -> Bool {
+pub spec fn comes_earlier(order: [UnitId], a: UnitId, b: UnitId) -> Bool {
   any j in 0..order.size {
     any i in 0..j { order[i] == a and order[j] == b }
   }
 }
 
-spec fn inverted_at(survey: Survey, station: Int) -> [Contact] {
+pub spec fn inverted_at(survey: Survey, station: Int) -> [Contact] {
   require 0 <= station < survey.stations.size
 
   survey.stations[station].contacts.filter(
@@ -30,8 +30,24 @@ pub fn is_inversion(column: Column, contact: Contact) -> Bool {
   column.place_of(contact.upper) < column.place_of(contact.lower)
 }
 
+// The stations that have an inversion, in the order that they were recorded.
+pub spec fn suspects(survey: Survey) -> [Int] {
+  range_list(0, survey.stations.size).filter(station => inverted_at(survey, station).size > 0)
+}
+
+// True if the list is right for the survey as it is now.
+pub spec fn is_current(listed: [Candidate], survey: Survey) -> Bool {
+  listed.map(candidate => Int(candidate.station)) == suspects(survey)
+    and every candidate in listed {
+      candidate.station < survey.stations.size
+        and candidate.inversions == inverted_at(survey, candidate.station)
+    }
+}
+
 // Returns every inversion, grouped by station, in the order that they were recorded.
 pub fn candidates(survey: Survey) -> List<Candidate> {
+  claim is_current(result, survey)
+
   // Each station that's listed has inversions, and is listed with those and nothing else.
   claim every candidate in result {
     candidate.station < survey.stations.size
@@ -49,6 +65,12 @@ pub fn candidates(survey: Survey) -> List<Candidate> {
 
   var found = List<Candidate>()
   for index, station in survey.stations {
+    invariant found.map(candidate => Int(candidate.station))
+      == range_list(0, index).filter(at => inverted_at(survey, at).size > 0)
+    invariant every candidate in found {
+      candidate.station < index and candidate.inversions == inverted_at(survey, candidate.station)
+    }
+
     inversions = station.contacts.filter(contact => is_inversion(survey.column, contact))
     if not inversions.is_empty() { found.push(Candidate { station: index, inversions }) }
   }

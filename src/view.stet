@@ -3,7 +3,7 @@ import extra/term_ui as ui
 import extra/tui { Style }
 import ./app { App, Page, UnitForm }
 import ./dialogs
-import ./inversions { Candidate, is_inversion }
+import ./inversions { Candidate, is_current, is_inversion }
 import ./report
 import ./unit_search { legend_line }
 
@@ -13,6 +13,8 @@ const inverted = Style { color: :red, bold: true }
 // This runs again after every key or timer, so change the state only inside a handler, such as
 // `if ui.is_pressed(…)` or `if ui.every(…)`.
 pub fn show(edit app: App) {
+  claim before report.summary(counted) { is_current(counted, (old app).survey) }
+
   candidates = inversions.candidates(app.survey)
   ui.row(() => {
     page_tabs(edit app)
@@ -153,6 +155,8 @@ fn column_page(edit app: App) {
 }
 
 fn inversions_page(edit app: App, candidates: [Candidate]) {
+  proved require is_current(candidates, app.survey)
+
   ui.panel(report.title, height: :fill, () => {
     lines = report.lines(app.survey, candidates)
     if lines.is_empty() {
