@@ -2,9 +2,12 @@
 // screen or the disk.
 import unicode
 import ./column { Unit, UnitId }
-import ./inversions { is_inversion }
+import ./inversions { comes_earlier, is_inversion }
 import ./position { Position, degrees_text, read_latitude, read_longitude }
-import ./survey { Contact, Station, StationName, Survey }
+import ./survey {
+  Contact, Station, StationName, Survey, flipped, has_only_new_contacts, has_only_new_order,
+  is_used, swapped,
+}
 import ./unit_code { read_code }
 import ./unit_search
 
@@ -75,6 +78,23 @@ fn App.changed(edit self, take notice: Notice) {
 // Any dialog stays open, so that what was typed can be corrected.
 fn App.refuse(edit self, take reason: Text) { @notice = :warning(reason) }
 
+// True if the user was warned, and neither the survey nor the selection has changed.
+spec fn was_refused(now: App, was: App) -> Bool {
+  now.notice is some(:warning(_))
+    and identical(now.survey, was.survey)
+    and (now.unit, now.station, now.contact) == (was.unit, was.station, was.contact)
+}
+
+// True if the selected contact is this one, and the notice is a warning just if it's an inversion.
+spec fn shows_recorded(app: App, contact: Contact) -> Bool {
+  app.dialog is none
+    and app.survey.stations.get(app.station) is some(station)
+    and station.contacts.get(app.contact) == contact
+    and app.notice is some(notice)
+    and (notice is :warning(_))
+      == comes_earlier(app.survey.column.order, contact.upper, contact.lower)
+}
+
 pub fn App.selected_unit(self) -> UnitId? { @survey.column.order.get(@unit) }
 
 pub fn App.begin_amending_unit(edit self) {
@@ -85,6 +105,16 @@ pub fn App.begin_amending_unit(edit self) {
 
 // A new unit goes just after the selected one, so a legend can be typed from oldest to youngest.
 pub fn App.submit_unit(edit self, form: UnitForm) {
+  spec column = (old @survey).column
+  claim if read_code(form.code) is some(code)
+      and (column.find(code) is none or column.find(code) == form.amends) {
+    took_unit(self, old self, form.amends, Unit { code, name: unicode.trim(form.name) })
+  } else {
+    was_refused(self, old self)
+  }
+
+  claim @survey.stations == (old @survey).stations
+
   code = read_code(form.code) else return @refuse("A unit needs a code.")
   unit = Unit { code, name: unicode.trim(form.name) }
   {
@@ -102,6 +132,25 @@ pub fn App.submit_unit(edit self, form: UnitForm) {
   @changed(:done("Recorded unit {code}."))
 }
 
+// True if the unit has replaced `amends`, or else follows the selected one and is selected in turn.
+spec fn took_unit(now: App, was: App, amends: UnitId?, unit: Unit) -> Bool {
+  (before, after) = (was.survey.column, now.survey.column)
+  id = (amends else after.order.get(now.unit)) else return false
+  place = if was.unit < before.order.size { was.unit + 1 } else { 0 }
+  order = if amends is none {
+    before.order[..place] + [id] + before.order[place..]
+  } else {
+    before.order
+  }
+
+  after.order == order
+    and after.units.get(id) == unit
+    and (amends is not none or now.unit == place)
+    and every other in before.order {
+      other == amends or after.units.get(other) == before.units.get(other)
+    }
+}
+
 pub table Direction | step: Int {
   older             | -1
   younger           | 1
@@ -109,6 +158,17 @@ pub table Direction | step: Int {
 
 // Moves the selected unit one place along the column, unless it's already at that end.
 pub fn App.move_unit(edit self, direction: Direction) {
+  spec order = (old @survey).column.order
+  spec goal = if direction is :older { old @unit - 1 } else { old @unit + 1 }
+  claim if old @unit < order.size and 0 <= goal < order.size {
+    has_only_new_order(@survey, old @survey, swapped(order, old @unit, goal)) and @unit == goal
+  } else {
+    identical(self, old self)
+  }
+
+  // The selection follows the unit, so the next key acts on the same one.
+  claim @selected_unit() == (old self).selected_unit()
+
   id = @selected_unit() else return
   to = @unit + direction.step
   passed = @survey.column.order.get(to) else return
@@ -156,6 +216,19 @@ pub fn App.begin_amending_station(edit self) {
 }
 
 pub fn App.submit_station(edit self, form: StationForm) {
+  claim if StationName.of(unicode.trim(form.name)) is some(name)
+      and read_latitude(form.latitude) is some(latitude)
+      and read_longitude(form.longitude) is some(longitude) {
+    took_station(self, old self, form.amends, Station {
+      name,
+      position: Position { latitude, longitude },
+    })
+  } else {
+    was_refused(self, old self)
+  }
+
+  claim identical(@survey.column, (old @survey).column)
+
   name = StationName.of(unicode.trim(form.name)) else return @refuse("A station needs a name.")
   latitude = read_latitude(form.latitude)
     else return @refuse("The latitude has to be in decimal degrees, from -90 to 90.")
@@ -172,6 +245,14 @@ pub fn App.submit_station(edit self, form: StationForm) {
   @changed(:done("Recorded station {name}."))
 }
 
+// True if the station has replaced `amends` and kept its contacts, or else is last and is selected.
+spec fn took_station(now: App, was: App, amends: Size?, station: Station) -> Bool {
+  (before, after) = (was.survey.stations, now.survey.stations)
+  at = amends else return after == before + [station] and now.station == before.size
+  at < before.size
+    and after == before.with_item_at(at, Station { ..station, contacts: before[at].contacts })
+}
+
 pub fn App.begin_contact(edit self) {
   if @survey.column.order.size < 2 { return @refuse("Add two units to the column first.") }
   if @selected_station() is none { return @refuse("Add a station first.") }
@@ -180,6 +261,21 @@ pub fn App.begin_contact(edit self) {
 
 // Takes the chosen match as the contact's next unit, and records the contact once it has both.
 pub fn App.pick_unit(edit self, form: ContactForm) {
+  spec chosen = unit_search.matches((old @survey).column, form.typed).get(form.choice)
+  claim match (form.upper, chosen) {
+    (none, some(first)) =>
+      identical(@survey, old @survey) and @dialog == :contact(ContactForm { upper: first })
+    (some(upper), some(lower)) if upper != lower => {
+      recorded = Contact { upper, lower }
+      (old @survey).stations.get(old @station) is some(station)
+        and has_only_new_contacts(@survey, old @survey, old @station, station.contacts + [recorded])
+        and shows_recorded(self, recorded)
+    }
+    else => was_refused(self, old self) and @dialog == old @dialog
+  }
+
+  claim @station == old @station
+
   picked = unit_search.matches(@survey.column, form.typed).get(form.choice)
     else return @refuse("No unit matches that.")
   upper = form.upper else return @open(:contact(ContactForm { upper: picked }))
@@ -194,6 +290,13 @@ pub fn App.pick_unit(edit self, form: ContactForm) {
 }
 
 pub fn App.flip_contact(edit self) {
+  require @station < @survey.stations.size and @contact < @survey.stations[@station].contacts.size
+
+  spec contacts = flipped((old @survey).stations[old @station].contacts, old @contact)
+  claim has_only_new_contacts(@survey, old @survey, old @station, contacts)
+  claim @station == old @station and @contact == old @contact
+  claim shows_recorded(self, contacts[@contact])
+
   @survey.flip_contact(@station, @contact)
   @contact_changed(@survey.stations[@station].contacts[@contact])
 }
@@ -211,6 +314,25 @@ fn App.contact_changed(edit self, contact: Contact) {
 }
 
 pub fn App.remove(edit self, removal: Removal) {
+  spec was = old @survey
+  claim match removal {
+    :unit(place) => was.column.order.get(place) is some(id)
+      and if is_used(was, id) {
+        was_refused(self, old self)
+      } else {
+        has_only_new_order(@survey, was, was.column.order.without(place))
+      }
+    :station(index) => index < was.stations.size
+      and @survey.stations == was.stations.without(index)
+      and identical(@survey.column, was.column)
+    :contact(index, row) => was.stations.get(index) is some(station)
+      and row < station.contacts.size
+      and has_only_new_contacts(@survey, was, index, station.contacts.without(row))
+  }
+
+  // The question closes, so a second y can't remove the row that filled the gap.
+  claim @dialog is none
+
   @dialog = none
   match removal {
     :unit(place) => {
