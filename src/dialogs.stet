@@ -118,6 +118,14 @@ fn underlined(line: Str, offsets: [Size]) -> List<Run> {
 }
 
 fn removal_dialog(edit app: App, removal: Removal) {
+  // Only y removes anything, and it removes what the question named.
+  claim before App.remove(_, removed) {
+    last ui.is_pressed(key, _, _) returned true
+      and key == :char('y')
+      and last question(_, asked) returned _
+      and asked == removed
+  }
+
   ui.dialog("removal", "Remove", () => {
     ui.text(question(app, removal))
     if ui.is_pressed(:char('y')) { app.remove(removal) }

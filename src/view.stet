@@ -15,6 +15,11 @@ const inverted = Style { color: :red, bold: true }
 pub fn show(edit app: App) {
   claim before report.summary(counted) { is_current(counted, (old app).survey) }
 
+  // These actions have no other callers, so the claims there cover them.
+  claim never uses App.remove except [dialogs.removal_dialog]
+  claim never uses App.move_unit except [column_page]
+  claim never uses App.flip_contact except [contact_list]
+
   candidates = inversions.candidates(app.survey)
   ui.row(() => {
     page_tabs(edit app)
@@ -79,6 +84,10 @@ const station_columns = [
 ]
 
 fn station_list(edit app: App) {
+  claim before App.open(now, dialog) {
+    dialog is not :removal(_) or dialog == :removal(:station(now.station))
+  }
+
   ui.panel("Stations", width: :fill, height: :fill, () => {
     count = app.survey.stations.size
     if count == 0 {
@@ -103,6 +112,11 @@ fn station_list(edit app: App) {
 }
 
 fn contact_list(edit app: App) {
+  claim before App.open(now, dialog) { dialog == :removal(:contact(now.station, now.contact)) }
+  claim before App.flip_contact(_) {
+    last ui.is_pressed(key, _, _) returned true and key == :char('f')
+  }
+
   station = copy (app.selected_station() else return)
   ui.panel("Contacts at {station.name}", width: :fill, height: :fill, () => {
     if station.contacts.is_empty() { return ui.text("There are none yet. Press c to add one.") }
@@ -130,6 +144,15 @@ const unit_columns = [
 ]
 
 fn column_page(edit app: App) {
+  claim before App.open(now, dialog) {
+    dialog is not :removal(_) or dialog == :removal(:unit(now.unit))
+  }
+
+  claim before App.move_unit(_, direction) {
+    last ui.is_pressed(key, _, _) returned true
+      and key == :char(if direction is :older { 'o' } else { 'y' })
+  }
+
   ui.panel("Column, from oldest to youngest", height: :fill, () => {
     order = app.survey.column.order
     if order.is_empty() {
