@@ -132,6 +132,17 @@ test "of two copies at once, one saves, and the other warns and prints its surve
   })
 }
 
+test "a copy doesn't write over another copy's reversal of its change" with scenarios {
+  with_legend(() => {
+    first = start()
+    press(first, "2y", "L is now younger than M.")
+    second = start()
+    press(second, "2y", "M is now younger than L.")
+    press(first, "nX\r\r", "NOT SAVED: another program")
+    expect codes(saved()) == codes(legend())
+  })
+}
+
 test "whatever fails, the file stays whole and has all that was shown as saved" with scenarios {
   with_legend(() => {
     var confirmed = List<Text>()

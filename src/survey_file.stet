@@ -5,10 +5,10 @@ import ./survey_json
 
 pub type SurveyFile {
   path: Path,
-  // What the file held when it was last read, or none if it was missing.
-  last_read: List<u8>?,
-  // A save that fails may still have replaced the file, so it holds either this or `last_read`.
-  last_written: List<u8>? = none,
+  // What the file held when it was last read or saved, or none if it was missing.
+  last_seen: List<u8>?,
+  // A save that fails may still have replaced the file, so it holds either this or `last_seen`.
+  unconfirmed: List<u8>? = none,
 }
 
 pub data ChangedElsewhere {}
@@ -18,25 +18,29 @@ ChangedElsewhere is Shown {
 }
 
 pub fn SurveyFile.open(take path: Path) -> SurveyFile {
-  last_read = some(io.read(path)) catch io.Error { reason: :missing, .. } { none }
-  SurveyFile { path, last_read }
+  last_seen = some(io.read(path)) catch io.Error { reason: :missing, .. } { none }
+  SurveyFile { path, last_seen }
 }
 
-// Returns the survey that was last read from the file, or none if there was no file.
-pub fn SurveyFile.survey(self) -> Survey? { survey_json.decode(try @last_read) }
+// Returns the survey that the file was last known to hold, or none if there was no file.
+pub fn SurveyFile.survey(self) -> Survey? { survey_json.decode(try @last_seen) }
 
 pub fn SurveyFile.save(edit self, survey: Survey) {
   bytes = survey_json.encode(survey).into_bytes()
   path = copy @path
   io.update(path, found => {
     if found is some(held) {
-      is_ours = (@last_read is some(read) and read == held)
-        or (@last_written is some(written) and written == held)
+      is_ours = (@last_seen is some(seen) and seen == held)
+        or (@unconfirmed is some(written) and written == held)
       if not is_ours { fail ChangedElsewhere {} }
-      @last_read = copy held
+      @last_seen = copy held
     }
 
-    @last_written = bytes
+    @unconfirmed = bytes
     bytes
   })
+
+  // If the earlier contents come back now, someone else has put them there.
+  @last_seen = bytes
+  @unconfirmed = none
 }
