@@ -50,6 +50,10 @@ pub type App {
   // Why the file is behind the screen, if it is.
   pub save_failure: Text? = none,
 }
+  // No change to the survey goes without a save.
+  claim every method {
+    @revision > old @revision or (@revision == old @revision and identical(@survey, old @survey))
+  }
 
 // Work resumes at the last station, but a new survey needs its column first.
 pub fn App.new(take survey: Survey) -> App {

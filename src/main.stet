@@ -29,16 +29,31 @@ const time_to_stop = 5s
 
 const time_between_retries = 2s
 
+// Nothing writes to the disk except by the one careful path.
+claim never uses files except [files.read, SurveyFile.save]
+
 type Failure { message: LogLine }
 
 // `tried` and `saved` are the last revisions of the survey that a save began and finished with.
-type Saver { file: SurveyFile, tried: Int = 0, saved: Int = 0 }
+// `kept` is the survey that was opened, or else the last one whose save succeeded.
+type Saver { file: SurveyFile, kept: ProofOnly<Survey>, tried: Int = 0, saved: Int = 0 }
 
 fn Saver.save_changes(edit self, app: App) {
+  claim identical(@kept, old @kept)
+    or (last SurveyFile.save(_, written) returned _ and identical(written, @kept))
+  claim if old @saved == app.revision {
+    succeeds and (@tried, @saved) == (old @tried, old @saved) and identical(@kept, old @kept)
+  } else if succeeds {
+    (@tried, @saved) == (app.revision, app.revision) and identical(@kept, app.survey)
+  } else {
+    (@tried, @saved) == (app.revision, old @saved)
+  }
+
   if @saved == app.revision { return }
   @tried = app.revision
   @file.save(app.survey)
   @saved = app.revision
+  @kept = proof_only(app.survey)
 }
 
 // Saves a change before the screen shows it. After a failure the work goes on under a warning, and
@@ -51,6 +66,33 @@ fn Saver.autosave(edit self, edit app: App) {
   }
 }
 
+type Logger { app: App, saver: Saver }
+  claim @saver.saved <= @saver.tried <= @app.revision
+  // The survey on the screen has been saved, or else the warning is up.
+  claim if @saver.saved == @app.revision {
+    identical(@saver.kept, @app.survey)
+  } else {
+    @app.save_failure is not none
+  }
+
+fn Logger.new(take file: SurveyFile, take survey: Survey) -> Logger {
+  saver = Saver { file, kept: proof_only(survey) }
+  Logger { app: App.new(survey), saver }
+}
+
+// Draws the screen, handles any key, and saves what that changed.
+fn Logger.respond(edit self) {
+  view.show(edit @app)
+  @saver.autosave(edit @app)
+}
+
+// Makes a last try at any save that has failed.
+fn Logger.finish(edit self) {
+  claim if succeeds { identical(@saver.kept, @app.survey) }
+
+  @saver.save_changes(@app)
+}
+
 fn open(path: Path) -> (SurveyFile, Survey?) {
   file = SurveyFile.open(path) catch e { fail Failure { message: "can't read the survey: {e}" } }
   survey = file.survey() catch e {
@@ -61,13 +103,10 @@ fn open(path: Path) -> (SurveyFile, Survey?) {
 }
 
 // Takes over the terminal, runs the view until it ends, and then puts the terminal back.
-fn run_on_screen(edit app: App, edit saver: Saver) -> ui.Ending {
+fn run_on_screen(edit logger: Logger) -> ui.Ending {
   (ending, received) = terminal.full_screen(time_to_stop, screen => with ScreenIo = screen.io() {
     // `ui.run` would undo an event that panics, and the saver would forget what it had written.
-    ui.run_without_undo((edit provider) => with ui.View = edit provider {
-      view.show(edit app)
-      saver.autosave(edit app)
-    })
+    ui.run_without_undo((edit provider) => with ui.View = edit provider { logger.respond() })
   }) catch e {
     fail Failure { message: "can't use the terminal: {e}" }
   }
@@ -79,10 +118,10 @@ fn run_on_screen(edit app: App, edit saver: Saver) -> ui.Ending {
 
 fn log_contacts(path: Path) -> u8 {
   (file, survey) = open(path)
-  var app = App.new(survey else Survey.new()), saver = Saver { file }
-  ending = run_on_screen(edit app, edit saver)
-  saver.save_changes(app) catch e {
-    Console.print(survey_json.encode(app.survey).trim_end())
+  var logger = Logger(file, survey else Survey.new())
+  ending = run_on_screen(edit logger)
+  logger.finish() catch e {
+    Console.print(survey_json.encode(logger.app.survey).trim_end())
     fail Failure { message: "can't save the survey, so it's printed above: {e}" }
   }
 

@@ -26,6 +26,8 @@ pub fn SurveyFile.open(take path: Path) -> SurveyFile {
 pub fn SurveyFile.survey(self) -> Survey? { survey_json.decode(try @last_seen) }
 
 pub fn SurveyFile.save(edit self, survey: Survey) {
+  claim if succeeds { io.update returned _ }
+
   bytes = survey_json.encode(survey).into_bytes()
   path = copy @path
   io.update(path, found => {

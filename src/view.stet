@@ -13,6 +13,12 @@ const inverted = Style { color: :red, bold: true }
 // This runs again after every key or timer, so change the state only inside a handler, such as
 // `if ui.is_pressed(…)` or `if ui.every(…)`.
 pub fn show(edit app: App) {
+  // Every change asks for a save, and no key clears the warning that one failed.
+  claim app.revision > (old app).revision
+    or (app.revision == (old app).revision and identical(app.survey, (old app).survey))
+  claim app.save_failure == (old app).save_failure
+
+  // The count at the top is never out of date.
   claim before report.summary(counted) { is_current(counted, (old app).survey) }
 
   // These actions have no other callers, so the claims there cover them.

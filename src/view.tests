@@ -169,6 +169,13 @@ test "Enter goes from an inversion to its station" {
   expect desk.press("3{down}\r").contains("Contacts at K2")
 }
 
+test "the warning of a failed save shows on every page, and beside every dialog" {
+  var desk = Desk(knockan())
+  desk.app.save_failure = "the disk is full"
+  keys = each("1", "2", "3", "n", "cl\r", "x", "xy", "2e", "2x", "2y")
+  expect desk.press(keys).contains("NOT SAVED: the disk is full")
+}
+
 // These are the keys that the view listens for, and a few that fill in a form.
 test "no keys or clicks change the survey without asking for a save" (
   choices: List<u8>,
