@@ -1,28 +1,7 @@
-// A Session runs the view with no terminal.
+import ./desk { Desk, clear_field, down, escape, up }
 import ./samples { codes, knockan, legend, recorded }
 import ./survey { Survey }
 import ./survey_json
-
-const up = "\x1b[A"
-const down = "\x1b[B"
-const escape = "\x1b"
-const clear_field = "\x15"
-
-data Desk { app: App, session: ui.Session }
-
-fn Desk.new(take survey: Survey) -> Desk {
-  Desk { app: App.new(survey), session: ui.Session.new((80, 24)) }
-}
-
-fn Desk.frame(edit self) -> tui.Frame {
-  @session.render((edit provider) => with ui.View = edit provider { show(edit @app) })
-}
-
-// Types the keys, and returns the text on the screen.
-fn Desk.press(edit self, keys: Str) -> Text {
-  @session.send_keys(keys)
-  @frame().text()
-}
 
 test "a legend is typed in from oldest to youngest" {
   var desk = Desk(Survey.new())

@@ -1,0 +1,28 @@
+// Runs the view with no terminal, for the tests that press keys.
+import extra/term_ui as ui
+import extra/tui
+import ./app { App }
+import ./survey { Survey }
+import ./view
+
+pub const up = "\x1b[A"
+pub const down = "\x1b[B"
+pub const home = "\x1b[H"
+pub const escape = "\x1b"
+pub const clear_field = "\x15"
+
+pub data Desk { app: App, session: ui.Session }
+
+pub fn Desk.new(take survey: Survey) -> Desk {
+  Desk { app: App.new(survey), session: ui.Session.new((80, 24)) }
+}
+
+pub fn Desk.frame(edit self) -> tui.Frame {
+  @session.render((edit provider) => with ui.View = edit provider { view.show(edit @app) })
+}
+
+// Types the keys, and returns the text on the screen.
+pub fn Desk.press(edit self, keys: Str) -> Text {
+  @session.send_keys(keys)
+  @frame().text()
+}

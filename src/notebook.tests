@@ -1,0 +1,215 @@
+// Does a day's work twice, at the keyboard and in a plain notebook, and compares the two.
+//
+// The proofs say what each action does. This covers the way from a key to that action, and from the
+// survey back to the screen.
+import ./desk { Desk, clear_field, down, escape, home }
+import ./samples { knockan }
+import ./survey { Survey }
+import ./survey_json
+
+// A row of a list, or a spare code. There are few, so steps often meet.
+type Pick = Int where 0 <= it < 7
+
+type Step =
+  | add_unit(after: Pick, code: Pick)
+  | rename_unit(Pick, code: Pick)
+  | move_unit(Pick, is_older: Bool)
+  | remove_unit(Pick, is_confirmed: Bool)
+  | add_station(Pick)
+  | amend_station(Pick, Pick)
+  | remove_station(Pick, is_confirmed: Bool)
+  | add_contact(station: Pick, upper: Pick, lower: Pick)
+  | flip_contact(station: Pick, Pick)
+  | remove_contact(station: Pick, Pick, is_confirmed: Bool)
+  | reopen
+
+type Steps = List<Step> where it.size <= 24
+
+// How each is typed, and the code that it is.
+const spare_codes: List<(Text, Text)> = [
+  ("L", "L"),
+  ("l", "l"),
+  ("M ", "M"),
+  ("C", "C"),
+  ("Cq", "Cq"),
+  ("\u{e9}", "\u{e9}"),
+  ("e\u{301}", "\u{e9}"),
+]
+
+// A contact is its upper code and then its lower one.
+data Stop { name: Text, position: Text, contacts: List<(Text, Text)> = [] }
+data Rock { code: Text, name: Text }
+data Notebook { rocks: List<Rock>, stops: List<Stop> }
+
+fn Notebook.of(survey: Survey) -> Notebook {
+  column = survey.column
+  Notebook {
+    rocks: column.order.map(id => Rock { code: column.unit(id).code, name: column.unit(id).name }),
+    stops: survey.stations.map(station => Stop {
+      name: station.name,
+      position: "{station.position}",
+      contacts: station.contacts.map(contact => {
+        (Text(column.unit(contact.upper).code), Text(column.unit(contact.lower).code))
+      }),
+    }),
+  }
+}
+
+fn Notebook.place(self, code: Str) -> Int? { @rocks.find_where(rock => rock.code == code) }
+
+fn Notebook.full_name(self, code: Str) -> Text {
+  rock = @rocks.first_where(each => each.code == code) else panic("there's no unit {code}")
+  "{code} ({rock.name})"
+}
+
+// Walks up the column from its oldest unit, to see which of the two it meets first.
+fn Notebook.is_inverted(self, upper: Str, lower: Str) -> Bool {
+  @rocks.first_where(rock => rock.code == upper or rock.code == lower) is some(older)
+    and older.code == upper
+}
+
+fn Notebook.report(self) -> List<Text> {
+  var lines = List<Text>()
+  for stop in @stops {
+    inverted = stop.contacts.filter(((upper, lower)) => @is_inverted(upper, lower))
+    if not inverted.is_empty() { lines.push("Station {stop.name} at {stop.position}") }
+    for (upper, lower) in inverted {
+      lines.push("  {@full_name(upper)} over younger {@full_name(lower)}")
+    }
+  }
+
+  lines
+}
+
+fn Desk.select_unit(edit self, place: Int) { _ = @press("2{home}{down.repeat(place)}") }
+
+fn Desk.select_station(edit self, index: Int) {
+  _ = @press("1")
+  if @session.focused_name() == "contacts" { _ = @press("\t") }
+  _ = @press("{home}{down.repeat(index)}")
+}
+
+fn Desk.select_contact(edit self, station: Int, row: Int) {
+  @select_station(station)
+  _ = @press("\t{home}{down.repeat(row)}")
+}
+
+fn Desk.remove(edit self, is_confirmed: Bool) {
+  _ = @press(if is_confirmed { "xy" } else { "xn" })
+}
+
+// Opens a form by its key, replaces what's in each field, and gives up if that's refused.
+fn Desk.fill_in(edit self, key: Str, fields: [Str]) {
+  _ = @press(key + fields.map(field => "{clear_field}{field}\r").join(""))
+  if @app.dialog is not none { _ = @press(escape) }
+}
+
+fn take_step(edit desk: Desk, edit book: Notebook, step: Step) {
+  (rocks, stops) = (book.rocks.size, book.stops.size)
+  match step {
+    :add_unit(after, pick) => {
+      (typed, code) = spare_codes[pick]
+      desk.select_unit(after)
+      desk.fill_in("n", [typed, "New"])
+      if book.place(code) is none {
+        book.rocks.insert(min(after + 1, rocks), Rock { code, name: "New" })
+      }
+    }
+    :rename_unit(place, pick) if place < rocks => {
+      (typed, code) = spare_codes[pick]
+      desk.select_unit(place)
+      desk.fill_in("e", [typed, "Renamed"])
+      if book.place(code) is some(holder) and holder != place { return }
+
+      was = replace(edit book.rocks[place], Rock { code, name: "Renamed" })
+      for edit stop in book.stops {
+        for edit contact in stop.contacts {
+          if contact.0 == was.code { contact.0 = code }
+          if contact.1 == was.code { contact.1 = code }
+        }
+      }
+    }
+    :move_unit(place, is_older) if place < rocks => {
+      desk.select_unit(place)
+      _ = desk.press(if is_older { "o" } else { "y" })
+      to = if is_older { place - 1 } else { place + 1 }
+      if 0 <= to < rocks { book.rocks.swap(place, to) }
+    }
+    :remove_unit(place, is_confirmed) if place < rocks => {
+      desk.select_unit(place)
+      desk.remove(is_confirmed)
+      code = book.rocks[place].code
+      is_used = book.stops.any(stop => stop.contacts.any(pair => pair.0 == code or pair.1 == code))
+      if is_confirmed and not is_used { book.rocks.remove(place) }
+    }
+    :add_station(pick) => {
+      desk.fill_in("1n", ["S{pick}", "{pick}.5", "-10{pick}"])
+      book.stops.push(Stop { name: "S{pick}", position: "{pick}.5, -10{pick}" })
+    }
+    :amend_station(at, pick) if stops > 0 => {
+      desk.select_station(at % stops)
+      desk.fill_in("e", ["A{pick}", "-1{pick}", "{pick}.25"])
+      book.stops[at % stops].name = "A{pick}"
+      book.stops[at % stops].position = "-1{pick}, {pick}.25"
+    }
+    :remove_station(at, is_confirmed) if at < stops => {
+      desk.select_station(at)
+      desk.remove(is_confirmed)
+      if is_confirmed { book.stops.remove(at) }
+    }
+    :add_contact(at, a, b) if stops > 0 and rocks > 1 => {
+      (upper, lower) = (book.rocks[a % rocks].code, book.rocks[b % rocks].code)
+      desk.select_station(at % stops)
+      desk.fill_in("c", [upper, lower])
+      if upper != lower { book.stops[at % stops].contacts.push((upper, lower)) }
+    }
+    :flip_contact(at, pick) if stops > 0 and not book.stops[at % stops].contacts.is_empty() => {
+      edit contacts = book.stops[at % stops].contacts
+      row = pick % contacts.size
+      desk.select_contact(at % stops, row)
+      _ = desk.press("f")
+      contacts[row] = (contacts[row].1, contacts[row].0)
+    }
+    :remove_contact(at, pick, is_confirmed)
+        if stops > 0 and not book.stops[at % stops].contacts.is_empty() => {
+      edit contacts = book.stops[at % stops].contacts
+      row = pick % contacts.size
+      desk.select_contact(at % stops, row)
+      desk.remove(is_confirmed)
+      if is_confirmed { contacts.remove(row) }
+    }
+    :reopen => desk = tall_desk(survey_json.decode(survey_json.encode(desk.app.survey)))
+    else => {}  // The step names a row that isn't there.
+  }
+}
+
+// Its screen has room for the longest report that the steps can make.
+fn tall_desk(take survey: Survey) -> Desk {
+  var desk = Desk(survey)
+  desk.session.resize((80, 40))
+  desk
+}
+
+fn expect_report(edit desk: Desk, expected: [Text]) {
+  screen = desk.press("3{home}").lines()
+  rows = screen.filter_map(line => line.strip_prefix("│")?.strip_suffix("│")?.trim_end())
+  shown = rows.filter(row => not row.is_empty()).map(row => Text(row))
+  if expected.is_empty() {
+    expect shown == ["No contact has an older unit on top of a younger one."]
+    expect screen[0].ends_with(" No inversions")
+  } else {
+    expect shown == expected
+    stations = expected.count(line => line.starts_with("Station"))
+    inversions = (expected.size - stations).with_noun("inversion")
+    expect screen[0].ends_with(" {inversions} at {stations.with_noun("station")}")
+  }
+}
+
+test "the survey and the screen agree with a notebook after every step" (steps: Steps) {
+  var desk = tall_desk(knockan()), book = Notebook.of(knockan())
+  for step in steps {
+    take_step(edit desk, edit book, step)
+    expect Notebook.of(desk.app.survey) == book
+    expect_report(edit desk, book.report())
+  }
+}
