@@ -205,11 +205,42 @@ fn expect_report(edit desk: Desk, expected: [Text]) {
   }
 }
 
-test "the survey and the screen agree with a notebook after every step" (steps: Steps) {
+fn work_through(steps: [Step]) {
   var desk = tall_desk(knockan()), book = Notebook.of(knockan())
   for step in steps {
     take_step(edit desk, edit book, step)
     expect Notebook.of(desk.app.survey) == book
     expect_report(edit desk, book.report())
   }
+}
+
+test "the survey and the screen agree with a notebook after every step" (steps: Steps) {
+  work_through(steps)
+}
+
+// A quick run draws only a few short lists, so this has every kind of step, away from the top row.
+test "they agree through a day that has every kind of step" {
+  work_through([
+    :add_unit(2, 5),
+    :add_unit(0, 6),
+    :rename_unit(1, 1),
+    :rename_unit(2, 4),
+    :add_station(3),
+    :add_contact(2, 3, 5),
+    :add_contact(2, 1, 1),
+    :add_contact(1, 0, 4),
+    :amend_station(1, 4),
+    :flip_contact(0, 1),
+    :move_unit(3, true),
+    :move_unit(4, false),
+    :reopen,
+    :remove_unit(1, true),
+    :remove_contact(1, 1, false),
+    :remove_contact(1, 1, true),
+    :remove_unit(1, false),
+    :remove_unit(1, true),
+    :remove_station(1, false),
+    :remove_station(1, true),
+    :reopen,
+  ])
 }
