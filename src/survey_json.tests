@@ -1,4 +1,4 @@
-import ./samples { codes, id_of, knockan, recorded }
+import ./samples { codes, id_of, knockan, legend, recorded }
 
 const by_hand: Text = `{"column": [{"code": "L", "name": "Lewisian Gneiss"}, {"code": "T"}],`
   + ` "stations": [{"name": "K1", "latitude": 58.0335, "longitude": -5,`
@@ -27,6 +27,44 @@ test "an edited survey reads back as it was" (name: StationName, position: Posit
   expect codes(loaded) == ["Ꞓq", "M", "T", "L", "Od"] and recorded(loaded) == recorded(survey)
   expect loaded.column.unit(id_of(loaded, "Ꞓq")).name == title
   expect loaded.stations[0].position == position
+}
+
+// A contact is drawn as two places in the column.
+data DrawnStation { name: StationName, position: Position, contacts: List<(u8, u8)> }
+
+fn survey_of(units: [(Text, Text, u8)], stations: [DrawnStation]) -> Survey {
+  var survey = legend()
+  for (typed, name, place) in units {
+    code = read_code(typed) else continue
+    if survey.column.find(code) is not none { continue }
+    _ = survey.add_unit(Int(place) % (survey.column.order.size + 1), Unit { code, name })
+  }
+
+  order = copy survey.column.order
+  for at, station in stations {
+    survey.add_station(station.name, station.position)
+    for (a, b) in station.contacts {
+      (upper, lower) = (order[Int(a) % order.size], order[Int(b) % order.size])
+      if upper != lower { survey.add_contact(at, Contact { upper, lower }) }
+    }
+  }
+
+  survey
+}
+
+fn unit_names(survey: Survey) -> List<Text> {
+  survey.column.order.map(id => survey.column.unit(id).name)
+}
+
+test "any survey reads back as it was" (
+  units: List<(Text, Text, u8)>,
+  stations: List<DrawnStation>,
+) {
+  survey = survey_of(units, stations)
+  loaded = decode(encode(survey))
+  expect codes(loaded) == codes(survey) and unit_names(loaded) == unit_names(survey)
+  expect recorded(loaded) == recorded(survey)
+  expect loaded.stations.map(station => station.position) == stations.map(drawn => drawn.position)
 }
 
 test "a file that breaks a rule is refused, with the reason" {
