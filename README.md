@@ -37,16 +37,38 @@ It's JSON, so you can prepare a long legend in an editor while the program isn't
     }
 
 ## What's proved
-- Every contact names two different units that are in the column, and no two units share a code. That holds for a survey that was read from an edited file too.
-- The list of inversions has exactly the contacts whose upper unit comes earlier in the column than their lower one, each under its own station, and no station twice.
-- Removing a unit is refused exactly when a contact uses it, and then nothing changes.
-- Moving a unit in the column changes no station, no contact, and no unit's code or name.
-- If you type a unit's exact code, that unit is the first match.
+The proofs cover every survey and every input, for calls that return. They don't rule out a panic.
+
+**The survey**
+- Every contact names two different units that are in the column. That holds for a survey that was read from an edited file too.
+- No two units share a code, or have codes that differ only in the spaces around them or in how an accent was typed.
+- If you type a unit's exact code, that unit is the first match. So it is for any text that's read as that code. Which texts those are is only tested.
+
+**What you do**
+- Moving a unit swaps it with its neighbor, and the selection follows it. No other unit moves, and no station, contact, code or name changes.
+- Removing a unit is refused exactly when a contact uses it, and then the survey is unchanged. Otherwise the other units keep their order.
+- Picking two different units adds that contact at the selected station, with the first on top. Flipping reverses the selected contact. Either gives a warning exactly when the contact is then an inversion.
+- Adding, editing or removing a unit, a station or a contact changes that and nothing else. An edited station keeps its contacts, and a removed one takes them with it. A form that's refused leaves the survey as it was.
+- A removal asks about the selected row, and only y carries it out. Only o moves a unit older, only y moves one younger, and only f flips a contact. That a key does anything at all is only tested.
+
+**What you read**
+- The list of inversions has exactly the contacts whose upper unit comes earlier in the column than their lower one, each under its own station and in the order recorded. That covers the words of each line, except for how a position is written.
+- The summary counts those inversions and their stations, and says "No inversions" exactly when there are none.
+- The screen's list and summary, and the list that `--report` prints, are made from the survey as it is now. Drawing and printing them is only tested.
+
+**What's saved**
+- The JSON that's made of any survey is accepted again, with the same units in the same order, and the same stations with the same contacts.
+- After every key, either the survey as it stands has been saved without an error, or NOT SAVED is set for the screen. Only a save writes to the disk. That it puts that JSON in the file, and that the file survives, is only tested.
 
 ## What's only tested
-- The screens and keys, including that they act on the selected row and show the current list, and the wording of the report.
+- The screens and keys, including what a form starts with, which match is highlighted, the INVERSION mark beside a contact, and that NOT SAVED is drawn. Generated days of work at the keyboard are compared with a plain notebook after every step.
+- Which spellings are read as the same code, and that only a code with nothing visible in it is refused as blank.
+- Reading and writing a position.
 - The order of the other matches.
-- Saving and loading, including a kill, a power cut, a full disk and two copies of the program on one file.
+- What's read from a file that was edited by hand, and why one is refused.
+- The file on the disk, including a kill, a power cut, a full disk and two copies of the program on one file, and the exit codes.
 - The built program on 500 units, 10,000 stations and 30,000 contacts.
 
-That a selected row exists is checked at run time.
+## What's checked at run time
+- That a selected row exists.
+- That a code is in its one spelling, as it's made. The proof that no two codes look alike rests on this.
