@@ -61,7 +61,7 @@ The proofs cover every survey and every input, for calls that return. They don't
 - After every key, either the survey as it stands has been saved without an error, or NOT SAVED is set for the screen. Only a save writes to the disk. That it puts that JSON in the file, and that the file survives, is only tested.
 
 ## What's only tested
-- The screens and keys, including what a form starts with, which match is highlighted, the INVERSION mark beside a contact, and that NOT SAVED is drawn. Generated days of work at the keyboard are compared with a plain notebook after every step.
+- The screens and keys, including what a form starts with, which row is highlighted, the words of questions and notices, the INVERSION mark beside a contact, and that NOT SAVED is drawn. Generated days of work at the keyboard are compared with a plain notebook after every step.
 - Which spellings are read as the same code, and that only a code with nothing visible in it is refused as blank.
 - Reading and writing a position.
 - The order of the other matches.

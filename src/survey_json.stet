@@ -117,6 +117,7 @@ fn enter_station(edit survey: Survey, station: SavedStation) {
   position = Position { latitude: station.latitude, longitude: station.longitude }
   survey.add_station(station.name, position)
   for row, contact in station.contacts {
+    // The contacts that have been entered so far are the file's, in the file's order.
     invariant if are_valid_contacts(station.contacts, was.column) {
       lists_contacts(station.contacts[..row], was.column, survey.stations[index].contacts)
     }
