@@ -1,0 +1,20 @@
+# Reviews
+
+## 2027-01-07: independent review
+I drove the built program on a terminal, with keys pressed twice, pastes, clicks, small windows, names in many alphabets, and 60,000 random events. I gave it files that were damaged, linked, replaced, removed and open in two copies, and one with 10,000 stations. I also ran `stet test --for 5m`, and read the claims and the guards. Nothing panicked or was slow, and no file was left damaged.
+
+### Bugs, worst first
+1. **A second y after a removal's question reorders the column.** With the units L, M, T and a contact that uses L, type `2xyy`. The answer was only "yes, remove it", so the column should stay as it is. The program swapped L and M, saved that, and replaced "Can't remove L" with a green notice. Holding y took a unit to the young end, and the report then had a fault that isn't there.
+2. **The search misses some names that were typed correctly.** `WEISS` should find "Weißjura" and `weiß` should find "WEISSJURA", since searching ignores case. `tuff` should find "Tuﬀ", as it's copied from a PDF with one character for the ff. Two words should be found with a no-break or a Japanese space between them. Each had no match.
+3. **A line break in a name makes a false line in the screen's list of inversions.** In the file, name a station `K1\nStation fake`. The list should have one heading for it, as `--report` does. It had "Station K1" with nothing below it, and then K1's inversions under "Station fake". Notices and questions were split in the same way.
+
+### For the owner to decide
+The spec doesn't settle these, so they're as they were built.
+- **Should unsaved work go to a second file?** While NOT SAVED is up, q quits without asking, and the JSON that it prints is the only copy. If the terminal is closed instead, that work is gone. The program could save beside the survey, but today it may write only the one file.
+- **Should it notice a file that's replaced or removed after the last change?** It looks only when it saves. I added a unit, put an older file back and quit: the exit code was 0, and the unit was gone. It could look again on quitting, but would then also complain when a second copy had only added to the file.
+- **Should letters from different alphabets that look alike be one code?** A Latin A and a Cyrillic А can both be in the column, and the report says "A over younger А". Typing a Latin C1 didn't find the Cyrillic С1, and offered Cq1. The blank Braille character is a code too. The program could refuse such pairs, or match one by the other.
+- **Should Enter pick a unit when nothing has been typed?** The oldest unit starts out highlighted, so `cmoi⏎⏎` records the schist on top of it. The notice says so, but it's never an inversion, so nothing is red. The lower unit could need a letter or an arrow first.
+- **Is undo needed?** A removed station and its contacts are gone from the file at once. Moving a unit and flipping a contact each take one key and don't ask, though each can be reversed by hand.
+- **How small a screen has to work?** At 50 columns the list of stations has positions but no names, and at 80 a name may be cut to 12 letters. The selected one's name is still above its contacts. On a short screen an open form can cover NOT SAVED until it's closed. The name could be given room before the position.
+- **Are grid references needed?** "NC 1880" is refused with a clear reason, so someone who maps on a grid has to convert each position.
+- **Should faults and overturned beds be told apart?** All are under one heading, and so is an older rock on top of a younger intrusion. Telling them apart would need more to be recorded at each contact.
