@@ -55,6 +55,13 @@ test "a unit is removed only after y, and only if no contact uses it" {
   expect codes(desk.app.survey) == ["L", "M", "T", "Cq", "Od"]
 }
 
+test "a second y after a removal doesn't move a unit" {
+  var desk = Desk(knockan())
+  expect desk.press("2xyy").contains("Can't remove L")
+  _ = desk.press("{down.repeat(2)}nX\r\rxyy")
+  expect codes(desk.app.survey) == codes(knockan())
+}
+
 test "a notice goes after a few seconds" {
   var desk = Desk(legend())
   expect desk.press("2y").contains("is now younger")
