@@ -62,6 +62,35 @@ test "a second y after a removal doesn't move a unit" {
   expect codes(desk.app.survey) == codes(knockan())
 }
 
+// A cold or wet finger often presses a key twice, and the second press lands on the page below.
+test "a key that closes a question or a form changes nothing if it's pressed again" {
+  questions: List<Text> = ["x", "{up}x", "\tx", "2x", "2{down.repeat(4)}x", "2{down.repeat(5)}x"]
+  forms: List<Text> = ["n\r1\r2", "e\r\r", "cL\rT", "\tcL\rT", "2nX\r", "2e\r"]
+  for keys in questions + forms {
+    var opened = Desk(knockan())
+    _ = opened.press(keys)
+    expect opened.app.dialog is not none
+
+    var ways_out = 0
+    for event in opened.session.active_events() {
+      var desk = copy opened
+      desk.session.send_event(event)
+      _ = desk.frame()
+      if desk.app.dialog is not none { continue }
+
+      ways_out += 1
+      answered = survey_json.encode(desk.app.survey)
+      for _ in 0..3 {
+        desk.session.send_event(event)
+        _ = desk.frame()
+        expect survey_json.encode(desk.app.survey) == answered
+      }
+    }
+
+    expect ways_out >= 2  // Esc, and the key that goes ahead
+  }
+}
+
 test "a notice goes after a few seconds" {
   var desk = Desk(legend())
   expect desk.press("2y").contains("is now younger")
