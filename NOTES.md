@@ -23,6 +23,7 @@
 - Latitude is from -90 to 90 and longitude from -180 to 180. What's typed is rounded to six places, and a file may have no more than six.
 - Stations and their contacts are listed in the order that they were recorded.
 - Every removal asks first, and there's no undo. Removing a station removes its contacts.
+- The key that closes a question or a form changes nothing if it's pressed again.
 - A new file is made at the first change. One that's damaged, breaks a rule or has an unknown field is refused and left alone, with exit code 1.
 - If a save fails, the screen says NOT SAVED, work goes on, and the save is tried again every two seconds. If it still fails on quitting, the survey is printed as JSON and the exit code is 1.
 - If another program or a second copy has changed the file, it isn't overwritten, and that counts as a failed save.

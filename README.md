@@ -14,7 +14,7 @@ Press 1, 2 or 3 for a page, Up and Down for a row, and q to quit. The last line 
 | Page | Keys |
 |-|-|
 | 1 Stations | n adds a station, e edits it and x removes it. c adds a contact there. Tab moves to its contacts, where f flips one and x removes one. |
-| 2 Column | n adds a unit just younger than the selected one, e edits it and x removes it. o makes it one place older, and y one place younger. |
+| 2 Column | n adds a unit just younger than the selected one, e edits it and x removes it. o makes it one place older, and a capital Y one place younger. |
 | 3 Inversions | Enter goes to the station. |
 
 To try it on a new file, type these, with Enter for each ⏎:
@@ -49,7 +49,7 @@ The proofs cover every survey and every input, for calls that return. They don't
 - Removing a unit is refused exactly when a contact uses it, and then the survey is unchanged. Otherwise the other units keep their order.
 - Picking two different units adds that contact at the selected station, with the first on top. Flipping reverses the selected contact. Either gives a warning exactly when the contact is then an inversion.
 - Adding, editing or removing a unit, a station or a contact changes that and nothing else. An edited station keeps its contacts, and a removed one takes them with it. A form that's refused leaves the survey as it was.
-- A removal asks about the selected row, and only y carries it out. Only o moves a unit older, only y moves one younger, and only f flips a contact. That a key does anything at all is only tested.
+- A removal asks about the selected row, and only y carries it out. Only o moves a unit older, only Y moves one younger, and only f flips a contact. That a key does anything at all is only tested.
 
 **What you read**
 - The list of inversions has exactly the contacts whose upper unit comes earlier in the column than their lower one, each under its own station and in the order recorded. That covers the words of each line, except for how a position is written.

@@ -135,9 +135,9 @@ test "of two copies at once, one saves, and the other warns and prints its surve
 test "a copy doesn't write over another copy's reversal of its change" with scenarios {
   with_legend(() => {
     first = start()
-    press(first, "2y", "L is now younger than M.")
+    press(first, "2Y", "L is now younger than M.")
     second = start()
-    press(second, "2y", "M is now younger than L.")
+    press(second, "2Y", "M is now younger than L.")
     press(first, "nX\r\r", "NOT SAVED: another program")
     expect codes(saved()) == codes(legend())
   })

@@ -131,7 +131,7 @@ fn take_step(edit desk: Desk, edit book: Notebook, step: Step) {
     }
     :move_unit(place, is_older) if place < rocks => {
       desk.select_unit(place)
-      _ = desk.press(if is_older { "o" } else { "y" })
+      _ = desk.press(if is_older { "o" } else { "Y" })
       to = if is_older { place - 1 } else { place + 1 }
       if 0 <= to < rocks { book.rocks.swap(place, to) }
     }

@@ -156,7 +156,7 @@ fn column_page(edit app: App) {
 
   claim before App.move_unit(_, direction) {
     last ui.is_pressed(key, _, _) returned true
-      and key == :char(if direction is :older { 'o' } else { 'y' })
+      and key == :char(if direction is :older { 'o' } else { 'Y' })
   }
 
   ui.panel("Column, from oldest to youngest", height: :fill, () => {
@@ -178,7 +178,9 @@ fn column_page(edit app: App) {
     if app.selected_unit() is none { return }
     if ui.is_pressed(:char('e'), help: "edit") { app.begin_amending_unit() }
     if ui.is_pressed(:char('o'), help: "older") { app.move_unit(:older) }
-    if ui.is_pressed(:char('y'), help: "younger") { app.move_unit(:younger) }
+
+    // A small y answers a removal's question, and lands here if it's pressed twice.
+    if ui.is_pressed(:char('Y'), help: "younger") { app.move_unit(:younger) }
     if ui.is_pressed(:char('x'), help: "remove") { app.open(:removal(:unit(app.unit))) }
   })
 }

@@ -39,9 +39,9 @@ test "a unit is renamed, unless the form is canceled" {
 
 test "a unit moves along the column, and stops at its ends" {
   var desk = Desk(legend())
-  expect desk.press("2oyy").contains("L is now younger than T.")
+  expect desk.press("2oYY").contains("L is now younger than T.")
   expect codes(desk.app.survey) == ["M", "T", "L", "Cq", "Cf", "Od"]
-  _ = desk.press("yyyyyo")
+  _ = desk.press("YYYYYo")
   expect codes(desk.app.survey) == ["M", "T", "Cq", "Cf", "L", "Od"]
 }
 
@@ -93,7 +93,7 @@ test "a key that closes a question or a form changes nothing if it's pressed aga
 
 test "a notice goes after a few seconds" {
   var desk = Desk(legend())
-  expect desk.press("2y").contains("is now younger")
+  expect desk.press("2Y").contains("is now younger")
   desk.session.advance(notice_time)
   expect not desk.press("").contains("is now younger")
 }
@@ -172,9 +172,9 @@ test "the inversions follow the column as it's reordered" {
   var desk = Desk(knockan())
   expect desk.press("").contains("1 inversion at 1 station")
   expect desk.press("3").contains("  M (Moine Schist) over younger Od (Durness Limestone)")
-  expect desk.press("2{down}yyyy").contains("No inversions")
+  expect desk.press("2{down}YYYY").contains("No inversions")
   expect desk.press("3").contains("No contact has an older unit")
-  expect desk.press("2{up.repeat(5)}y3").contains("T (Torridon Sandstone) over younger L")
+  expect desk.press("2{up.repeat(5)}Y3").contains("T (Torridon Sandstone) over younger L")
   expect recorded(desk.app.survey) == recorded(knockan())
 }
 
@@ -187,7 +187,7 @@ test "Enter goes from an inversion to its station" {
 test "the warning of a failed save shows on every page, and beside every dialog" {
   var desk = Desk(knockan())
   desk.app.save_failure = "the disk is full"
-  keys = each("1", "2", "3", "n", "cl\r", "x", "xy", "2e", "2x", "2y")
+  keys = each("1", "2", "3", "n", "cl\r", "x", "xy", "2e", "2x", "2Y")
   expect desk.press(keys).contains("NOT SAVED: the disk is full")
 }
 

@@ -41,7 +41,7 @@ while b"Stations" not in screen:
     screen += os.read(keyboard, 4096)
 
 started = time.monotonic()
-keys = b"cU7\rU70\r2yyy3q"
+keys = b"cU7\rU70\r2YYY3q"
 os.write(keyboard, keys)
 try:
     while os.read(keyboard, 4096):
