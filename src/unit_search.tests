@@ -37,6 +37,16 @@ test "accents needn't be typed" {
   expect found(column_of([("a", "Marnes"), ("b", "Grès d'Annot")]), "gres") == ["b"]
 }
 
+test "a letter that stands for two is found by those two, and finds them" {
+  column = column_of([("a", "Weißjura"), ("b", "WEISSJURA"), ("c", "Welded Tu\u{fb00}")])
+  expect found(column, each("WEISS", "weiß")).sorted() == ["a", "b"]
+  expect found(column, "tuff") == ["c"]
+}
+
+test "any kind of space separates two words" {
+  expect found(legend().column, "beds{each("\u{a0}", "\u{3000}")}fu") == ["Cf"]
+}
+
 test "every unit is found by its name, and only once" (name: Text) {
   column = column_of([("a", name), ("b", "Shale")])
   expect found(column, name).count(code => code == "a") == 1
