@@ -47,6 +47,39 @@ test "any kind of space separates two words" {
   expect found(legend().column, "beds{each("\u{a0}", "\u{3000}")}fu") == ["Cf"]
 }
 
+// Every letter that has a case, and every space, is in one of these planes.
+fn chars_where(is_wanted: fn(Char) -> Bool) -> List<Char> {
+  var chars = List<Char>()
+  for number in 0..0x20000 {
+    if Char.of(u32(number)) is some(char) and is_wanted(char) { chars.push(char) }
+  }
+
+  chars
+}
+
+fn in_every_case(char: Char) -> List<Text> {
+  text = "{char}"
+  [text, unicode.upper(text), unicode.lower(text), unicode.fold_full(text)]
+}
+
+test "every letter of a name is found in every case" {
+  for char in chars_where(it => in_every_case(it).any(spelling => spelling != "{it}")) {
+    for name in in_every_case(char) {
+      column = column_of([("1", "2{name}3"), ("4", "23")])
+      for typed in in_every_case(char) {
+        expect (name, typed, found(column, "2{typed}3").first()) == (name, typed, "1")
+      }
+    }
+  }
+}
+
+test "no space or invisible character that's typed hides a unit" {
+  column = legend().column
+  for char in chars_where(it => it.is_space() or unicode.is_default_ignorable(it)) {
+    expect (char, found(column, "{char}fuc{char}beds{char}")) == (char, ["Cf"])
+  }
+}
+
 test "every unit is found by its name, and only once" (name: Text) {
   column = column_of([("a", name), ("b", "Shale")])
   expect found(column, name).count(code => code == "a") == 1
