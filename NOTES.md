@@ -16,7 +16,7 @@
 ## Other rules
 - A unit needs a code, but not a name. Codes that differ only in case are different units.
 - A code, whether it's typed or in a file, loses its invisible characters and the spaces around it. Spaces inside it become one plain space, and an accent is joined to its letter (NFC). It's saved that way, and a file in which two codes then match is refused.
-- Searching ignores case and accents. The exact code comes first, then that code in another case, and then the closest of the rest.
+- Searching ignores case, accents and invisible characters, and takes ß as ss and a ligature as its letters. The exact code comes first, then that code in another case, and then the closest of the rest.
 - The upper unit is still offered as the lower one, and is refused if it's picked. Hiding it would let its code pick some other unit.
 - A station may have the same contact twice, since a fault can repeat it. Two stations may share a name or a position.
 - A new station's suggested name is the last one's with its number raised, as JS-010 follows JS-009.

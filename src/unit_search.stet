@@ -19,7 +19,7 @@ pub fn matches(column: Column, typed: Str) -> List<UnitId> {
     }
   }
 
-  lines = column.order.map(id => legend_line(column.unit(id)))
+  lines = column.order.map(id => spelled_out(legend_line(column.unit(id))))
   var found = query(typed).best_match_indexes(lines, lines.size).map(at => column.order[at])
 
   // A fuzzy score can't tell the code Jm from the start of Jms, so whole codes go first.
@@ -31,7 +31,33 @@ pub fn matches(column: Column, typed: Str) -> List<UnitId> {
 }
 
 // Returns the byte offsets of the letters in `line` that matched.
-pub fn matched_offsets(line: Str, typed: Str) -> List<Size> { query(typed).match_offsets(line) }
+pub fn matched_offsets(line: Str, typed: Str) -> List<Size> {
+  matched = query(typed).match_offsets(spelled_out(line))
+  var offsets = List<Size>(), start = 0
+  for (at, char) in unicode.char_indices(line) {
+    end = start + letters_of(char).size
+    if matched.any(offset => start <= offset < end) { offsets.push(at) }
+    start = end
+  }
 
+  offsets
+}
+
+// What's typed is read like a code, so any space separates words and invisible characters go.
 // A capital would make the search case-sensitive, and Caps Lock shouldn't hide a unit.
-fn query(typed: Str) -> fuzzy.Query { fuzzy.query(unicode.lower(typed)) }
+fn query(typed: Str) -> fuzzy.Query {
+  words: Text = read_code(typed) else ""
+  fuzzy.query(unicode.lower(spelled_out(words)))
+}
+
+// The fuzzy search compares one letter with one letter, so it has to be given ß as ss.
+fn spelled_out(text: Str) -> Text { text.chars.map(letters_of).join("") }
+
+// Greek's small iota below a letter is written like an accent, but its capital is a whole letter.
+const iota_below: Char = '\u{345}'
+
+// Other letters keep their case, since a capital helps to rank a match.
+fn letters_of(char: Char) -> Text {
+  folded = unicode.fold_full("{char}")
+  if folded.char_count() > 1 or char == iota_below { folded } else { "{char}" }
+}

@@ -43,6 +43,12 @@ test "a letter that stands for two is found by those two, and finds them" {
   expect found(column, "tuff") == ["c"]
 }
 
+test "the letters that matched are marked, in and after one that stands for two" {
+  expect matched_offsets("Weißjura", "ssj") == [3, 5]
+  expect matched_offsets("\u{fb02}ysch", "fly") == [0, 3]
+  expect matched_offsets("Grès", "res") == [1, 2, 4] and matched_offsets("Grès", "x").is_empty()
+}
+
 test "any kind of space separates two words" {
   expect found(legend().column, "beds{each("\u{a0}", "\u{3000}")}fu") == ["Cf"]
 }
@@ -69,6 +75,16 @@ test "every letter of a name is found in every case" {
       for typed in in_every_case(char) {
         expect (name, typed, found(column, "2{typed}3").first()) == (name, typed, "1")
       }
+    }
+  }
+}
+
+test "a name is found however its accents are stored and typed" {
+  for char in chars_where(it => unicode.nfd("{it}") != "{it}") {
+    spellings: List<Text> = ["{char}", unicode.nfd("{char}")]
+    for name in spellings {
+      column = column_of([("1", "2{name}3")])
+      for typed in spellings { expect (char, found(column, "2{typed}3")) == (char, ["1"]) }
     }
   }
 }
