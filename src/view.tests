@@ -178,6 +178,11 @@ test "the inversions follow the column as it's reordered" {
   expect recorded(desk.app.survey) == recorded(knockan())
 }
 
+test "a line break in a name can't forge a line of the list" {
+  var desk = Desk(survey_json.decode(survey_json.encode(knockan()).replace("K2", `K2\nStation K9`)))
+  expect desk.press("3").contains("Station K2?Station K9 at 58.0341, -5.0689")
+}
+
 test "Enter goes from an inversion to its station" {
   var desk = Desk(knockan())
   expect desk.press(up).contains("Contacts at K1")
