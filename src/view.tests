@@ -1,6 +1,7 @@
+import ./column { Unit }
 import ./desk { Desk, clear_field, down, escape, up }
-import ./samples { codes, knockan, legend, recorded }
-import ./survey { Survey }
+import ./samples { codes, id_of, knockan, legend, recorded }
+import ./survey { StationName, Survey }
 import ./survey_json
 
 test "a legend is typed in from oldest to youngest" {
@@ -181,6 +182,19 @@ test "the inversions follow the column as it's reordered" {
 test "a line break in a name can't forge a line of the list" {
   var desk = Desk(survey_json.decode(survey_json.encode(knockan()).replace("K2", `K2\nStation K9`)))
   expect desk.press("3").contains("Station K2?Station K9 at 58.0341, -5.0689")
+}
+
+test "no character splits a name over two rows, on any page, question or notice" {
+  name: StationName = "<{each("\n", "\r\n", "\r", "\t", "\u{b}", "\u{c}", "\u{85}", "\u{2028}")}>"
+  var survey = knockan()
+  for at in 0..2 { survey.amend_station(at, name, survey.stations[at].position) }
+  survey.rename_unit(id_of(survey, "M"), Unit { code: "M", name })
+
+  keys = each("1", "2", "3", "c", "cM\r", "e", "e\r\r\r", "x", "xy", "\tx", "2xy")
+  var desk = Desk(survey)
+  rows = desk.press(keys).lines()
+  expect rows.any(row => row.contains("<"))
+  for row in rows { expect (row, row.count("<")) == (row, row.count(">")) }
 }
 
 test "Enter goes from an inversion to its station" {
