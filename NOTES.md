@@ -21,6 +21,7 @@
 - A station may have the same contact twice, since a fault can repeat it. Two stations may share a name or a position.
 - A new station's suggested name is the last one's with its number raised, as JS-010 follows JS-009.
 - Latitude is from -90 to 90 and longitude from -180 to 180. What's typed is rounded to six places, and a file may have no more than six.
+- A name in a file may have a line break. It's kept, but it's shown and printed as a mark, and never starts a new line.
 - Stations and their contacts are listed in the order that they were recorded.
 - Every removal asks first, and there's no undo. Removing a station removes its contacts.
 - The key that closes a question or a form changes nothing if it's pressed again.

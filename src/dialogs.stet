@@ -17,10 +17,17 @@ pub fn show(edit app: App) {
   }
 }
 
+// Wraps text that has names in it. A name from the file may have a line break of any kind, which is
+// drawn as ?, so that the rest of the name can't pass for a line of its own.
+pub fn paragraph(text: Str, style: Style = Style {}) {
+  parts = unicode.split_where(text, char => char.is_space() and char.is_unsafe_to_print())
+  ui.text(parts.join("?"), style: style)
+}
+
 pub fn show_notice(notice: Notice) {
   match notice {
-    :done(text) => ui.text(text, style: Style { color: :green })
-    :warning(text) => ui.text(text, style: Style { color: :red, bold: true })
+    :done(text) => paragraph(text, style: Style { color: :green })
+    :warning(text) => paragraph(text, style: Style { color: :red, bold: true })
   }
 }
 
@@ -127,7 +134,7 @@ fn removal_dialog(edit app: App, removal: Removal) {
   }
 
   ui.dialog("removal", "Remove", () => {
-    ui.text(question(app, removal))
+    paragraph(question(app, removal))
     if ui.is_pressed(:char('y')) { app.remove(removal) }
     if ui.is_pressed(:char('n')) { app.cancel() }
     footer(edit app, "y remove")

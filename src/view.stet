@@ -195,7 +195,7 @@ fn inversions_page(edit app: App, candidates: [Candidate]) {
     }
 
     app.report_line = ui.list("inversions", lines.size, app.report_line, row => {
-      ui.text(lines[row].text, style: Style { bold: lines[row].is_heading })
+      dialogs.paragraph(lines[row].text, style: Style { bold: lines[row].is_heading })
     })
 
     if ui.is_pressed(:enter, help: "go to the station") {
