@@ -4,6 +4,8 @@
 - **What is a position?** The spec names no coordinate system. The program takes latitude and longitude in decimal degrees, so it has no place for a grid reference.
 - **Fault or overturned bed?** One contact can't tell them apart, and nor can it show an intrusion. So every inversion is listed under the one heading, for the geologist to judge.
 - **Which codes look alike?** Spaces, invisible characters and the way that an accent is typed don't make a new code. Letters from different alphabets do, even a Latin A and a Cyrillic А, since a legend may mix alphabets.
+- **Where should work go if the file can't keep it?** Work that's NOT SAVED is printed on quitting, and is lost if the terminal is closed instead. A file that's replaced or removed after the last change isn't noticed.
+- **Is undo needed, should Enter pick a unit when nothing is typed, and how small a screen has to work?** REVIEWS.md says what happens today, and what could be done instead.
 
 ## Rules that must always hold
 1. Every contact that I record names two units that are in the column, and the two are different.
@@ -27,4 +29,4 @@
 - The key that closes a question or a form changes nothing if it's pressed again.
 - A new file is made at the first change. One that's damaged, breaks a rule or has an unknown field is refused and left alone, with exit code 1.
 - If a save fails, the screen says NOT SAVED, work goes on, and the save is tried again every two seconds. If it still fails on quitting, the survey is printed as JSON and the exit code is 1.
-- If another program or a second copy has changed the file, it isn't overwritten, and that counts as a failed save.
+- If another program or a second copy has changed the file, it isn't overwritten, and that counts as a failed save. If the file has been removed, the next change makes it again.

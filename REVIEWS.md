@@ -4,6 +4,7 @@
 I drove the built program on a terminal, with keys pressed twice, pastes, clicks, small windows, names in many alphabets, and 60,000 random events. I gave it files that were damaged, linked, replaced, removed and open in two copies, and one with 10,000 stations. I also ran `stet test --for 5m`, and read the claims and the guards. Nothing panicked or was slow, and no file was left damaged.
 
 ### Bugs, worst first
+All three are now fixed.
 1. **A second y after a removal's question reorders the column.** With the units L, M, T and a contact that uses L, type `2xyy`. The answer was only "yes, remove it", so the column should stay as it is. The program swapped L and M, saved that, and replaced "Can't remove L" with a green notice. Holding y took a unit to the young end, and the report then had a fault that isn't there.
 2. **The search misses some names that were typed correctly.** `WEISS` should find "Weißjura" and `weiß` should find "WEISSJURA", since searching ignores case. `tuff` should find "Tuﬀ", as it's copied from a PDF with one character for the ff. Two words should be found with a no-break or a Japanese space between them. Each had no match.
 3. **A line break in a name makes a false line in the screen's list of inversions.** In the file, name a station `K1\nStation fake`. The list should have one heading for it, as `--report` does. It had "Station K1" with nothing below it, and then K1's inversions under "Station fake". Notices and questions were split in the same way.
