@@ -42,13 +42,13 @@ The proofs cover every survey and every input, for calls that return. They don't
 **The survey**
 - Every contact names two different units that are in the column. That holds for a survey that was read from an edited file too.
 - No two units share a code, or have codes that differ only in the spaces around them or in how an accent was typed.
-- If you type a unit's exact code, that unit is the first match. So it is for any text that's read as that code. Which texts those are is only tested.
+- If you type a unit's whole code, that unit is the first match. That another spelling of it, such as one with a space after it, counts as that code is only tested.
 
 **What you do**
 - Moving a unit swaps it with its neighbor, and the selection follows it. No other unit moves, and no station, contact, code or name changes.
 - Removing a unit is refused exactly when a contact uses it, and then the survey is unchanged. Otherwise the other units keep their order.
 - Picking two different units adds that contact at the selected station, with the first on top. Flipping reverses the selected contact. Either gives a warning exactly when the contact is then an inversion.
-- Adding, editing or removing a unit, a station or a contact changes that and nothing else. An edited station keeps its contacts, and a removed one takes them with it. A form that's refused leaves the survey as it was.
+- Adding, editing or removing a unit, a station or a contact changes that and nothing else. An edited station keeps its contacts, and a removed one takes them with it. A form that's refused leaves the survey as it was. That e opens the selected row, and that a form passes on what you typed, is only tested.
 - A removal asks about the selected row, and only y carries it out. Only o moves a unit older, only Y moves one younger, and only f flips a contact. That a key does anything at all is only tested.
 
 **What you read**
@@ -58,13 +58,13 @@ The proofs cover every survey and every input, for calls that return. They don't
 
 **What's saved**
 - The JSON that's made of any survey is accepted again, with the same units in the same order, and the same stations with the same contacts.
-- After every key, either the survey as it stands has been saved without an error, or NOT SAVED is set for the screen. Only a save writes to the disk. That it puts that JSON in the file, and that the file survives, is only tested.
+- After every key, either the survey as it stands has been saved without an error, or NOT SAVED is set for the screen. Only a save writes to the disk. That a save puts the survey's JSON in the file, and that the file survives a crash, is only tested. If another program replaces or removes the file after your last change, there's no warning.
 
 ## What's only tested
-- The screens and keys, including what a form starts with, which row is highlighted, the words of questions and notices, the INVERSION mark beside a contact, and that NOT SAVED is drawn. Generated days of work at the keyboard are compared with a plain notebook after every step.
+- The screens and keys, including what a form starts with, which row is highlighted, the words of questions and notices, the INVERSION mark beside a contact, that an answer pressed twice changes nothing more, and that NOT SAVED is drawn. Generated days of work at the keyboard are compared with a plain notebook after every step.
 - Which spellings are read as the same code, and that only a code with nothing visible in it is refused as blank.
 - Reading and writing a position.
-- The order of the other matches.
+- Finding a unit by its name or by part of its code, and the order of those matches.
 - What's read from a file that was edited by hand, and why one is refused.
 - The file on the disk, including a kill, a power cut, a full disk and two copies of the program on one file, and the exit codes.
 - The built program on 500 units, 10,000 stations and 30,000 contacts.
