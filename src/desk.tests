@@ -9,6 +9,7 @@ pub const up = "\x1b[A"
 pub const down = "\x1b[B"
 pub const home = "\x1b[H"
 pub const escape = "\x1b"
+pub const backspace = "\x7f"
 pub const clear_field = "\x15"
 
 pub data Desk { app: App, session: ui.Session }

@@ -55,3 +55,24 @@ pub fn knockan() -> Survey {
   survey.add_contact(1, contact_of(survey, "M", "Od"))
   survey
 }
+
+// Three units, and three stations that have long names or positions but no contacts yet.
+pub fn crag_north() -> Survey {
+  var survey = Survey.new()
+  for place, (code, name) in [
+    ("L", "Lewisian Gneiss"),
+    ("M", "Moine Schist"),
+    ("Od", "Durness Limestone"),
+  ] {
+    _ = survey.add_unit(place, Unit { code, name })
+  }
+
+  survey.add_station("JS-009", Position { latitude: 58.034112, longitude: -5.068934 })
+  survey.add_station("Knockan Crag north 2", Position {
+    latitude: -33.123456,
+    longitude: -118.123456,
+  })
+
+  survey.add_station("Knockan Crag north 3", Position { latitude: 58.1, longitude: -5.1 })
+  survey
+}

@@ -1,6 +1,6 @@
 import ./column { Unit }
-import ./desk { Desk, clear_field, down, escape, up }
-import ./samples { codes, id_of, knockan, legend, recorded }
+import ./desk { Desk, backspace, clear_field, down, escape, up }
+import ./samples { codes, crag_north, id_of, knockan, legend, recorded }
 import ./survey { StationName, Survey }
 import ./survey_json
 
@@ -137,6 +137,30 @@ test "the arrows choose among the matches, and typing goes back to the closest" 
   var desk = Desk(knockan())
   _ = desk.press("{up}c{down}{down}\r{down}l\r")
   expect recorded(desk.app.survey)[0] == "K1: T/L Cq/T T/L"
+}
+
+test "a doubled Enter doesn't pick the lower unit" {
+  var desk = Desk(crag_north())
+  screen = desk.press("cmoi\r\r\r")
+  expect desk.app.revision == 0
+  expect screen.contains("On top     M    Moine Schist") and screen.contains("Beneath")
+  expect screen.contains("Type a few letters, or use the arrows.")
+  _ = desk.press("dur\r")
+  expect recorded(desk.app.survey)
+    == ["JS-009:", "Knockan Crag north 2:", "Knockan Crag north 3: M/Od"]
+}
+
+test "Enter picks nothing while the text is blank, until an arrow is pressed" {
+  var desk = Desk(crag_north())
+  for keys in ["c\r", " \r", "{backspace}d{backspace}\r"] {
+    screen = desk.press(keys)
+    expect not screen.contains("Beneath") and screen.contains("use the arrows")
+    expect ["Lewisian", "Moine", "Durness"].all(name => screen.contains(name))
+  }
+
+  expect desk.press("{down}{down}\r").contains("On top     M    Moine Schist")
+  expect desk.press("{up}\r").contains("Recorded M over L.")
+  expect recorded(desk.app.survey)[2] == "Knockan Crag north 3: M/L"
 }
 
 test "a contact isn't recorded without two different units" {
