@@ -14,11 +14,13 @@
 4. Reordering the column recomputes every inversion, and no contact is lost or changed.
 5. A code means one unit, however it's spelled, and if I type a unit's whole code, that unit is the first match.
 6. What I've recorded is still there after the battery dies, or else the screen told me that it wasn't saved.
+7. A contact only ever has units that I chose, by typing or by the arrows.
 
 ## Other rules
 - A unit needs a code, but not a name. Codes that differ only in case are different units.
 - A code, whether it's typed or in a file, loses its invisible characters and the spaces around it. Spaces inside it become one plain space, and an accent is joined to its letter (NFC). It's saved that way, and a file in which two codes then match is refused.
 - Searching ignores case, accents and invisible characters, and takes ß as ss and a ligature as its letters. The exact code comes first, then that code in another case, and then the closest of the rest.
+- While the picker's text has nothing visible in it, or only an accent, the whole column is listed with no highlight, and Enter picks nothing. The first Up or Down highlights the oldest unit, and erasing the text takes the highlight away. A click, the wheel or a page key can move a highlight, but can't start one.
 - The upper unit is still offered as the lower one, and is refused if it's picked. Hiding it would let its code pick some other unit.
 - A station may have the same contact twice, since a fault can repeat it. Two stations may share a name or a position.
 - A new station's suggested name is the last one's with its number raised, as JS-010 follows JS-009.

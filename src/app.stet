@@ -24,8 +24,15 @@ pub data UnitForm { amends: UnitId?, code: Text = "", name: Text = "" }
 pub data StationForm { amends: Size?, name: Text, latitude: Text = "", longitude: Text = "" }
 
 // A new contact at the selected station. Its upper unit is picked first, and then its lower one.
-// `choice` is a row among the matches for what's typed.
-pub data ContactForm { upper: UnitId? = none, typed: Text = "", choice: Size = 0 }
+// `moved_to` is the row among the matches that the user has moved to since the text last changed.
+pub data ContactForm { upper: UnitId? = none, typed: Text = "", moved_to: Size? = none }
+
+// Returns the highlighted row. There's none until the user has typed something or used an arrow.
+pub fn ContactForm.choice(self) -> Size? {
+  claim if @moved_to is some(row) { result == row } else { result is none or result == 0 }
+
+  if @moved_to is none and unit_search.is_search(@typed) { 0 } else { @moved_to }
+}
 
 // Something that the user has asked to remove, and has yet to confirm.
 pub type Removal = unit(place: Size) | station(index: Size) | contact(station: Size, row: Size)
@@ -265,7 +272,8 @@ pub fn App.begin_contact(edit self) {
 
 // Takes the chosen match as the contact's next unit, and records the contact once it has both.
 pub fn App.pick_unit(edit self, form: ContactForm) {
-  spec chosen = unit_search.matches((old @survey).column, form.typed).get(form.choice)
+  spec offered = unit_search.matches((old @survey).column, form.typed)
+  spec chosen = if form.choice() is some(row) { offered.get(row) } else { none }
   claim match (form.upper, chosen) {
     (none, some(first)) =>
       identical(@survey, old @survey) and @dialog == :contact(ContactForm { upper: first })
@@ -280,7 +288,13 @@ pub fn App.pick_unit(edit self, form: ContactForm) {
 
   claim @station == old @station
 
-  picked = unit_search.matches(@survey.column, form.typed).get(form.choice)
+  // Enter alone never picks a unit.
+  claim if read_code(form.typed) is none and form.moved_to is none {
+    was_refused(self, old self) and @dialog == old @dialog
+  }
+
+  choice = form.choice() else return @refuse("Type a few letters, or use the arrows.")
+  picked = unit_search.matches(@survey.column, form.typed).get(choice)
     else return @refuse("No unit matches that.")
   upper = form.upper else return @open(:contact(ContactForm { upper: picked }))
 

@@ -3,6 +3,7 @@ import unicode
 import extra/term_ui as ui
 import extra/tui { Run, Style }
 import ./app { App, ContactForm, Notice, Removal, StationForm, UnitForm }
+import ./column { Unit }
 import ./unit_search { legend_line }
 
 const label_width = 11
@@ -83,32 +84,43 @@ fn contact_dialog(edit app: App, take form: ContactForm) {
     title = if form.upper is none { "On top" } else { "Beneath" }
     is_picked = field(title, edit form.typed, "a few letters of a code or name")
     if form.typed != before {
-      form.choice = 0
+      form.moved_to = none
       app.notice = none
     }
 
     ui.separator()
-    form.choice = match_list(app, form)
+    match_list(edit app, edit form)
     app.dialog = :contact(form)
     if is_picked { app.pick_unit(form) }
     footer(edit app, "Up/Down choose  Enter pick")
   })
 }
 
-// Returns the chosen row. The arrows move it while the focus stays in the field.
-fn match_list(app: App, form: ContactForm) -> Size {
+// The arrows move the highlight while the focus stays in the field.
+fn match_list(edit app: App, edit form: ContactForm) {
   matches = unit_search.matches(app.survey.column, form.typed)
-  ui.list(
-    "matches",
-    matches.size,
-    form.choice,
-    takes_focus: false,
-    height: :fixed(visible_matches),
-    row => {
-      line = legend_line(app.survey.column.unit(matches[row]))
-      ui.styled_text(underlined(line, unit_search.matched_offsets(line, form.typed)), wraps: false)
-    },
-  )
+  height: ui.Length = :fixed(visible_matches)
+  if form.choice() is some(choice) {
+    moved_to = ui.list("matches", matches.size, choice, takes_focus: false, height: height, row => {
+      show_match(app.survey.column.unit(matches[row]), form.typed)
+    })
+
+    if moved_to != choice { form.moved_to = moved_to }
+  } else {
+    ui.scroll_list("column", matches.size, takes_focus: false, height: height, row => {
+      show_match(app.survey.column.unit(matches[row]), form.typed)
+    })
+
+    if ui.is_pressed(:up) or ui.is_pressed(:down) {
+      form.moved_to = 0
+      app.notice = none
+    }
+  }
+}
+
+fn show_match(unit: Unit, typed: Str) {
+  line = legend_line(unit)
+  ui.styled_text(underlined(line, unit_search.matched_offsets(line, typed)), wraps: false)
 }
 
 // Marks the letters that start at these byte offsets. A letter and its accents share a run, or the

@@ -104,3 +104,8 @@ test "with nothing typed, no key or click but an arrow lets Enter pick a unit" {
     }
   }
 }
+
+test "an accent with no letter picks nothing, since it matches every unit" {
+  var desk = Desk(crag_north())
+  expect desk.press("c\u{301}\r").contains("use the arrows") and picked_codes(desk.app).is_empty()
+}

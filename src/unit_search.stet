@@ -30,6 +30,12 @@ pub fn matches(column: Column, typed: Str) -> List<UnitId> {
   [exact] + found.filter(id => id != exact)
 }
 
+// False if the text has nothing to search by. That includes a lone accent, which the search
+// ignores.
+pub fn is_search(typed: Str) -> Bool {
+  read_code(typed) is not none and query(typed).score("") is none
+}
+
 // Returns the byte offsets of the letters in `line` that matched.
 pub fn matched_offsets(line: Str, typed: Str) -> List<Size> {
   matched = query(typed).match_offsets(spelled_out(line))

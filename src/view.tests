@@ -135,7 +135,7 @@ test "a contact is recorded from a few letters of each unit" {
 
 test "the arrows choose among the matches, and typing goes back to the closest" {
   var desk = Desk(knockan())
-  _ = desk.press("{up}c{down}{down}\r{down}l\r")
+  _ = desk.press("{up}c{down}{down}{down}\r{down}{down}l\r")
   expect recorded(desk.app.survey)[0] == "K1: T/L Cq/T T/L"
 }
 
@@ -239,7 +239,7 @@ test "no keys or clicks change the survey without asking for a save" (
   choices: List<u8>,
   starts_empty: Bool,
 ) {
-  phrases = ["1\r2\r3\r", "c\r{down}\r", "xy", "\txy"]
+  phrases = ["1\r2\r3\r", "c{down}\r{down}{down}\r", "xy", "\txy"]
   var desk = Desk(if starts_empty { Survey.new() } else { knockan() })
   _ = desk.frame()
   for choice in choices {
