@@ -1,0 +1,57 @@
+// Keeps a copy of the survey while its own file can't be saved.
+import file_details
+import io
+import ./survey { Survey }
+import ./survey_file { ChangedElsewhere, SurveyFile }
+
+// `file` is this run's spare, once it has tried to make one. It's the only file in `folder` that
+// the run ever writes or removes, and only while it has what the run put there.
+pub type Spare { folder: Path, survey_name: Text, file: SurveyFile? = none }
+
+pub fn Spare.new(take folder: Path, take survey_name: Text) -> Spare {
+  Spare { folder, survey_name }
+}
+
+// Returns the path of the spare, which now holds the survey.
+pub fn Spare.save(edit self, survey: Survey) -> Path {
+  claim if succeeds {
+    last SurveyFile.save(file, written) returned _
+      and identical(written, survey)
+      and identical(file.path, result)
+  }
+
+  @make_folder()
+  @write(survey) catch ChangedElsewhere {
+    @file = none
+    @write(survey)
+  }
+}
+
+// A missing home folder isn't made, since that would be a write outside the folder of spares.
+fn Spare.make_folder(self) {
+  file_details.make_folder(@folder, 0o777) catch io.Error { reason: :exists, .. } {
+    io.sync_parent(@folder)  // Whoever made it may have been killed before it was durable.
+  }
+}
+
+fn Spare.write(edit self, survey: Survey) -> Path {
+  if @file is none { @file = SurveyFile(@fresh_path()) }
+  edit file = @file else panic("it was just set")
+  file.save(survey)
+  file.path
+}
+
+// With a counter, two runs could come to share a name after its file was moved away, and then
+// couldn't tell their spares apart if they had made the same change.
+fn Spare.fresh_path(self) -> Path {
+  "{@folder}/{@survey_name}.{Random.below(1 << 24).hex(6)}.json"
+}
+
+// True if the spare is still as its last save left it.
+pub fn Spare.is_intact(self) -> Bool { @file is some(file) and file.is_intact() }
+
+// If this fails, the spare stays this run's, to be used again or removed later.
+pub fn Spare.remove(edit self) {
+  if @file is some(file) { file.remove() }
+  @file = none
+}
