@@ -42,6 +42,13 @@ pub type Dialog = unit(UnitForm) | station(StationForm) | contact(ContactForm) |
 // What came of the user's last action.
 pub type Notice = done(Text) | warning(Text)
 
+// Why the survey's file is behind the screen, and the spare that has all the work, if one does.
+pub data SaveFailure { reason: Text, spare: Path? }
+
+pub fn SaveFailure.spare_text(self) -> Text {
+  if @spare?.name() is some(name) { "Spare: {name}" } else { "There's no up-to-date spare." }
+}
+
 pub type App {
   pub readonly survey: Survey,
   // Counts the changes to the survey, so that it's cheap to tell whether it needs saving.
@@ -54,8 +61,7 @@ pub type App {
   pub report_line: Size = 0,
   pub dialog: Dialog? = none,
   pub notice: Notice? = none,
-  // Why the file is behind the screen, if it is.
-  pub save_failure: Text? = none,
+  pub save_failure: SaveFailure? = none,
 }
   // No change to the survey goes without a save.
   claim every method {

@@ -5,12 +5,14 @@ import cli
 import io
 import printf
 import screen_io { ScreenIo }
+import settings
 import system
 import terminal
 import extra/term_ui as ui
-import ./app { App }
+import ./app { App, SaveFailure }
 import ./inversions
 import ./report
+import ./spare { Spare }
 import ./survey { Survey }
 import ./survey_file { SurveyFile }
 import ./survey_json
@@ -29,14 +31,25 @@ const time_to_stop = 5s
 
 const time_between_retries = 2s
 
-// Nothing writes to the disk except by the one careful path.
-claim never uses files except [files.read, SurveyFile.save]
+// Nothing changes the disk except by these careful paths, so only a spare is ever removed.
+claim never uses files except [files.read, SurveyFile.save, Spare.save, Spare.remove]
 
 type Failure { message: LogLine }
 
 // `tried` and `saved` are the last revisions of the survey that a save began and finished with.
 // `kept` is the survey that was opened, or else the last one whose save succeeded.
-type Saver { file: SurveyFile, kept: ProofOnly<Survey>, tried: Int = 0, saved: Int = 0 }
+// `spare` is none if the user has no home folder.
+type Saver {
+  file: SurveyFile,
+  kept: ProofOnly<Survey>,
+  tried: Int = 0,
+  saved: Int = 0,
+  spare: Spare?,
+  spared: Spared? = none,
+}
+
+// The survey that was last saved in the spare, unless a later try failed or it's no longer needed.
+data Spared { path: Path, revision: Int, survey: ProofOnly<Survey> }
 
 fn Saver.save_changes(edit self, app: App) {
   claim identical(@kept, old @kept)
@@ -56,13 +69,61 @@ fn Saver.save_changes(edit self, app: App) {
   @kept = proof_only(app.survey)
 }
 
+// Returns the spare's path if it has all the work. Each retry looks at the spare again, so the
+// warning doesn't go on naming one that's been removed.
+fn Saver.save_spare(edit self, app: App) -> Path? {
+  claim if @spared is some(now) {
+    identical(result, now.path)
+      and now.revision == app.revision
+      and if identical(@spared, old @spared) and Spare.save never called {
+        last Spare.is_intact(_) returned true
+      } else {
+        last Spare.save(_, written) returned path
+          and identical((path, written), (now.path, now.survey))
+          and identical(written, app.survey)
+      }
+  } else {
+    result is none
+  }
+
+  earlier = @spared.take()
+  edit spare = @spare else return none
+  is_current = earlier?.revision == app.revision and (spare.is_intact() catch _ { false })
+  @spared = if is_current {
+    earlier
+  } else {
+    path = spare.save(app.survey) catch _ { return none }
+    Spared { path, revision: app.revision, survey: proof_only(app.survey) }
+  }
+
+  @spared?.path
+}
+
+// Puts the work in the survey's file, or failing that in the spare.
+fn Saver.secure(edit self, app: App) -> SaveFailure? {
+  // The spare goes only once the survey's own file has all the work.
+  claim before Spare.remove(_) { last Saver.save_changes(_, _) returned _ }
+
+  @save_changes(app) catch e {
+    return SaveFailure { reason: "{e}", spare: @save_spare(app) }
+  }
+
+  @spared = none
+
+  // No work is at risk if this fails, and the next call tries again.
+  if edit @spare is some(spare) {
+    spare.remove() catch _ {}
+  }
+
+  none
+}
+
 // Saves a change before the screen shows it. After a failure the work goes on under a warning, and
 // the save is tried again.
 fn Saver.autosave(edit self, edit app: App) {
   if @saved == app.revision { return }
   if @tried != app.revision or ui.every("retry", time_between_retries) {
-    app.save_failure = none
-    @save_changes(app) catch e { app.save_failure = "{e}" }
+    app.save_failure = @secure(app)
   }
 }
 
@@ -70,13 +131,18 @@ type Logger { app: App, saver: Saver }
   claim @saver.saved <= @saver.tried <= @app.revision
   // The survey on the screen has been saved, or else the warning is up.
   claim if @saver.saved == @app.revision {
-    identical(@saver.kept, @app.survey)
+    identical(@saver.kept, @app.survey) and @app.save_failure is none
   } else {
     @app.save_failure is not none
   }
+  // The warning names a spare exactly when the survey on the screen has been saved there.
+  claim identical(@app.save_failure?.spare, @saver.spared?.path)
+  claim if @saver.spared is some(spared) {
+    spared.revision == @saver.tried == @app.revision and identical(spared.survey, @app.survey)
+  }
 
-fn Logger.new(take file: SurveyFile, take survey: Survey) -> Logger {
-  saver = Saver { file, kept: proof_only(survey) }
+fn Logger.new(take file: SurveyFile, take spare: Spare?, take survey: Survey) -> Logger {
+  saver = Saver { file, kept: proof_only(survey), spare }
   Logger { app: App.new(survey), saver }
 }
 
@@ -88,9 +154,9 @@ fn Logger.respond(edit self) {
 
 // Makes a last try at any save that has failed.
 fn Logger.finish(edit self) {
-  claim if succeeds { identical(@saver.kept, @app.survey) }
+  claim if @app.save_failure is none { identical(@saver.kept, @app.survey) }
 
-  @saver.save_changes(@app)
+  @app.save_failure = @saver.secure(@app)
 }
 
 fn open(path: Path) -> (SurveyFile, Survey?) {
@@ -100,6 +166,12 @@ fn open(path: Path) -> (SurveyFile, Survey?) {
   }
 
   (file, survey)
+}
+
+// Returns none if the user has no home folder.
+fn spare_for(path: Path) -> Spare? {
+  folder = try (settings.path("HOME/unsaved-surveys") catch _ { none })
+  Spare(folder, system.decode_file_name((try path.name()).bytes))
 }
 
 // Takes over the terminal, runs the view until it ends, and then puts the terminal back.
@@ -118,11 +190,18 @@ fn run_on_screen(edit logger: Logger) -> ui.Ending {
 
 fn log_contacts(path: Path) -> u8 {
   (file, survey) = open(path)
-  var logger = Logger(file, survey else Survey.new())
+  var logger = Logger(file, spare_for(path), survey else Survey.new())
   ending = run_on_screen(edit logger)
-  logger.finish() catch e {
+  logger.finish()
+  if logger.app.save_failure is some(failure) {
+    reason = system.unquoted_line(failure.reason)
+    if failure.spare is some(spare) {
+      Console.print(printf.replace_control_chars(spare.display()))
+      fail Failure { message: "can't save the survey, so it's in the spare named above: {reason}" }
+    }
+
     Console.print(survey_json.encode(logger.app.survey).trim_end())
-    fail Failure { message: "can't save the survey, so it's printed above: {e}" }
+    fail Failure { message: "can't save the survey, so it's printed above: {reason}" }
   }
 
   match ending {

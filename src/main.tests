@@ -4,13 +4,25 @@ import server/scenarios {
   CommandResult, HostProcess, becomes_true, main_host, read_file, run_command, start_command, wait,
   write_file,
 }
-import ./samples { codes, knockan, legend }
+import ./samples { codes, crag_north, knockan, legend, recorded }
 
 fn with_legend(scene: fn()) {
   scenarios.run(
     main,
     autostart: false,
     files: [("survey.json", survey_json.encode(legend()))],
+    scene,
+  )
+}
+
+const spares_folder = "/home/ann/unsaved-surveys"
+
+fn at_home(scene: fn()) {
+  scenarios.run(
+    main,
+    autostart: false,
+    settings: ["HOME=/home/ann"],
+    files: [("survey.json", survey_json.encode(crag_north())), ("/home/ann/.profile", "")],
     scene,
   )
 }
@@ -161,5 +173,82 @@ test "whatever fails, the file stays whole and has all that was shown as saved" 
     })
 
     expect (codes(legend()) + confirmed).all(code => codes(saved()).has(code))
+  })
+}
+
+// Starts the program, and then adds a blank line to its file, as another program might.
+fn start_and_meddle() -> HostProcess {
+  program = start()
+  press(program, "", "quit")
+  write_file("survey.json", ((read_file("survey.json") else panic("it's missing")).bytes) + "\n")
+  program
+}
+
+// Returns the path of each spare. A save that's cut short may also leave a hidden file.
+fn spares() -> List<Text> {
+  paths = main_host().edit_disk(disk => disk.files.keys())
+  paths.filter(path => path.starts_with("{spares_folder}/") and not path.contains("/."))
+}
+
+// Returns the path of the spare that the screen names.
+fn named_spare(program: HostProcess) -> Text? {
+  name = (try screen(program).cut_text("Spare: ").1).words().first()
+  "{spares_folder}/{try name}"
+}
+
+fn last_station(file: Str) -> Text {
+  recorded(saved(file))[2].trim_prefix("Knockan Crag north 3:")
+}
+
+test "no folder of spares is made while the saves work" with scenarios {
+  at_home(() => {
+    program = start()
+    press(program, "cmoi\r\r\rdur\r", "Recorded M over Od")
+    expect quit(program) == 0 and last_station("survey.json") == " M/Od"
+    expect not main_host().edit_disk(disk => disk.is_folder(spares_folder))
+  })
+}
+
+test "work that's NOT SAVED survives a kill, and the next run has its own spare" with scenarios {
+  at_home(() => {
+    first = start_and_meddle()
+    theirs = read_file("survey.json")
+    press(first, "cL\rM\r", "NOT SAVED")
+    spare = named_spare(first) else panic("no spare is named")
+    press(first, "cM\rOd\r", "Recorded M over Od")
+    first.signal(:kill)
+    expect read_file("survey.json") == theirs and spares() == [spare]
+    expect spare.starts_with("{spares_folder}/survey.json")
+    expect run_command("{spare} --report").stdout.contains("2 inversions at 1 station")
+
+    left = read_file(spare)
+    second = start_and_meddle()
+    second.type_text("cOd\rL\r")
+    expect quit(second) == 1 and read_file(spare) == left
+    [other] = spares().filter(path => path != spare) else panic("there's no second spare")
+    expect second.terminal_output().contains(other) and last_station(other) == " Od/L"
+    expect not second.terminal_output().contains(`"column"`)
+  })
+}
+
+test "the warning and the spare go once the survey's own file is saved" with scenarios {
+  at_home(() => {
+    program = start_and_meddle()
+    press(program, "cL\rM\r", "Spare: ")
+    write_file("survey.json", survey_json.encode(crag_north()))
+    wait(time_between_retries + 1s)
+    expect not screen(program).contains("NOT SAVED") and spares().is_empty()
+    expect last_station("survey.json") == " L/M" and quit(program) == 0
+  })
+}
+
+test "if no spare can be made, the screen says so and the survey is printed" with scenarios {
+  at_home(() => {
+    write_file(spares_folder, "in the way")
+    program = start_and_meddle()
+    press(program, "cL\rM\r", "no up-to-date spare")
+    expect screen(program).contains("NOT SAVED") and quit(program) == 1
+    expect program.terminal_output().contains(`"upper": "L"`)
+    expect read_file(spares_folder) == "in the way"
   })
 }

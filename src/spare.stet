@@ -14,6 +14,7 @@ pub fn Spare.new(take folder: Path, take survey_name: Text) -> Spare {
 
 // Returns the path of the spare, which now holds the survey.
 pub fn Spare.save(edit self, survey: Survey) -> Path {
+  claim never uses files except [Spare.make_folder, SurveyFile.save]
   claim if succeeds {
     last SurveyFile.save(file, written) returned _
       and identical(written, survey)

@@ -1,7 +1,7 @@
 // What the screen shows, and what each key does.
 import extra/term_ui as ui
 import extra/tui { Style }
-import ./app { App, Page, UnitForm }
+import ./app { App, Page, SaveFailure, UnitForm }
 import ./dialogs
 import ./inversions { Candidate, is_current, is_inversion }
 import ./report
@@ -9,6 +9,7 @@ import ./unit_search { legend_line }
 
 const notice_time = 6s
 const inverted = Style { color: :red, bold: true }
+const alarm = Style { color: :red, bold: true, reverse: true }
 
 // This runs again after every key or timer, so change the state only inside a handler, such as
 // `if ui.is_pressed(…)` or `if ui.every(…)`.
@@ -16,7 +17,7 @@ pub fn show(edit app: App) {
   // Every change asks for a save, and no key clears the warning that one failed.
   claim app.revision > (old app).revision
     or (app.revision == (old app).revision and identical(app.survey, (old app).survey))
-  claim app.save_failure == (old app).save_failure
+  claim identical(app.save_failure, (old app).save_failure)
 
   // The count at the top is never out of date.
   claim before report.summary(counted) { is_current(counted, (old app).survey) }
@@ -43,10 +44,7 @@ pub fn show(edit app: App) {
   }
 
   if ui.is_pressed(:char('q'), help: "quit") { ui.quit() }
-  if app.save_failure is some(reason) {
-    ui.text("NOT SAVED: {reason}", style: Style { color: :red, bold: true, reverse: true })
-  }
-
+  if app.save_failure is some(failure) { save_warning(failure) }
   notice_line(edit app)
   ui.key_help()
   dialogs.show(edit app)
@@ -59,6 +57,11 @@ fn page_tabs(edit app: App) {
   for page in Page.all {
     if ui.is_pressed(:char(page.key)) { app.page = page }
   }
+}
+
+fn save_warning(failure: SaveFailure) {
+  ui.text("NOT SAVED: {failure.reason}", style: alarm)
+  dialogs.paragraph(failure.spare_text(), style: alarm)
 }
 
 // A dialog shows the notice itself, for as long as it's open.

@@ -229,7 +229,7 @@ test "Enter goes from an inversion to its station" {
 
 test "the warning of a failed save shows on every page, and beside every dialog" {
   var desk = Desk(knockan())
-  desk.app.save_failure = "the disk is full"
+  desk.app.save_failure = SaveFailure { reason: "the disk is full", spare: none }
   keys = each("1", "2", "3", "n", "cl\r", "x", "xy", "2e", "2x", "2Y")
   expect desk.press(keys).contains("NOT SAVED: the disk is full")
 }
