@@ -180,7 +180,8 @@ test "whatever fails, the file stays whole and has all that was shown as saved" 
 fn start_and_meddle() -> HostProcess {
   program = start()
   press(program, "", "quit")
-  write_file("survey.json", ((read_file("survey.json") else panic("it's missing")).bytes) + "\n")
+  contents = read_file("survey.json") else panic("there's no survey.json")
+  write_file("survey.json", "{contents}\n")
   program
 }
 
@@ -250,5 +251,133 @@ test "if no spare can be made, the screen says so and the survey is printed" wit
     expect screen(program).contains("NOT SAVED") and quit(program) == 1
     expect program.terminal_output().contains(`"upper": "L"`)
     expect read_file(spares_folder) == "in the way"
+  })
+}
+
+test "with no home folder, nothing is made and the survey is printed" with scenarios {
+  settings = each<List<Str>>([], ["HOME="], ["HOME=/nowhere"])
+  scenarios.run(main, autostart: false, settings: settings, () => {
+    write_file("survey.json", survey_json.encode(crag_north()))
+    program = start_and_meddle()
+    before = main_host().edit_disk(disk => (disk.files.keys(), disk.folders.keys()))
+    press(program, "cL\rM\r", "no up-to-date spare")
+    expect quit(program) == 1 and program.terminal_output().contains(`"upper": "L"`)
+    expect main_host().edit_disk(disk => (disk.files.keys(), disk.folders.keys())) == before
+  })
+}
+
+test "a spare that's behind isn't named, until a later try brings it up to date" with scenarios {
+  at_home(() => {
+    program = start_and_meddle()
+    press(program, "cL\rM\r", "Spare: ")
+    spare = named_spare(program) else panic("no spare is named")
+
+    // A spare that has all the work needs no more room.
+    main_host().edit_disk(disk => disk.free_bytes = 0)
+    wait(time_between_retries + 1s)
+    expect named_spare(program) == spare
+
+    press(program, "cM\rOd\r", "no up-to-date spare")
+    wait(time_between_retries + 1s)
+    expect named_spare(program) is none and last_station(spare) == " L/M"
+    if each(false, true) {
+      expect quit(program) == 1 and program.terminal_output().contains(`"lower": "Od"`)
+      return
+    }
+
+    main_host().edit_disk(disk => disk.free_bytes = 1 << 20)
+    wait(time_between_retries + 1s)
+    expect named_spare(program) == spare and spares() == [spare]
+    expect last_station(spare) == " L/M M/Od"
+  })
+}
+
+test "a spare that's removed or changed under the run is made again" with scenarios {
+  at_home(() => {
+    program = start_and_meddle()
+    press(program, "cL\rM\r", "Spare: ")
+    first = named_spare(program) else panic("no spare is named")
+    is_changed = each(false, true)
+    if is_changed { write_file(first, "mine") } else { scenarios.remove_file(first) }
+
+    spare = if each(false, true) {
+      wait(time_between_retries + 1s)
+      named_spare(program)
+    } else {
+      expect quit(program) == 1
+      spares().first_where(path => program.terminal_output().contains(path))
+    }
+
+    expect spare is some(path) and last_station(path) == " L/M"
+    if is_changed { expect read_file(first) == "mine" }
+  })
+}
+
+test "a signal prints the spare's path too" with scenarios {
+  at_home(() => {
+    program = start_and_meddle()
+    press(program, "cL\rM\r", "Spare: ")
+    program.signal(:term)
+    expect program.wait_for_exit(10s) == 143
+    expect spares().size == 1 and program.terminal_output().contains(spares()[0])
+  })
+}
+
+test "copies that make the same change at once each keep to their own spare" with scenarios {
+  at_home(() => {
+    copies = [start(), start(), start()]
+    for program in copies { press(program, "", "quit") }
+    write_file("survey.json", "theirs")
+    for program in copies { program.type_text("cL\rM\r") }
+    wait(1s)
+    expect copies.filter_map(named_spare).sorted() == spares().sorted() and spares().size == 3
+
+    // One of them gets the file, and removes its spare alone.
+    write_file("survey.json", survey_json.encode(crag_north()))
+    wait(time_between_retries + 1s)
+    expect copies.filter_map(named_spare).sorted() == spares().sorted() and spares().size == 2
+    expect (spares() + ["survey.json"]).all(path => last_station(path) == " L/M")
+  })
+}
+
+test "a spare can be opened and worked on, and isn't removed when it's saved" with scenarios {
+  at_home(() => {
+    first = start_and_meddle()
+    press(first, "cL\rM\r", "Spare: ")
+    first.signal(:kill)
+    spare = spares()[0]
+    second = start(spare)
+    press(second, "cM\rOd\r", "Recorded M over Od")
+    expect quit(second) == 0 and spares() == [spare] and last_station(spare) == " L/M M/Od"
+  })
+}
+
+test "whatever fails, what's shown is in a file unless the screen says it isn't" with scenarios {
+  at_home(() => {
+    earlier = "{spares_folder}/survey.json.000000.json"
+    write_file(earlier, "an earlier run's")
+    var promised = List<Text>()
+    simulate(() => {
+      program = start()
+      wait(1s)
+      write_file("survey.json", "theirs")
+      for code in ["X", "Y", "Z"] {
+        // The file comes back before the last change, so the spare is removed under faults too.
+        if code == "Z" { write_file("survey.json", survey_json.encode(crag_north())) }
+        program.type_text("2n{code}\r\r")
+        wait(1s)
+        shown = screen(program)
+        if shown.contains("Recorded unit {code}.") and not shown.contains("no up-to-date spare") {
+          promised.push(code)
+          expect codes(saved(named_spare(program) else "survey.json")).has(code)
+        }
+      }
+
+      _ = quit(program)
+    })
+
+    ours = spares().filter(path => path != earlier)
+    expect read_file(earlier) == "an earlier run's" and ours.size <= 1
+    expect (ours + ["survey.json"]).any(path => promised.all(code => codes(saved(path)).has(code)))
   })
 }
