@@ -234,6 +234,29 @@ test "the warning of a failed save shows on every page, and beside every dialog"
   expect desk.press(keys).contains("NOT SAVED: the disk is full")
 }
 
+fn unsaved_desk(take survey: Survey, size: (Int, Int)) -> Desk {
+  var desk = Desk(survey)
+  desk.session.resize(size)
+  desk.app.save_failure = SaveFailure {
+    reason: "another program has changed the file",
+    spare: "/home/ann/unsaved-surveys/survey.json.3f9a1c.json",
+  }
+
+  desk
+}
+
+test "NOT SAVED can be read on a small screen, whatever is open" {
+  var desk = unsaved_desk(crag_north(), each((50, 12), (50, 16), (60, 12)))
+  screen = desk.press(each("", "c", "cmoi\r\r", "n", "n\r\r\r", "2n", "x", "2x"))
+  expect screen.contains("NOT SAVED") and screen.contains("survey.json.3f9a1c.json")
+}
+
+test "the smallest screen has room for the warning, what's typed and its match" {
+  var desk = unsaved_desk(crag_north(), (50, 12))
+  screen = desk.press("cmoi")
+  expect screen.contains("NOT SAVED") and screen.contains("moi") and screen.contains("Moine Schist")
+}
+
 // These are the keys that the view listens for, and a few that fill in a form.
 test "no keys or clicks change the survey without asking for a save" (
   choices: List<u8>,
