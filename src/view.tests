@@ -1,8 +1,9 @@
 import ./column { Unit }
 import ./desk { Desk, backspace, clear_field, down, escape, up }
-import ./samples { codes, crag_north, id_of, knockan, legend, recorded }
+import ./samples { codes, contact_of, crag_north, id_of, knockan, legend, recorded }
 import ./survey { StationName, Survey }
 import ./survey_json
+import ./unit_search
 
 test "a legend is typed in from oldest to youngest" {
   var desk = Desk(Survey.new())
@@ -255,6 +256,72 @@ test "the smallest screen has room for the warning, what's typed and its match" 
   var desk = unsaved_desk(crag_north(), (50, 12))
   screen = desk.press("cmoi")
   expect screen.contains("NOT SAVED") and screen.contains("moi") and screen.contains("Moine Schist")
+}
+
+type Columns = Int where 50 <= it <= 130
+type Rows = Int where 12 <= it <= 30
+type Repeats = Int where 1 <= it <= 120
+type Choices = List<u8> where it.size <= 8
+
+// Long names make long questions and notices, and a long path makes a long warning.
+fn wordy_desk(size: (Int, Int), repeats: Repeats) -> Desk {
+  var survey = knockan()
+  long: StationName = "very ".repeat(repeats) + "long"
+  survey.amend_station(1, long, survey.stations[1].position)
+  _ = survey.add_unit(6, Unit { code: long, name: long })
+  survey.add_contact(1, contact_of(survey, "L", long))
+
+  var desk = unsaved_desk(survey, size)
+  desk.app.save_failure = SaveFailure { reason: long, spare: "spares/{"ab".repeat(repeats)}.json" }
+  desk
+}
+
+// Each opens a page or a dialog, and some bring up a refusal or a notice too.
+const openings: List<Text> = [
+  "1", "2", "3", "x", "\tx", "\tf", "2\x1b[Fx", "2\x1b[Fxy", "2\x1b[Fo", "c", "c\r", "cL\r\r",
+  "cvery\r", "cvery\rvery\r", "n", "n\r\r\r", "e\r\r", "2n", "2n\r\r", "2n\r",
+]
+
+fn expect_in_view(edit desk: Desk) {
+  expect desk.press("").contains("NOT SAVED")
+  if desk.app.dialog is none | some(:removal(_)) { return }
+
+  // Whatever has the focus in a form is a line to type on.
+  var typist = copy desk
+  screen = typist.press("{clear_field}@@")
+  expect screen.contains("@@") and screen.contains("NOT SAVED")
+  if desk.app.dialog is some(:contact(form)) and form.choice() is some(row) {
+    id = unit_search.matches(desk.app.survey.column, form.typed).get(row) else return
+    expect ui.highlighted_text(desk.frame()).contains(desk.app.code(id).first_bytes(4))
+  }
+}
+
+// After the opening, it goes on with any keys, clicks and scrolls that the view listens for.
+test "from 50 by 12 up, NOT SAVED and the line that's typed on stay in view" (
+  columns: Columns,
+  rows: Rows,
+  repeats: Repeats,
+  opening: u8,
+  choices: Choices,
+) {
+  var desk = wordy_desk((columns, rows), repeats)
+  _ = desk.press(openings[opening % openings.size])
+  expect_in_view(edit desk)
+  for choice in choices {
+    events = desk.session.active_events()
+    desk.session.send_event(events[choice % events.size])
+    _ = desk.frame()
+    if desk.session.has_quit() { return }
+    expect_in_view(edit desk)
+  }
+}
+
+test "on the smallest screen they stay in view, in every dialog and however it's scrolled" {
+  var desk = wordy_desk((50, 12), each(1, 10, 120))
+  _ = desk.press(openings[each(0..openings.size)])
+  expect_in_view(edit desk)
+  _ = desk.press("\x1b[6~")  // Page Down
+  expect_in_view(edit desk)
 }
 
 // These are the keys that the view listens for, and a few that fill in a form.
