@@ -29,6 +29,7 @@ None.
 - Every removal asks first, and there's no undo. Removing a station removes its contacts.
 - The key that closes a question or a form changes nothing if it's pressed again.
 - A new file is made at the first change. One that's damaged, breaks a rule or has an unknown field is refused and left alone, with exit code 1.
+- The smallest screen that has to work is 50 by 12. From there up, the words NOT SAVED stay in view whatever is open, and so does the line that I'm typing on. While a form or a question is open, the warning is one line, which leaves out the reason if there's no room for it. A spare's name may be cut short on that line, or on a crowded page if it's over 90 letters long.
 - If a save fails, the screen says NOT SAVED, work goes on, and the save is tried again every two seconds.
 - A change that can't be saved goes, with the whole survey, into a spare before it's shown. The warning names the spare if that holds all my work, and else says that there's no up-to-date spare. A spare that fails is tried again with the save.
 - A spare is an ordinary survey file in `unsaved-surveys` in my home folder. That folder is made when it's first needed, but a missing home folder isn't.

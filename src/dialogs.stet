@@ -7,7 +7,12 @@ import ./column { Unit }
 import ./unit_search { legend_line }
 
 const label_width = 11
-const visible_matches = 8
+
+// The picker has room for about eight matches. On a shorter screen, it's the list that shrinks.
+const picker_rows = 14
+
+// With no more than this, a form fits the smallest screen, and can't scroll its fields out of view.
+const max_notice_rows = 3
 
 pub fn show(edit app: App) {
   match app.dialog else return {
@@ -34,7 +39,10 @@ pub fn show_notice(notice: Notice) {
 
 // Ends a dialog with the reason for any refusal, and the way out.
 fn footer(edit app: App, help: Str) {
-  if app.notice is some(notice) { show_notice(notice) }
+  if app.notice is some(notice) {
+    ui.column(height: :at_most(max_notice_rows), () => show_notice(notice))
+  }
+
   ui.label("{help}  Esc cancel", style: ui.theme().muted)
   if ui.is_pressed(:escape) { app.cancel() }
 }
@@ -75,7 +83,8 @@ fn station_dialog(edit app: App, take form: StationForm) {
 }
 
 fn contact_dialog(edit app: App, take form: ContactForm) {
-  ui.dialog("contact", "New contact at station {app.survey.stations[app.station].name}", () => {
+  heading = "New contact at station {app.survey.stations[app.station].name}"
+  ui.dialog("contact", heading, height: :fixed(picker_rows), () => {
     if form.upper is some(upper) {
       ui.label("On top".pad_end(label_width) + legend_line(app.survey.column.unit(upper)))
     }
@@ -99,15 +108,14 @@ fn contact_dialog(edit app: App, take form: ContactForm) {
 // The arrows move the highlight while the focus stays in the field.
 fn match_list(edit app: App, edit form: ContactForm) {
   matches = unit_search.matches(app.survey.column, form.typed)
-  height: ui.Length = :fixed(visible_matches)
   if form.choice() is some(choice) {
-    moved_to = ui.list("matches", matches.size, choice, takes_focus: false, height: height, row => {
+    moved_to = ui.list("matches", matches.size, choice, takes_focus: false, row => {
       show_match(app.survey.column.unit(matches[row]), form.typed)
     })
 
     if moved_to != choice { form.moved_to = moved_to }
   } else {
-    ui.scroll_list("column", matches.size, takes_focus: false, height: height, row => {
+    ui.scroll_list("column", matches.size, takes_focus: false, row => {
       show_match(app.survey.column.unit(matches[row]), form.typed)
     })
 

@@ -44,10 +44,11 @@ pub fn show(edit app: App) {
   }
 
   if ui.is_pressed(:char('q'), help: "quit") { ui.quit() }
-  if app.save_failure is some(failure) { save_warning(failure) }
+  if app.dialog is none and app.save_failure is some(failure) { save_warning(failure) }
   notice_line(edit app)
   ui.key_help()
   dialogs.show(edit app)
+  if app.dialog is not none and app.save_failure is some(failure) { warning_over_dialog(failure) }
 }
 
 fn page_tabs(edit app: App) {
@@ -60,8 +61,18 @@ fn page_tabs(edit app: App) {
 }
 
 fn save_warning(failure: SaveFailure) {
-  ui.text("NOT SAVED: {failure.reason}", style: alarm)
+  // A long path in the reason mustn't push the spare's name off the screen.
+  ui.column(height: :at_most(2), () => ui.text("NOT SAVED: {failure.reason}", style: alarm))
   dialogs.paragraph(failure.spare_text(), style: alarm)
+}
+
+// This floats on the screen's last row, where the most that it can hide is a dialog's border.
+fn warning_over_dialog(failure: SaveFailure) {
+  ui.overlay(:bottom_left, width: :fill, () => ui.with_size(height: :fixed(1), (columns, _) => {
+    whole = "NOT SAVED: {failure.reason}. {failure.spare_text()}"
+    has_room = tui.display_width(whole) <= columns
+    ui.label(if has_room { whole } else { "NOT SAVED. {failure.spare_text()}" }, style: alarm)
+  }))
 }
 
 // A dialog shows the notice itself, for as long as it's open.

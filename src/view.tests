@@ -283,7 +283,14 @@ const openings: List<Text> = [
 ]
 
 fn expect_in_view(edit desk: Desk) {
-  expect desk.press("").contains("NOT SAVED")
+  expect desk.press("").contains("NOT SAVED") and desk.press("").contains("Spare:")
+
+  // A crowded page takes rows from a longer name than this.
+  name = "{desk.app.save_failure?.spare?.name() else panic("there's no spare")}"
+  if desk.app.dialog is none and name.size <= 90 {
+    expect desk.press("").replace("\n", "").contains(name)
+  }
+
   if desk.app.dialog is none | some(:removal(_)) { return }
 
   // Whatever has the focus in a form is a line to type on.
