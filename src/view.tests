@@ -109,6 +109,25 @@ test "stations are added with their positions, and each suggests the next name" 
   expect "{desk.app.survey.stations[0].position}" == "58.0335, -5.0712"
 }
 
+// Returns what's inside the panel of stations, a row at a time.
+fn listed_stations(screen: Str) -> List<Text> {
+  screen.lines().filter_map(line => {
+    Text((try line.strip_prefix("│")).cut_text("│").0.replace("┃", "").trim())
+  })
+}
+
+test "stations can be told apart on a narrow screen" {
+  var desk = Desk(crag_north())
+  desk.session.resize((each(50, 60, 80), 12))
+  screen = desk.press(up)
+  for name in ["JS-009", "Knockan Crag north 2", "Knockan Crag north 3"] {
+    expect listed_stations(screen).any(row => row.starts_with(name))
+  }
+
+  expect screen.contains("-33.123456, -118.123456")
+  expect listed_stations(screen).all(row => not row.contains("…"))
+}
+
 test "a station needs a name and a position on the globe" {
   var desk = Desk(legend())
   expect desk.press("n{clear_field}\r\r\r").contains("A station needs a name.")
