@@ -1,5 +1,6 @@
 import ./column { Unit }
 import ./desk { Desk, backspace, clear_field, down, escape, up }
+import ./position { Position }
 import ./samples { codes, contact_of, crag_north, id_of, knockan, legend, recorded }
 import ./survey { StationName, Survey }
 import ./survey_json
@@ -126,6 +127,46 @@ test "stations can be told apart on a narrow screen" {
 
   expect screen.contains("-33.123456, -118.123456")
   expect listed_stations(screen).all(row => not row.contains("…"))
+}
+
+type NameWidth = Int where 2 <= it <= 20
+data Site { width: NameWidth, has_wide_letters: Bool, position: Position }
+type Sites = List<Site> where 1 <= it.size <= 9
+
+// Only its last letter tells it from another of the same width.
+fn site_name(site: Site, index: Int) -> StationName {
+  wide = if site.has_wide_letters { (site.width - 1) / 2 } else { 0 }
+  "{"\u{5ca9}".repeat(wide)}{"K".repeat(site.width - 1 - 2 * wide)}{index}"
+}
+
+test "from 50 columns up, a listed name is whole, and a position is whole or left out" (
+  columns: Columns,
+  rows: Rows,
+  sites: Sites,
+  is_unsaved: Bool,
+) {
+  var survey = legend()
+  for index, site in sites { survey.add_station(site_name(site, index), site.position) }
+  var desk = unsaved_desk(survey, (columns, rows))
+  if not is_unsaved { desk.app.save_failure = none }
+
+  for station in reverse survey.stations {
+    // The notice of an inversion takes more of the screen's rows.
+    for keys in ["", "cL\rM\r"] {
+      screen = desk.press(keys)
+      expect screen.contains("{station.position}")
+      listed = listed_stations(screen).filter(row => not row.is_empty() and not row.contains("Pos"))
+      expect listed.any(row => row.starts_with(station.name))
+      for row in listed {
+        words = row.words().list().join(" ")
+        expect survey.stations.any(
+          each => words == each.name or words == "{each.name} {each.position}"
+        )
+      }
+    }
+
+    _ = desk.press(up)
+  }
 }
 
 test "a station needs a name and a position on the globe" {
