@@ -25,6 +25,7 @@ None.
 - A position is in decimal degrees. Latitude is from -90 to 90 and longitude from -180 to 180. What's typed is rounded to six places, and a file may have no more than six.
 - A name in a file may have a line break. It's kept, but it's shown and printed as a mark, and never starts a new line.
 - Stations and their contacts are listed in the order that they were recorded.
+- In the list of stations a name has its room first, so from 50 columns up one that's up to 20 columns wide is whole. A position is beside it if it fits whole, and is otherwise left out. The selected station's position is always below the list.
 - Faults and overturned beds share one heading.
 - Every removal asks first, and there's no undo. Removing a station removes its contacts.
 - The key that closes a question or a form changes nothing if it's pressed again.

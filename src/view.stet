@@ -4,6 +4,7 @@ import extra/tui { Style }
 import ./app { App, Page, SaveFailure, UnitForm }
 import ./dialogs
 import ./inversions { Candidate, is_current, is_inversion }
+import ./position { Position }
 import ./report
 import ./unit_search { legend_line }
 
@@ -96,12 +97,22 @@ fn stations_page(edit app: App) {
     station_list(edit app)
     contact_list(edit app)
   })
+
+  if app.selected_station() is some(station) {
+    ui.row(gap: 1, () => {
+      ui.label("Position")
+      position_if_room(station.position, :left)
+    })
+  }
 }
 
-const station_columns = [
-  ui.TableColumn { title: "Name" },
-  ui.TableColumn { title: "Position", width: :fit },
-]
+// A position that's cut short would read as some other place.
+fn position_if_room(position: Position, align: ui.Align) {
+  ui.with_size(height: :fixed(1), (columns, _) => {
+    text = "{position}"
+    if text.size <= columns { ui.label(text, align: align) }
+  })
+}
 
 fn station_list(edit app: App) {
   claim before App.open(now, dialog) {
@@ -114,13 +125,12 @@ fn station_list(edit app: App) {
       return ui.text("There are no stations yet. Press n to add one.")
     }
 
-    selected = ui.table_list("stations", station_columns, count, app.station, (row, cell) => {
+    selected = ui.list("stations", count, app.station, row => {
       station = app.survey.stations[row]
-      if cell == 0 {
+      ui.row(gap: 1, () => {
         ui.label(station.name, style: Style { bold: true })
-      } else {
-        ui.label("{station.position}")
-      }
+        position_if_room(station.position, :right)
+      })
     })
 
     app.select_station(selected)

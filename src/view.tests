@@ -1,6 +1,5 @@
 import ./column { Unit }
 import ./desk { Desk, backspace, clear_field, down, escape, up }
-import ./position { Position }
 import ./samples { codes, contact_of, crag_north, id_of, knockan, legend, recorded }
 import ./survey { StationName, Survey }
 import ./survey_json
@@ -155,7 +154,7 @@ test "from 50 columns up, a listed name is whole, and a position is whole or lef
     for keys in ["", "cL\rM\r"] {
       screen = desk.press(keys)
       expect screen.contains("{station.position}")
-      listed = listed_stations(screen).filter(row => not row.is_empty() and not row.contains("Pos"))
+      listed = listed_stations(screen).filter(row => not row.is_empty())
       expect listed.any(row => row.starts_with(station.name))
       for row in listed {
         words = row.words().list().join(" ")
@@ -167,6 +166,13 @@ test "from 50 columns up, a listed name is whole, and a position is whole or lef
 
     _ = desk.press(up)
   }
+}
+
+test "a name has its room first, and its position is beside it if that fits too" {
+  var desk = Desk(crag_north())
+  rows = listed_stations(desk.press("")).map(row => row.words().list().join(" "))
+  expect rows[..3]
+    == ["JS-009 58.034112, -5.068934", "Knockan Crag north 2", "Knockan Crag north 3 58.1, -5.1"]
 }
 
 test "a station needs a name and a position on the globe" {
