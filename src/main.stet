@@ -72,6 +72,7 @@ fn Saver.save_changes(edit self, app: App) {
 // Returns the spare's path if it has all the work. Each retry looks at the spare again, so the
 // warning doesn't go on naming one that's been removed.
 fn Saver.save_spare(edit self, app: App) -> Path? {
+  claim (@tried, @saved) == (old @tried, old @saved) and identical(@kept, old @kept)
   claim if @spared is some(now) {
     identical(result, now.path)
       and now.revision == app.revision
@@ -101,6 +102,10 @@ fn Saver.save_spare(edit self, app: App) -> Path? {
 
 // Puts the work in the survey's file, or failing that in the spare.
 fn Saver.secure(edit self, app: App) -> SaveFailure? {
+  proved require is_reported(self, app, app.save_failure) or has_new_change(self, app)
+
+  claim is_reported(self, app, result)
+
   // The spare goes only once the survey's own file has all the work.
   claim before Spare.remove(_) { last Saver.save_changes(_, _) returned _ }
 
@@ -121,25 +126,39 @@ fn Saver.secure(edit self, app: App) -> SaveFailure? {
 // Saves a change before the screen shows it. After a failure the work goes on under a warning, and
 // the save is tried again.
 fn Saver.autosave(edit self, edit app: App) {
+  proved require is_reported(self, app, app.save_failure) or has_new_change(self, app)
+
+  claim is_reported(self, app, app.save_failure)
+  claim identical(app.survey, (old app).survey)
+
   if @saved == app.revision { return }
   if @tried != app.revision or ui.every("retry", time_between_retries) {
     app.save_failure = @secure(app)
   }
 }
 
+// True if the survey as it stands has been saved, or else `failure` says that it hasn't. That names
+// a spare exactly when the survey as it stands has been saved there.
+spec fn is_reported(saver: Saver, app: App, failure: SaveFailure?) -> Bool {
+  saver.tried == app.revision
+    and (if failure is none {
+      saver.saved == app.revision and identical(saver.kept, app.survey)
+    } else {
+      saver.saved < app.revision
+    })
+    and identical(failure?.spare, saver.spared?.path)
+    and if saver.spared is some(spared) {
+      spared.revision == app.revision and identical(spared.survey, app.survey)
+    }
+}
+
+// True if no save has yet been tried for the last change.
+spec fn has_new_change(saver: Saver, app: App) -> Bool {
+  saver.saved <= saver.tried < app.revision and saver.spared?.revision != app.revision
+}
+
 type Logger { app: App, saver: Saver }
-  claim @saver.saved <= @saver.tried <= @app.revision
-  // The survey on the screen has been saved, or else the warning is up.
-  claim if @saver.saved == @app.revision {
-    identical(@saver.kept, @app.survey) and @app.save_failure is none
-  } else {
-    @app.save_failure is not none
-  }
-  // The warning names a spare exactly when the survey on the screen has been saved there.
-  claim identical(@app.save_failure?.spare, @saver.spared?.path)
-  claim if @saver.spared is some(spared) {
-    spared.revision == @saver.tried == @app.revision and identical(spared.survey, @app.survey)
-  }
+  claim is_reported(@saver, @app, @app.save_failure)
 
 fn Logger.new(take file: SurveyFile, take spare: Spare?, take survey: Survey) -> Logger {
   saver = Saver { file, kept: proof_only(survey), spare }
