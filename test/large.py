@@ -2,7 +2,8 @@
 """Runs the built program, $PROGRAM, on a survey far larger than a field season's.
 
 It reorders the column and records a contact on a pseudo-terminal, and then checks the saved file
-and the report against answers that are worked out here.
+and the report against answers that are worked out here. It then does the same with the file changed
+under it, since only the built program has its limits on where a spare may go enforced.
 """
 import fcntl
 import json
@@ -30,35 +31,59 @@ stations = [
 with open("survey.json", "w") as file:
     json.dump({"column": [{"code": code} for code in codes], "stations": stations}, file)
 
-keyboard, terminal = pty.openpty()
-fcntl.ioctl(terminal, termios.TIOCSWINSZ, struct.pack("4H", 24, 80, 0, 0))
-modes = termios.tcgetattr(keyboard)
-program = subprocess.Popen([os.environ["PROGRAM"], "survey.json"], stdin=terminal, stdout=terminal)
-os.close(terminal)
+os.mkdir("home")
+home = os.path.abspath("home")
 
-screen = b""
-while b"Stations" not in screen:
-    screen += os.read(keyboard, 4096)
 
-started = time.monotonic()
-keys = b"cU7\rU70\r2YYY3q"
-os.write(keyboard, keys)
-try:
-    while os.read(keyboard, 4096):
-        pass
-except OSError:
-    pass  # On Linux, this is how a read says that the program has closed the terminal.
+def work(keys, meddles=False):
+    """Types the keys, and returns the exit code and all that was printed after the first screen."""
+    keyboard, terminal = pty.openpty()
+    fcntl.ioctl(terminal, termios.TIOCSWINSZ, struct.pack("4H", 24, 80, 0, 0))
+    modes = termios.tcgetattr(keyboard)
+    program = subprocess.Popen(
+        [os.environ["PROGRAM"], "survey.json"],
+        stdin=terminal,
+        stdout=terminal,
+        stderr=terminal,
+        env={**os.environ, "HOME": home},
+    )
+    os.close(terminal)
 
-assert program.wait() == 0
-assert termios.tcgetattr(keyboard) == modes, "the terminal wasn't put back"
-print(f"{(time.monotonic() - started) / len(keys) * 1000:.0f} ms for each key")
+    screen = b""
+    while b"Stations" not in screen:
+        screen += os.read(keyboard, 4096)
+    if meddles:
+        with open("survey.json", "a") as file:
+            file.write("\n")
+
+    started = time.monotonic()
+    os.write(keyboard, keys)
+    printed = b""
+    try:
+        while piece := os.read(keyboard, 4096):
+            printed += piece
+    except OSError:
+        pass  # On Linux, this is how a read says that the program has closed the terminal.
+
+    exit_code = program.wait()
+    assert termios.tcgetattr(keyboard) == modes, "the terminal wasn't put back"
+    print(f"{(time.monotonic() - started) / len(keys) * 1000:.0f} ms for each key")
+    return exit_code, printed.decode()
+
+
+def check_saved(path):
+    with open(path) as file:
+        saved = json.load(file)
+    assert [unit["code"] for unit in saved["column"]] == codes
+    assert saved["stations"] == stations
+
+
+exit_code, _ = work(b"cU7\rU70\r2YYY3q")
+assert exit_code == 0 and os.listdir(home) == []
 
 stations[-1]["contacts"].append({"upper": "U7", "lower": "U70"})
 codes.insert(3, codes.pop(0))
-with open("survey.json") as file:
-    saved = json.load(file)
-assert [unit["code"] for unit in saved["column"]] == codes
-assert saved["stations"] == stations
+check_saved("survey.json")
 
 expected = []
 for station in stations:
@@ -72,3 +97,13 @@ for station in stations:
 
 report = subprocess.check_output([os.environ["PROGRAM"], "survey.json", "--report"], text=True)
 assert report.splitlines()[1:] == expected
+
+exit_code, printed = work(b"cU8\rU80\r2YYY3q", meddles=True)
+[name] = os.listdir(f"{home}/unsaved-surveys")
+spare = f"{home}/unsaved-surveys/{name}"
+assert exit_code == 1 and spare in printed and '"column"' not in printed
+check_saved("survey.json")
+
+stations[-1]["contacts"].append({"upper": "U8", "lower": "U80"})
+codes.insert(3, codes.pop(0))
+check_saved(spare)
