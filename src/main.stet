@@ -31,8 +31,9 @@ const time_to_stop = 5s
 
 const time_between_retries = 2s
 
-// Nothing changes the disk except by these careful paths, so only a spare is ever removed.
+// Nothing changes the disk except by these careful paths.
 claim never uses files except [files.read, SurveyFile.save, Spare.save, Spare.remove]
+claim never uses Spare.remove except [Saver.secure]
 
 type Failure { message: LogLine }
 

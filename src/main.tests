@@ -313,6 +313,27 @@ test "a spare that's removed or changed under the run is made again" with scenar
   })
 }
 
+test "a spare that can't be removed is used again, and removed on quitting" with scenarios {
+  at_home(() => {
+    program = start_and_meddle()
+    press(program, "cL\rM\r", "Spare: ")
+    spare = spares()[0]
+    main_host().edit_disk(disk => disk.denied = [spare])
+    write_file("survey.json", survey_json.encode(crag_north()))
+    wait(time_between_retries + 1s)
+    expect not screen(program).contains("NOT SAVED") and spares() == [spare]
+
+    main_host().edit_disk(disk => disk.denied = [])
+    if each(false, true) {
+      write_file("survey.json", "theirs")
+      press(program, "cM\rOd\r", "Spare: ")
+      expect spares() == [spare] and last_station(spare) == " L/M M/Od"
+    } else {
+      expect quit(program) == 0 and spares().is_empty()
+    }
+  })
+}
+
 test "a signal prints the spare's path too" with scenarios {
   at_home(() => {
     program = start_and_meddle()
