@@ -6,7 +6,7 @@ A full-screen terminal program for a mapping traverse. At each station you recor
     tmp/main survey.json            # opens the survey, or starts one
     tmp/main survey.json --report   # prints its inversions by station
 
-Every change is saved as you make it.
+Every change is saved as you make it. The screen has to be at least 50 columns by 12 rows.
 
 ## Keys
 Press 1, 2 or 3 for a page, Up and Down for a row, and q to quit. The last line lists the keys that work now. In a form, Enter goes to the next field and then saves, and Esc cancels.
@@ -16,6 +16,8 @@ Press 1, 2 or 3 for a page, Up and Down for a row, and q to quit. The last line 
 | 1 Stations | n adds a station, e edits it and x removes it. c adds a contact there. Tab moves to its contacts, where f flips one and x removes one. |
 | 2 Column | n adds a unit just younger than the selected one, e edits it and x removes it. o makes it one place older, and a capital Y one place younger. |
 | 3 Inversions | Enter goes to the station. |
+
+To pick a unit, type a few letters or use Up and Down, and then press Enter. Enter alone picks nothing.
 
 To try it on a new file, type these, with Enter for each ⏎:
 
@@ -36,6 +38,13 @@ It's JSON, so you can prepare a long legend in an editor while the program isn't
       ]
     }
 
+## If a save fails
+If the disk is full, say, or another program has changed the file, the screen says NOT SAVED and you can go on working. The whole survey is then kept in a spare, such as `~/unsaved-surveys/survey.json.3f9a1c.json`. The warning names it, or says that there's no up-to-date spare. Both are tried again every two seconds, and once your own file is saved the spare is removed.
+
+If you quit before then, the program prints the spare's path, or the survey itself if there's no up-to-date spare, and exits with 1. A spare is an ordinary survey file, so you can open it, report on it or copy it over your own.
+
+If another program replaces or removes the file after your last change, there's no warning.
+
 ## What's proved
 The proofs cover every survey and every input, for calls that return. They don't rule out a panic.
 
@@ -47,6 +56,7 @@ The proofs cover every survey and every input, for calls that return. They don't
 **What you do**
 - Moving a unit swaps it with its neighbor, and the selection follows it. No other unit moves, and no station, contact, code or name changes.
 - Removing a unit is refused exactly when a contact uses it, and then the survey is unchanged. Otherwise the other units keep their order.
+- While the picker's text has nothing visible in it, Enter picks nothing until you've moved to a row. That only Up or Down makes that first move, and that erasing the text undoes it, is only tested.
 - Picking two different units adds that contact at the selected station, with the first on top. Flipping reverses the selected contact. Either gives a warning exactly when the contact is then an inversion.
 - Adding, editing or removing a unit, a station or a contact changes that and nothing else. An edited station keeps its contacts, and a removed one takes them with it. A form that's refused leaves the survey as it was. That e opens the selected row, and that a form passes on what you typed, is only tested.
 - A removal asks about the selected row, and only y carries it out. Only o moves a unit older, only Y moves one younger, and only f flips a contact. That a key does anything at all is only tested.
@@ -58,17 +68,20 @@ The proofs cover every survey and every input, for calls that return. They don't
 
 **What's saved**
 - The JSON that's made of any survey is accepted again, with the same units in the same order, and the same stations with the same contacts.
-- After every key, either the survey as it stands has been saved without an error, or NOT SAVED is set for the screen. Only a save writes to the disk. That a save puts the survey's JSON in the file, and that the file survives a crash, is only tested. If another program replaces or removes the file after your last change, there's no warning.
+- After every key, either the survey as it stands has been saved without an error, or NOT SAVED is set for the screen. That names a spare only if the survey as it stands has been saved there without an error. That a spare is tried at all is only tested.
+- Nothing changes the disk but saving the survey, saving the spare and removing the spare. The spare is removed only when the survey as it stands has been saved in its own file. That a save puts the survey's JSON in the file, and that the file survives a crash, is only tested.
 
 ## What's only tested
-- The screens and keys, including what a form starts with, which row is highlighted, the words of questions and notices, the INVERSION mark beside a contact, that an answer pressed twice changes nothing more, and that NOT SAVED is drawn. Generated days of work at the keyboard are compared with a plain notebook after every step.
+- The screens and keys, including what a form starts with, which row is highlighted, the words of questions and notices, the INVERSION mark beside a contact, that an answer pressed twice changes nothing more, that NOT SAVED and the line that you type on stay in view, and that a listed name or position is whole. Generated days of work at the keyboard are compared with a plain notebook after every step.
 - Which spellings are read as the same code, and that only a code with nothing visible in it is refused as blank.
 - Reading and writing a position.
 - Finding a unit by its name or by part of its code, and the order of those matches.
 - What's read from a file that was edited by hand, and why one is refused.
 - The file on the disk, including a kill, a power cut, a full disk and two copies of the program on one file, and the exit codes.
+- Which file is this run's spare, that no other is overwritten or removed, and what's printed on quitting.
 - The built program on 500 units, 10,000 stations and 30,000 contacts.
 
 ## What's checked at run time
 - That a selected row exists.
+- That no file is touched outside your survey and `unsaved-surveys`.
 - That a code is in its one spelling, as it's made. The proof that no two codes look alike rests on this.

@@ -10,7 +10,7 @@ All three are now fixed.
 3. **A line break in a name makes a false line in the screen's list of inversions.** In the file, name a station `K1\nStation fake`. The list should have one heading for it, as `--report` does. It had "Station K1" with nothing below it, and then K1's inversions under "Station fake". Notices and questions were split in the same way.
 
 ### For the owner to decide
-The spec doesn't settle these, so they're as they were built.
+The spec didn't settle these, so the review left them as they were built. The owner has since decided them all, and NOTES.md has today's rules.
 - **Should unsaved work go to a second file?** While NOT SAVED is up, q quits without asking, and the JSON that it prints is the only copy. If the terminal is closed instead, that work is gone. The program could save beside the survey, but today it may write only the one file.
 - **Should it notice a file that's replaced or removed after the last change?** It looks only when it saves. I added a unit, put an older file back and quit: the exit code was 0, and the unit was gone. It could look again on quitting, but would then also complain when a second copy had only added to the file.
 - **Should letters from different alphabets that look alike be one code?** A Latin A and a Cyrillic А can both be in the column, and the report says "A over younger А". Typing a Latin C1 didn't find the Cyrillic С1, and offered Cq1. The blank Braille character is a code too. The program could refuse such pairs, or match one by the other.
