@@ -13,6 +13,9 @@ None.
 7. A contact only ever has units that I chose, by typing or by the arrows.
 8. No spare from another run is ever overwritten or removed.
 9. The program writes to my survey and in `unsaved-surveys` in my home folder, and nowhere else.
+10. A contact's kind and note are only ever those that I gave to that very contact. No other action changes them or passes them to another.
+11. Explaining hides nothing: every inversion is still counted and listed once, under its own station.
+12. The map has every contact exactly once, at its own station, and agrees with the report on which are open and which explained.
 
 ## Other rules
 - A unit needs a code, but not a name. Codes that differ only in case are different units, and so are look-alikes from different alphabets, such as a Latin A and a Cyrillic А.
@@ -23,10 +26,17 @@ None.
 - A station may have the same contact twice, since a fault can repeat it. Two stations may share a name or a position.
 - A new station's suggested name is the last one's with its number raised, as JS-010 follows JS-009.
 - A position is in decimal degrees. Latitude is from -90 to 90 and longitude from -180 to 180. What's typed is rounded to six places, and a file may have no more than six.
-- A name in a file may have a line break. It's kept, but it's shown and printed as a mark, and never starts a new line.
-- Stations and their contacts are listed in the order that they were recorded.
+- A name or a note in a file may have a line break. It's kept, and the map has it, but on the screen and in the report it's a mark, and never starts a new line.
+- Stations and their contacts are listed in the order that they were recorded. In the list of inversions, though, stations with an open one come first, and the rest follow under "Explained stations", which is left out if there are none.
 - In the list of stations a name has its room first, so from 50 columns up one that's up to 20 columns wide is whole. A position is beside it if it fits whole, and is otherwise left out. The selected station's position is always below the list.
 - Faults and overturned beds share one heading.
+- Any contact may have any kind. A new one is unclassified and has no note. Flipping a contact or changing the column keeps both.
+- An inversion is explained if its kind is fault, intrusive or overturned, and is otherwise open. The summary says how many are open only if some are explained.
+- A note loses the spaces around it when its form is saved. One in a file is read as it's written, as a name is.
+- The Stations page shows each classified contact's kind, and as much of the selected one's note as fits. An explained inversion keeps its mark.
+- Saving the form on the Inversions page, even unchanged, selects the next open inversion below, in the list as it stood before. If there's none, the selection stays with the contact.
+- A file leaves out a kind that's unclassified and a note that's empty. Any kind but the five words is refused, and so is a null kind or note.
+- `--geojson` changes no file, and fails on a missing or refused one as `--report` does. Giving both is a usage error, with exit code 2.
 - Every removal asks first, and there's no undo. Removing a station removes its contacts.
 - The key that closes a question or a form changes nothing if it's pressed again.
 - A new file is made at the first change. One that's damaged, breaks a rule or has an unknown field is refused and left alone, with exit code 1.
