@@ -1,7 +1,7 @@
 // Surveys for the tests of several modules.
 import ./column { Unit, UnitId }
 import ./position { Position }
-import ./survey { Contact, Survey }
+import ./survey { Contact, Kind, Survey }
 
 pub fn id_of(survey: Survey, code: Str) -> UnitId {
   survey.column.find(code) else panic("there's no unit {code}")
@@ -25,6 +25,11 @@ pub fn recorded(survey: Survey) -> List<Text> {
 
     line
   })
+}
+
+// Returns the kind and the note of each contact at the station.
+pub fn remarks(survey: Survey, station: Int) -> List<(Kind, Text)> {
+  survey.stations[station].contacts.map(contact => (contact.kind, contact.note))
 }
 
 // The column at Knockan Crag, with no stations yet.

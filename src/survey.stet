@@ -4,8 +4,11 @@ import ./position { Position }
 
 pub type StationName = Text where not it.is_blank(), "can't be blank"
 
+// What the geologist took a contact to be. These names are the words in the file.
+pub type Kind = unclassified | depositional | fault | intrusive | overturned
+
 // `upper` was seen lying on top of `lower`.
-pub data Contact { upper: UnitId, lower: UnitId }
+pub data Contact { upper: UnitId, lower: UnitId, kind: Kind = :unclassified, note: Text = "" }
 
 pub data Station { name: StationName, position: Position, contacts: List<Contact> = [] }
 
@@ -62,7 +65,14 @@ pub spec fn swapped(order: [UnitId], a: Int, b: Int) -> [UnitId] {
 pub spec fn flipped(contacts: [Contact], row: Int) -> [Contact] {
   require 0 <= row < contacts.size
 
-  contacts.with_item_at(row, Contact { upper: contacts[row].lower, lower: contacts[row].upper })
+  was = contacts[row]
+  contacts.with_item_at(row, Contact { ..was, upper: was.lower, lower: was.upper })
+}
+
+pub spec fn classified(contacts: [Contact], row: Int, kind: Kind, note: Str) -> [Contact] {
+  require 0 <= row < contacts.size
+
+  contacts.with_item_at(row, Contact { ..contacts[row], kind, note })
 }
 
 // Adds a unit that's younger than the first `place` units, and older than the rest.
@@ -175,7 +185,18 @@ pub fn Survey.flip_contact(edit self, station: Size, row: Size) {
   claim has_only_new_contacts(self, old self, station, flipped(before, row))
 
   edit contact = @stations[station].contacts[row]
-  contact = Contact { upper: contact.lower, lower: contact.upper }
+  swap(edit contact.upper, edit contact.lower)
+}
+
+pub fn Survey.classify_contact(edit self, station: Size, row: Size, kind: Kind, note: Str) {
+  require station < @stations.size and row < @stations[station].contacts.size
+
+  spec before = (old @stations)[station].contacts
+  claim has_only_new_contacts(self, old self, station, classified(before, row, kind, note))
+
+  edit contact = @stations[station].contacts[row]
+  contact.kind = kind
+  contact.note = note
 }
 
 pub fn Survey.remove_contact(edit self, station: Size, row: Size) {

@@ -1,4 +1,4 @@
-import ./samples { codes, contact_of, id_of, knockan, recorded }
+import ./samples { codes, contact_of, id_of, knockan, recorded, remarks }
 
 test "a contact needs two different units" {
   var survey = knockan()
@@ -38,4 +38,19 @@ test "a station and a contact can be corrected" {
   survey.flip_contact(1, 0)
   expect recorded(survey) == ["K1: T/L Cq/T", "K2a: Cq/Od M/Od"]
   expect survey.stations[1].position == Position { latitude: 58, longitude: -5 }
+}
+
+test "a kind and a note stay with their contact through flips, removals and edits to the column" {
+  var survey = knockan()
+  survey.classify_contact(1, 1, :fault, "Moine Thrust")
+  expect remarks(survey, 1) == [(:unclassified, ""), (:fault, "Moine Thrust")]
+  expect remarks(survey, 0) == remarks(knockan(), 0)
+
+  survey.flip_contact(1, 1)
+  survey.swap_units(1, 5)
+  survey.remove_contact(1, 0)
+  survey.remove_station(0)
+  survey.add_contact(0, contact_of(survey, "Od", "M"))
+  expect recorded(survey) == ["K2: Od/M Od/M"]
+  expect remarks(survey, 0) == [(:fault, "Moine Thrust"), (:unclassified, "")]
 }

@@ -5,12 +5,14 @@ part survey_json_laws
 import json { Json }
 import ./column { Column, Unit, UnitId }
 import ./position { Latitude, Longitude, Position }
-import ./survey { Contact, Station, StationName, Survey }
+import ./survey { Contact, Kind, Station, StationName, Survey }
 import ./unit_code { Code, read_code }
 
 data SavedSurvey { column: List<SavedUnit>, stations: List<SavedStation> = [] }
 data SavedUnit { code: Text, name: Text = "" }
-data SavedContact { upper: Text, lower: Text }
+
+// The kind is left out while it's unclassified, and the note while it's empty.
+data SavedContact { upper: Text, lower: Text, kind: Kind? = none, note: Text? = none }
 
 data SavedStation {
   name: StationName,
@@ -20,6 +22,7 @@ data SavedStation {
 }
 
 SavedSurvey is Json { is_saved = true }
+SavedContact is Json { null_is_none = false }
 
 pub data Invalid { reason: Text }
 
@@ -64,6 +67,8 @@ fn saved_station(survey: Survey, station: Station) -> SavedStation {
     contacts: station.contacts.map(contact => SavedContact {
       upper: survey.column.unit(contact.upper).code,
       lower: survey.column.unit(contact.lower).code,
+      kind: if contact.kind is :unclassified { none } else { contact.kind },
+      note: if contact.note.is_empty() { none } else { contact.note },
     }),
   }
 }
@@ -124,7 +129,8 @@ fn enter_station(edit survey: Survey, station: SavedStation) {
 
     upper = find_unit(survey, station, contact.upper)
     lower = find_unit(survey, station, contact.lower)
-    survey.add_contact(index, Contact { upper, lower }) catch _ {
+    kind = contact.kind else :unclassified
+    survey.add_contact(index, Contact { upper, lower, kind, note: contact.note else "" }) catch _ {
       fail Invalid { reason: "station {station.name} has {contact.upper} on top of itself" }
     }
   }

@@ -1,4 +1,4 @@
-import ./samples { codes, id_of, knockan, legend, recorded }
+import ./samples { codes, id_of, knockan, legend, recorded, remarks }
 
 const by_hand: Text = `{"column": [{"code": "L", "name": "Lewisian Gneiss"}, {"code": "T"}],`
   + ` "stations": [{"name": "K1", "latitude": 58.0335, "longitude": -5,`
@@ -29,8 +29,8 @@ test "an edited survey reads back as it was" (name: StationName, position: Posit
   expect loaded.stations[0].position == position
 }
 
-// A contact is drawn as two places in the column.
-data DrawnStation { name: StationName, position: Position, contacts: List<(u8, u8)> }
+// A contact's units are drawn as two places in the column.
+data DrawnStation { name: StationName, position: Position, contacts: List<(u8, u8, Kind, Text)> }
 
 fn survey_of(units: [(Text, Text, u8)], stations: [DrawnStation]) -> Survey {
   var survey = legend()
@@ -43,9 +43,9 @@ fn survey_of(units: [(Text, Text, u8)], stations: [DrawnStation]) -> Survey {
   order = copy survey.column.order
   for at, station in stations {
     survey.add_station(station.name, station.position)
-    for (a, b) in station.contacts {
+    for (a, b, kind, note) in station.contacts {
       (upper, lower) = (order[Int(a) % order.size], order[Int(b) % order.size])
-      if upper != lower { survey.add_contact(at, Contact { upper, lower }) }
+      if upper != lower { survey.add_contact(at, Contact { upper, lower, kind, note }) }
     }
   }
 
@@ -65,6 +65,7 @@ test "any survey reads back as it was" (
   expect codes(loaded) == codes(survey) and unit_names(loaded) == unit_names(survey)
   expect recorded(loaded) == recorded(survey)
   expect loaded.stations.map(station => station.position) == stations.map(drawn => drawn.position)
+  for at in 0..stations.size { expect remarks(loaded, at) == remarks(survey, at) }
 }
 
 test "a file that breaks a rule is refused, with the reason" {
@@ -103,4 +104,32 @@ test "a damaged file is refused, or else can be saved again" (position: u16, new
   if new_byte is some(byte) { bytes[index] = byte } else { bytes.truncate(index) }
   survey = decode(bytes) catch _ { return }
   expect recorded(decode(encode(survey))) == recorded(survey)
+}
+
+// Returns the survey that was written by hand, with more fields in its contact.
+fn with_fields(fields: Str) -> Text { by_hand.replace(`"lower": "L"`, `"lower": "L", ` + fields) }
+
+fn saved_contact(survey: Survey) -> Text {
+  json.parse(encode(survey)).at("stations").item(0).at("contacts").item(0).json()
+}
+
+test "a kind and a note are saved, and each is left out while there's none" {
+  var survey = decode(with_fields(`"kind": "unclassified", "note": ""`))
+  expect saved_contact(survey) == `{"upper":"T","lower":"L"}`
+  survey.classify_contact(0, 0, :fault, "")
+  expect saved_contact(survey) == `{"upper":"T","lower":"L","kind":"fault"}`
+  survey.classify_contact(0, 0, :unclassified, "wet")
+  expect saved_contact(survey) == `{"upper":"T","lower":"L","note":"wet"}`
+}
+
+test "a file's kind is one of five words, and its note is read as it's written" {
+  word = each("unclassified", "depositional", "fault", "intrusive", "overturned")
+  survey = decode(with_fields(`"note": " a\nb ", "kind": "` + word + `"`))
+  expect remarks(survey, 0).map(((kind, note)) => "{kind.name}:{note}") == ["{word}: a\nb "]
+}
+
+test "any other kind is refused, and so is a note that isn't text" {
+  kind = each(`"thrust"`, `"Fault"`, `"fault "`, `"f"`, `""`, "null", "2", `{"fault": []}`)
+  expect refusal(with_fields(`"kind": ` + kind)).contains("stations[0].contacts[0].kind")
+  expect refusal(with_fields(`"note": ` + each("null", "2"))).contains("contacts[0].note")
 }

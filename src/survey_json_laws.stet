@@ -20,6 +20,8 @@ pub spec fn is_same_survey(a: Survey, b: Survey) -> Bool {
           code_of(a.column, here.contacts[j].upper) == code_of(b.column, there.contacts[j].upper)
             and code_of(a.column, here.contacts[j].lower)
               == code_of(b.column, there.contacts[j].lower)
+            and here.contacts[j].kind == there.contacts[j].kind
+            and here.contacts[j].note == there.contacts[j].note
         }
     }
 }
@@ -47,6 +49,8 @@ spec fn lists_contacts(saved: [SavedContact], column: Column, contacts: [Contact
   saved.size == contacts.size and every j in 0..saved.size {
     saved[j].upper == code_of(column, contacts[j].upper)
       and saved[j].lower == code_of(column, contacts[j].lower)
+      and (saved[j].kind else :unclassified) == contacts[j].kind
+      and (saved[j].note else "") == contacts[j].note
   }
 }
 
