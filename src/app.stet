@@ -5,8 +5,8 @@ import ./column { Unit, UnitId }
 import ./inversions { comes_earlier, is_inversion }
 import ./position { Position, degrees_text, read_latitude, read_longitude }
 import ./survey {
-  Contact, Station, StationName, Survey, flipped, has_only_new_contacts, has_only_new_order,
-  is_used, swapped,
+  Contact, Kind, Station, StationName, Survey, classified, flipped, has_only_new_contacts,
+  has_only_new_order, is_used, swapped,
 }
 import ./unit_code { read_code }
 import ./unit_search
@@ -34,10 +34,18 @@ pub fn ContactForm.choice(self) -> Size? {
   if @moved_to is none and unit_search.is_search(@typed) { 0 } else { @moved_to }
 }
 
+// The kind and the note of one of a station's contacts.
+pub data KindForm { station: Size, row: Size, kind: Kind, note: Text }
+
 // Something that the user has asked to remove, and has yet to confirm.
 pub type Removal = unit(place: Size) | station(index: Size) | contact(station: Size, row: Size)
 
-pub type Dialog = unit(UnitForm) | station(StationForm) | contact(ContactForm) | removal(Removal)
+pub type Dialog =
+  | unit(UnitForm)
+  | station(StationForm)
+  | contact(ContactForm)
+  | kind(KindForm)
+  | removal(Removal)
 
 // What came of the user's last action.
 pub type Notice = done(Text) | warning(Text)
@@ -284,7 +292,7 @@ pub fn App.pick_unit(edit self, form: ContactForm) {
     (none, some(first)) =>
       identical(@survey, old @survey) and @dialog == :contact(ContactForm { upper: first })
     (some(upper), some(lower)) if upper != lower => {
-      recorded = Contact { upper, lower }
+      recorded = Contact { upper, lower, kind: :unclassified, note: "" }
       (old @survey).stations.get(old @station) is some(station)
         and has_only_new_contacts(@survey, old @survey, old @station, station.contacts + [recorded])
         and shows_recorded(self, recorded)
@@ -335,6 +343,32 @@ fn App.contact_changed(edit self, contact: Contact) {
       :done("{recorded}.")
     }
   )
+}
+
+pub fn App.begin_kind(edit self, station: Size, row: Size) {
+  claim if (old @survey).stations.get(station)?.contacts.get(row) is some(was) {
+    @dialog == :kind(KindForm { station, row, kind: was.kind, note: was.note })
+  } else {
+    was_refused(self, old self) and @dialog == old @dialog
+  }
+
+  contact = @survey.stations.get(station)?.contacts.get(row)
+    else return @refuse("There's no contact here. Press c to add one.")
+  @open(:kind(KindForm { station, row, kind: contact.kind, note: contact.note }))
+}
+
+pub fn App.submit_kind(edit self, form: KindForm) {
+  require form.station < @survey.stations.size
+  require form.row < @survey.stations[form.station].contacts.size
+
+  spec before = (old @survey).stations[form.station].contacts
+  spec after = classified(before, form.row, form.kind, unicode.trim(form.note))
+  claim has_only_new_contacts(@survey, old @survey, form.station, after)
+  claim @station == old @station and @contact == old @contact and @dialog is none
+
+  @survey.classify_contact(form.station, form.row, form.kind, unicode.trim(form.note))
+  contact = @contact_text(@survey.stations[form.station].contacts[form.row])
+  @changed(:done("Recorded {contact} as {form.kind.name}."))
 }
 
 pub fn App.remove(edit self, removal: Removal) {

@@ -2,8 +2,9 @@
 import unicode
 import extra/term_ui as ui
 import extra/tui { Run, Style }
-import ./app { App, ContactForm, Notice, Removal, StationForm, UnitForm }
+import ./app { App, ContactForm, KindForm, Notice, Removal, StationForm, UnitForm }
 import ./column { Unit }
+import ./survey { Kind }
 import ./unit_search { legend_line }
 
 const label_width = 11
@@ -19,6 +20,7 @@ pub fn show(edit app: App) {
     :unit(form) => unit_dialog(edit app, form)
     :station(form) => station_dialog(edit app, form)
     :contact(form) => contact_dialog(edit app, form)
+    :kind(form) => kind_dialog(edit app, form)
     :removal(removal) => removal_dialog(edit app, removal)
   }
 }
@@ -142,6 +144,49 @@ fn underlined(line: Str, offsets: [Size]) -> List<Run> {
   }
 
   runs
+}
+
+fn kind_dialog(edit app: App, take form: KindForm) {
+  // The kind and the note go to the contact that the form was opened for.
+  claim before App.submit_kind(_, saved) {
+    saved.station == (old form).station and saved.row == (old form).row
+  }
+
+  station = app.survey.stations[form.station]
+  contact = station.contacts[form.row]
+
+  // A station may have the same contact twice, so the heading says which this is.
+  heading = "Contact {form.row + 1} at station {station.name}"
+  upper = legend_line(app.survey.column.unit(contact.upper))
+  lower = legend_line(app.survey.column.unit(contact.lower))
+  ui.dialog("kind", heading, () => {
+    ui.label("On top".pad_end(label_width) + upper)
+    ui.label("Beneath".pad_end(label_width) + lower)
+    if kind_field(edit form.kind) { ui.focus("Note") }
+    is_submitted = field("Note", edit form.note)
+    app.dialog = :kind(form)
+    if is_submitted { app.submit_kind(form) }
+    footer(edit app, "Enter next/save  Tab move")
+  })
+}
+
+// Returns true when Enter is pressed in the field.
+fn kind_field(edit chosen: Kind) -> Bool {
+  ui.row(() => {
+    ui.label("Kind", width: :fixed(label_width))
+    row = ui.list("Kind", Kind.all.size, Int(chosen), height: :fixed(Kind.all.size), at => {
+      ui.label("({if Kind.all[at] == chosen { "*" } else { " " }}) {Kind.all[at].name}")
+    })
+
+    chosen = Kind.all[row]
+  })
+
+  if not ui.has_focus("Kind") { return false }
+  for kind in Kind.all {
+    if ui.is_pressed(:char(Char(kind.name[0]))) { chosen = kind }
+  }
+
+  ui.is_pressed(:enter)
 }
 
 fn removal_dialog(edit app: App, removal: Removal) {

@@ -4,7 +4,7 @@ import server/scenarios {
   CommandResult, HostProcess, becomes_true, main_host, read_file, run_command, start_command, wait,
   write_file,
 }
-import ./samples { codes, crag_north, knockan, legend, recorded }
+import ./samples { codes, crag_north, knockan, legend, recorded, remarks }
 
 fn with_legend(scene: fn()) {
   scenarios.run(
@@ -229,6 +229,15 @@ test "work that's NOT SAVED survives a kill, and the next run has its own spare"
     [other] = spares().filter(path => path != spare) else panic("there's no second spare")
     expect second.terminal_output().contains(other) and last_station(other) == " Od/L"
     expect not second.terminal_output().contains(`"column"`)
+  })
+}
+
+test "a spare holds kinds and notes too" with scenarios {
+  at_home(() => {
+    program = start_and_meddle()
+    press(program, "cL\rM\rkf\rgouge\r", "Recorded L over M as fault.")
+    program.signal(:kill)
+    expect remarks(saved(spares()[0]), 2) == [(:fault, "gouge")]
   })
 }
 

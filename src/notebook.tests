@@ -4,7 +4,7 @@
 // survey back to the screen.
 import ./desk { Desk, clear_field, down, escape, home }
 import ./samples { knockan }
-import ./survey { Survey }
+import ./survey { Kind, Survey }
 import ./survey_json
 
 // A row of a list, or a spare code. There are few, so steps often meet.
@@ -20,6 +20,7 @@ type Step =
   | remove_station(Pick, is_confirmed: Bool)
   | add_contact(station: Pick, upper: Pick, lower: Pick)
   | flip_contact(station: Pick, Pick)
+  | classify(station: Pick, Pick, Kind, note: Pick, is_saved: Bool)
   | remove_contact(station: Pick, Pick, is_confirmed: Bool)
   | reopen
 
@@ -36,8 +37,9 @@ const spare_codes: List<(Text, Text)> = [
   ("e\u{301}", "\u{e9}"),
 ]
 
-// A contact is its upper code and then its lower one.
-data Stop { name: Text, position: Text, contacts: List<(Text, Text)> = [] }
+// A contact, with its units by their codes and its kind as a word.
+data Seen { upper: Text, lower: Text, kind: Text = "unclassified", note: Text = "" }
+data Stop { name: Text, position: Text, contacts: List<Seen> = [] }
 data Rock { code: Text, name: Text }
 data Notebook { rocks: List<Rock>, stops: List<Stop> }
 
@@ -48,8 +50,11 @@ fn Notebook.of(survey: Survey) -> Notebook {
     stops: survey.stations.map(station => Stop {
       name: station.name,
       position: "{station.position}",
-      contacts: station.contacts.map(contact => {
-        (Text(column.unit(contact.upper).code), Text(column.unit(contact.lower).code))
+      contacts: station.contacts.map(contact => Seen {
+        upper: column.unit(contact.upper).code,
+        lower: column.unit(contact.lower).code,
+        kind: contact.kind.name,
+        note: contact.note,
       }),
     }),
   }
@@ -71,10 +76,10 @@ fn Notebook.is_inverted(self, upper: Str, lower: Str) -> Bool {
 fn Notebook.report(self) -> List<Text> {
   var lines = List<Text>()
   for stop in @stops {
-    inverted = stop.contacts.filter(((upper, lower)) => @is_inverted(upper, lower))
+    inverted = stop.contacts.filter(seen => @is_inverted(seen.upper, seen.lower))
     if not inverted.is_empty() { lines.push("Station {stop.name} at {stop.position}") }
-    for (upper, lower) in inverted {
-      lines.push("  {@full_name(upper)} over younger {@full_name(lower)}")
+    for seen in inverted {
+      lines.push("  {@full_name(seen.upper)} over younger {@full_name(seen.lower)}")
     }
   }
 
@@ -104,6 +109,11 @@ fn Desk.fill_in(edit self, key: Str, fields: [Str]) {
   if @app.dialog is not none { _ = @press(escape) }
 }
 
+const notes: List<Text> = ["", "", "", "wet", "q", "1 f", "gr\u{e8}s"]
+
+// Fills in the form, as far as the key that closes it.
+fn kind_keys(kind: Kind, note: Pick) -> Text { "{kind.name[..1]}\r{clear_field} {notes[note]} " }
+
 fn take_step(edit desk: Desk, edit book: Notebook, step: Step) {
   (rocks, stops) = (book.rocks.size, book.stops.size)
   match step {
@@ -124,8 +134,8 @@ fn take_step(edit desk: Desk, edit book: Notebook, step: Step) {
       was = replace(edit book.rocks[place], Rock { code, name: "Renamed" })
       for edit stop in book.stops {
         for edit contact in stop.contacts {
-          if contact.0 == was.code { contact.0 = code }
-          if contact.1 == was.code { contact.1 = code }
+          if contact.upper == was.code { contact.upper = code }
+          if contact.lower == was.code { contact.lower = code }
         }
       }
     }
@@ -139,7 +149,8 @@ fn take_step(edit desk: Desk, edit book: Notebook, step: Step) {
       desk.select_unit(place)
       desk.remove(is_confirmed)
       code = book.rocks[place].code
-      is_used = book.stops.any(stop => stop.contacts.any(pair => pair.0 == code or pair.1 == code))
+      is_used =
+        book.stops.any(stop => stop.contacts.any(seen => seen.upper == code or seen.lower == code))
       if is_confirmed and not is_used { book.rocks.remove(place) }
     }
     :add_station(pick) => {
@@ -161,14 +172,28 @@ fn take_step(edit desk: Desk, edit book: Notebook, step: Step) {
       (upper, lower) = (book.rocks[a % rocks].code, book.rocks[b % rocks].code)
       desk.select_station(at % stops)
       desk.fill_in("c", [upper, lower])
-      if upper != lower { book.stops[at % stops].contacts.push((upper, lower)) }
+      if upper != lower { book.stops[at % stops].contacts.push(Seen { upper, lower }) }
     }
     :flip_contact(at, pick) if stops > 0 and not book.stops[at % stops].contacts.is_empty() => {
       edit contacts = book.stops[at % stops].contacts
       row = pick % contacts.size
       desk.select_contact(at % stops, row)
       _ = desk.press("f")
-      contacts[row] = (contacts[row].1, contacts[row].0)
+      contacts[row] = Seen {
+        ..contacts[row],
+        upper: contacts[row].lower,
+        lower: contacts[row].upper,
+      }
+    }
+    :classify(at, pick, kind, note, is_saved)
+        if stops > 0 and not book.stops[at % stops].contacts.is_empty() => {
+      edit contacts = book.stops[at % stops].contacts
+      row = pick % contacts.size
+      desk.select_contact(at % stops, row)
+      _ = desk.press("k{kind_keys(kind, note)}{if is_saved { "\r" } else { escape }}")
+      if is_saved {
+        contacts[row] = Seen { ..contacts[row], kind: kind.name, note: notes[note] }
+      }
     }
     :remove_contact(at, pick, is_confirmed)
         if stops > 0 and not book.stops[at % stops].contacts.is_empty() => {
@@ -229,6 +254,10 @@ test "they agree through a day that has every kind of step" {
     :add_contact(2, 3, 5),
     :add_contact(2, 1, 1),
     :add_contact(1, 0, 4),
+    :classify(1, 1, :fault, 3, true),
+    :classify(1, 2, :depositional, 0, true),
+    :classify(0, 1, :overturned, 6, true),
+    :classify(0, 1, :intrusive, 4, false),
     :amend_station(1, 4),
     :flip_contact(0, 1),
     :move_unit(3, true),

@@ -81,3 +81,35 @@ pub fn crag_north() -> Survey {
   survey.add_station("Knockan Crag north 3", Position { latitude: 58.1, longitude: -5.1 })
   survey
 }
+
+// Four stations with five inversions, of which C's two are alike. Nothing is classified yet.
+pub fn assynt() -> Survey {
+  var survey = crag_north()
+  while not survey.stations.is_empty() { survey.remove_station(0) }
+  _ = survey.add_unit(3, Unit { code: "Sp", name: "Canisp Porphyry" })
+  survey.add_station("A", Position { latitude: 58.1, longitude: -5.1 })
+  survey.add_station("B", Position { latitude: 58.2, longitude: -5.2 })
+  survey.add_station("C", Position { latitude: 58.3, longitude: -5.3 })
+  survey.add_station("D", Position { latitude: -33.123456, longitude: 118.000001 })
+  for (at, upper, lower) in [
+    (0, "M", "Od"),
+    (1, "Od", "Sp"),
+    (1, "Sp", "Od"),
+    (1, "L", "M"),
+    (2, "M", "Od"),
+    (2, "M", "Od"),
+  ] {
+    survey.add_contact(at, contact_of(survey, upper, lower))
+  }
+
+  survey
+}
+
+// The same, after A and B have been looked at again.
+pub fn assynt_classified() -> Survey {
+  var survey = assynt()
+  survey.classify_contact(0, 0, :fault, "Moine Thrust")
+  survey.classify_contact(1, 0, :intrusive, "")
+  survey.classify_contact(1, 2, :depositional, "check way-up")
+  survey
+}

@@ -2,10 +2,12 @@
 import extra/term_ui as ui
 import extra/tui { Style }
 import ./app { App, Page, SaveFailure, UnitForm }
+import ./column { Column }
 import ./dialogs
 import ./inversions { Candidate, is_current, is_inversion }
 import ./position { Position }
 import ./report
+import ./survey { Contact, Survey }
 import ./unit_search { legend_line }
 
 const notice_time = 6s
@@ -27,6 +29,8 @@ pub fn show(edit app: App) {
   claim never uses App.remove except [dialogs.removal_dialog]
   claim never uses App.move_unit except [column_page]
   claim never uses App.flip_contact except [contact_list]
+  claim never uses App.submit_kind except [dialogs.kind_dialog]
+  claim never uses Survey.classify_contact except [App.submit_kind]
 
   candidates = inversions.candidates(app.survey)
   ui.row(() => {
@@ -91,8 +95,11 @@ fn notice_line(edit app: App) {
 }
 
 fn stations_page(edit app: App) {
+  claim before App.begin_kind(now, station, row) { station == now.station and row == now.contact }
+
   if ui.is_pressed(:char('n'), help: "new station") { app.begin_station() }
   if ui.is_pressed(:char('c'), help: "new contact") { app.begin_contact() }
+  if ui.is_pressed(:char('k'), help: "kind") { app.begin_kind(app.station, app.contact) }
   ui.row(height: :fill, () => {
     station_list(edit app)
     contact_list(edit app)
@@ -150,14 +157,14 @@ fn contact_list(edit app: App) {
   station = copy (app.selected_station() else return)
   ui.panel("Contacts at {station.name}", width: :fill, height: :fill, () => {
     if station.contacts.is_empty() { return ui.text("There are none yet. Press c to add one.") }
-    app.contact = ui.list("contacts", station.contacts.size, app.contact, row => {
-      contact = station.contacts[row]
-      ui.row(gap: 1, () => {
-        ui.label("     " + legend_line(app.survey.column.unit(contact.upper)), width: :fill)
-        if is_inversion(app.survey.column, contact) { ui.label("INVERSION", style: inverted) }
+    ui.with_size((_, rows) => {
+      app.contact = ui.list("contacts", station.contacts.size, app.contact, row => {
+        show_contact(app.survey.column, station.contacts[row])
       })
 
-      ui.label("over " + legend_line(app.survey.column.unit(contact.lower)))
+      // The note may have the rows that the list doesn't need, or a third of them if that's more.
+      room = max(rows - rows_per_contact * station.contacts.size, rows / 3)
+      show_note(station.contacts[app.contact].note, room)
     })
 
     if ui.is_pressed(:tab, help: "stations") { ui.focus("stations") }
@@ -166,6 +173,29 @@ fn contact_list(edit app: App) {
       app.open(:removal(:contact(app.station, app.contact)))
     }
   })
+}
+
+const rows_per_contact = 2
+
+fn show_contact(column: Column, contact: Contact) {
+  ui.row(gap: 1, () => {
+    ui.label("     " + legend_line(column.unit(contact.upper)), width: :fill)
+    if is_inversion(column, contact) { ui.label("INVERSION", style: inverted) }
+  })
+
+  ui.row(gap: 1, () => {
+    ui.label("over " + legend_line(column.unit(contact.lower)), width: :fill)
+    if contact.kind is not :unclassified { ui.label(contact.kind.name) }
+  })
+}
+
+fn show_note(note: Str, rows: Size) {
+  if note.is_empty() { return }
+  text = "Note: {note}"
+
+  // On a single row, wrapping could leave out even the first word.
+  if rows == 1 { return ui.label(text) }
+  ui.column(height: :at_most(rows), () => dialogs.paragraph(text))
 }
 
 const unit_columns = [

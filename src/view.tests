@@ -1,7 +1,10 @@
 import ./column { Unit }
 import ./desk { Desk, backspace, clear_field, down, escape, up }
-import ./samples { codes, contact_of, crag_north, id_of, knockan, legend, recorded }
-import ./survey { StationName, Survey }
+import ./samples {
+  assynt, assynt_classified, codes, contact_of, crag_north, id_of, knockan, legend, recorded,
+  remarks,
+}
+import ./survey { Kind, StationName, Survey }
 import ./survey_json
 import ./unit_search
 
@@ -67,7 +70,9 @@ test "a second y after a removal doesn't move a unit" {
 // A cold or wet finger often presses a key twice, and the second press lands on the page below.
 test "a key that closes a question or a form changes nothing if it's pressed again" {
   questions: List<Text> = ["x", "{up}x", "\tx", "2x", "2{down.repeat(4)}x", "2{down.repeat(5)}x"]
-  forms: List<Text> = ["n\r1\r2", "e\r\r", "cL\rT", "\tcL\rT", "2nX\r", "2e\r"]
+  forms: List<Text> = [
+    "n\r1\r2", "e\r\r", "cL\rT", "\tcL\rT", "2nX\r", "2e\r", "kf\r", "\tki\rsill",
+  ]
   for keys in questions + forms {
     var opened = Desk(knockan())
     _ = opened.press(keys)
@@ -255,6 +260,79 @@ test "an inversion is pointed out as it's recorded, and can be flipped or remove
   expect recorded(desk.app.survey) == ["K1: T/L Cq/L", "K2: Od/Cq M/Od"]
 }
 
+test "k gives the selected contact a kind and a note, from either list" {
+  var desk = Desk(assynt())
+  screen = desk.press("{up}{up}{up}k")
+  expect ["Contact 1 at station A", "On top     M ", "Beneath    Od ", "(*) unclassified"].all(
+    text => screen.contains(text)
+  )
+
+  expect desk.press("f\r Moine Thrust \r").contains("Recorded M over Od as fault.")
+  _ = desk.press("{down}\tk{down}{down}{down}{down}{down}{up}\r\r")
+  expect desk.press("{down}{down}{each("", "\t")}k").contains("Contact 3 at station B")
+  _ = desk.press("d\rcheck way-up\r")
+  expect survey_json.encode(desk.app.survey) == survey_json.encode(assynt_classified())
+}
+
+test "the form starts with the kind and the note, and changes them only if it's saved" {
+  var desk = Desk(assynt_classified())
+  screen = desk.press("{up}{up}{up}k")
+  expect screen.contains("(*) fault") and screen.contains("Note       Moine Thrust")
+  for keys in ["\r\r", "ki\rxyz{escape}", "ki{escape}", "kqx1\r\r"] {
+    _ = desk.press(keys)
+    expect desk.app.dialog is none and remarks(desk.app.survey, 0) == [(:fault, "Moine Thrust")]
+  }
+
+  _ = desk.press("ku\r{clear_field}\r")
+  expect desk.app.survey.stations[0] == assynt().stations[0]
+}
+
+test "a note from a file comes through the form as it was, but for the spaces around it" (
+  note: Text,
+) {
+  var survey = knockan()
+  survey.classify_contact(1, 0, :fault, "\u{a0} <{note}\n\t> ")
+  var desk = Desk(survey)
+  _ = desk.press("ki\r\r")
+  expect remarks(desk.app.survey, 1)[0] == (:intrusive, "<{note}\n\t>")
+}
+
+test "k says so if there's no contact" {
+  var desk = Desk(if each(false, true) { assynt() } else { legend() })
+  expect desk.press("k").contains("There's no contact here.")
+  expect desk.app.dialog is none and desk.app.revision == 0
+}
+
+test "a contact's kind is beside its mark, and the selected one's note is below" {
+  var desk = Desk(assynt_classified())
+  screen = desk.press("{up}{up}")
+  expect screen.count("INVERSION") == 2 and not screen.contains("unclassified")
+  expect screen.contains("Canisp Porphyry   intrusive") and screen.contains("Schist   depositional")
+  expect not screen.contains("Note:")
+  expect desk.press("\t{down}{down}").contains("Note: check way-up")
+  expect desk.press("\t{up}").contains("Note: Moine Thrust")
+}
+
+test "from 50 by 12 up, a long note leaves the contact's kind and its mark in view" (
+  columns: Columns,
+  rows: Rows,
+  repeats: Repeats,
+  kind: Kind,
+) {
+  var survey = knockan()
+  survey.classify_contact(1, 1, kind, "slickensided-mylonite ".repeat(repeats))
+  var desk = unsaved_desk(survey, (columns, rows))
+  screen = desk.press("\t{down}")
+  expect screen.contains("INVERSION") and screen.contains("over Od")
+  expect screen.contains("slickensided") and screen.contains("NOT SAVED")
+  expect screen.contains(kind.name) == (kind is not :unclassified)
+}
+
+test "a note is whole if the panel has room for it" {
+  var desk = Desk(assynt())
+  expect desk.press("{up}k\r{"@".repeat(400)}\r").count("@") == 400
+}
+
 test "a match keeps an accent that's a character of its own" {
   var desk = Desk(knockan())
   expect desk.press("2nG\rGre\u{300}s\r1cgres").contains("Gre\u{300}s")
@@ -275,13 +353,14 @@ test "a line break in a name can't forge a line of the list" {
   expect desk.press("3").contains("Station K2?Station K9 at 58.0341, -5.0689")
 }
 
-test "no character splits a name over two rows, on any page, question or notice" {
+test "no character splits a name or a note over two rows, on any page, question or notice" {
   name: StationName = "<{each("\n", "\r\n", "\r", "\t", "\u{b}", "\u{c}", "\u{85}", "\u{2028}")}>"
   var survey = knockan()
   for at in 0..2 { survey.amend_station(at, name, survey.stations[at].position) }
   survey.rename_unit(id_of(survey, "M"), Unit { code: "M", name })
+  for row in 0..2 { survey.classify_contact(1, row, :fault, name) }
 
-  keys = each("1", "2", "3", "c", "cM\r", "e", "e\r\r\r", "x", "xy", "\tx", "2xy")
+  keys = each("1", "2", "3", "c", "cM\r", "e", "e\r\r\r", "k", "x", "xy", "\tx", "2xy")
   var desk = Desk(survey)
   rows = desk.press(keys).lines()
   expect rows.any(row => row.contains("<"))
@@ -297,7 +376,7 @@ test "Enter goes from an inversion to its station" {
 test "the warning of a failed save shows on every page, and beside every dialog" {
   var desk = Desk(knockan())
   desk.app.save_failure = SaveFailure { reason: "the disk is full", spare: none }
-  keys = each("1", "2", "3", "n", "cl\r", "x", "xy", "2e", "2x", "2Y")
+  keys = each("1", "2", "3", "n", "cl\r", "k", "x", "xy", "2e", "2x", "2Y")
   expect desk.press(keys).contains("NOT SAVED: the disk is full")
 }
 
@@ -314,7 +393,7 @@ fn unsaved_desk(take survey: Survey, size: (Int, Int)) -> Desk {
 
 test "NOT SAVED can be read on a small screen, whatever is open" {
   var desk = unsaved_desk(crag_north(), each((50, 12), (50, 16), (60, 12)))
-  screen = desk.press(each("", "c", "cmoi\r\r", "n", "n\r\r\r", "2n", "x", "2x"))
+  screen = desk.press(each("", "c", "cmoi\r\r", "n", "n\r\r\r", "2n", "x", "2x", "cL\rM\rk"))
   expect screen.contains("NOT SAVED") and screen.contains("survey.json.3f9a1c.json")
 }
 
@@ -336,6 +415,7 @@ fn wordy_desk(size: (Int, Int), repeats: Repeats) -> Desk {
   survey.amend_station(1, long, survey.stations[1].position)
   _ = survey.add_unit(6, Unit { code: long, name: long })
   survey.add_contact(1, contact_of(survey, "L", long))
+  survey.classify_contact(1, 0, :depositional, long)
 
   var desk = unsaved_desk(survey, size)
   desk.app.save_failure = SaveFailure { reason: long, spare: "spares/{"ab".repeat(repeats)}.json" }
@@ -345,7 +425,8 @@ fn wordy_desk(size: (Int, Int), repeats: Repeats) -> Desk {
 // Each opens a page or a dialog, and some bring up a refusal or a notice too.
 const openings: List<Text> = [
   "1", "2", "3", "x", "\tx", "\tf", "2\x1b[Fx", "2\x1b[Fxy", "2\x1b[Fo", "c", "c\r", "cL\r\r",
-  "cvery\r", "cvery\rvery\r", "n", "n\r\r\r", "e\r\r", "2n", "2n\r\r", "2n\r",
+  "cvery\r", "cvery\rvery\r", "n", "n\r\r\r", "e\r\r", "2n", "2n\r\r", "2n\r", "k", "ko\r",
+  "k\r\r", "\t\x1b[Fk",
 ]
 
 fn expect_in_view(edit desk: Desk) {
@@ -359,8 +440,13 @@ fn expect_in_view(edit desk: Desk) {
 
   if desk.app.dialog is none | some(:removal(_)) { return }
 
-  // Whatever has the focus in a form is a line to type on.
+  // Whatever has the focus in a form is a line to type on, or the kinds, which lead to one.
   var typist = copy desk
+  if desk.app.dialog is some(:kind(form)) and desk.session.focused_name() == "Kind" {
+    expect ui.highlighted_text(typist.frame()).contains(form.kind.name)
+    _ = typist.press("\r")
+  }
+
   screen = typist.press("{clear_field}@@")
   expect screen.contains("@@") and screen.contains("NOT SAVED")
   if desk.app.dialog is some(:contact(form)) and form.choice() is some(row) {
@@ -402,7 +488,7 @@ test "no keys or clicks change the survey without asking for a save" (
   choices: List<u8>,
   starts_empty: Bool,
 ) {
-  phrases = ["1\r2\r3\r", "c{down}\r{down}{down}\r", "xy", "\txy"]
+  phrases = ["1\r2\r3\r", "c{down}\r{down}{down}\r", "xy", "\txy", "kf\rwet\r"]
   var desk = Desk(if starts_empty { Survey.new() } else { knockan() })
   _ = desk.frame()
   for choice in choices {
@@ -424,6 +510,6 @@ test "no keys or clicks change the survey without asking for a save" (
 test "every page and dialog can be drawn at any size" (columns: u8, rows: u8, screen: u8) {
   var desk = Desk(knockan())
   desk.session.resize((Int(columns), Int(rows)))
-  keys = ["1", "2", "3", "n", "cl\r", "x", "2e"]
+  keys = ["1", "2", "3", "n", "cl\r", "k", "k\rwet\r", "x", "2e"]
   _ = desk.press(keys[screen % keys.size])
 }
