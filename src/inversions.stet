@@ -2,10 +2,20 @@
 //
 // Nothing here is stored, so the answers always follow the column as it is now.
 import ./column { Column, UnitId }
-import ./survey { Contact, Survey }
+import ./survey { Contact, Kind, Survey }
 
-// A station that may be on a fault or in overturned beds, and the inversions that suggest it.
-pub data Candidate { station: Size, inversions: List<Contact> }
+// A station that may be on a fault or in overturned beds. `rows` says which of its contacts are
+// inversions, and `open` how many of those are yet to be explained.
+pub data Candidate { station: Size, rows: List<Size>, open: Size }
+
+// A normal contact is one that's no inversion. These names are the words in the report and the map.
+pub type Status = normal | open | explained
+
+// A depositional inversion stays open, since it may mean that the column is wrong.
+table status_of_inversion(kind: Kind) -> Status {
+  :unclassified or :depositional      => :open
+  :fault or :intrusive or :overturned => :explained
+}
 
 // The rule in the spec's words, which the claims hold the code to.
 pub spec fn comes_earlier(order: [UnitId], a: UnitId, b: UnitId) -> Bool {
@@ -14,12 +24,22 @@ pub spec fn comes_earlier(order: [UnitId], a: UnitId, b: UnitId) -> Bool {
   }
 }
 
-pub spec fn inverted_at(survey: Survey, station: Int) -> [Contact] {
-  require 0 <= station < survey.stations.size
+pub spec fn due_status(order: [UnitId], contact: Contact) -> Status {
+  if not comes_earlier(order, contact.upper, contact.lower) { return :normal }
+  if contact.kind is :fault | :intrusive | :overturned { :explained } else { :open }
+}
 
-  survey.stations[station].contacts.filter(
-    contact => comes_earlier(survey.column.order, contact.upper, contact.lower)
-  )
+// The rows of a station's contacts that are inversions, whatever their kinds.
+pub spec fn inverted_at(survey: Survey, station: Int) -> [Int] {
+  contacts = survey.stations.get(station)?.contacts else return []
+  range_list(0, contacts.size)
+    .filter(row => comes_earlier(survey.column.order, contacts[row].upper, contacts[row].lower))
+}
+
+// How many of a station's contacts are open inversions.
+pub spec fn open_at(survey: Survey, station: Int) -> Int {
+  contacts = survey.stations.get(station)?.contacts else return 0
+  contacts.count(contact => due_status(survey.column.order, contact) is :open)
 }
 
 pub fn is_inversion(column: Column, contact: Contact) -> Bool {
@@ -30,6 +50,14 @@ pub fn is_inversion(column: Column, contact: Contact) -> Bool {
   column.place_of(contact.upper) < column.place_of(contact.lower)
 }
 
+pub fn status(column: Column, contact: Contact) -> Status {
+  require column.has(contact.upper) and column.has(contact.lower)
+
+  claim result == due_status(column.order, contact)
+
+  if is_inversion(column, contact) { status_of_inversion(contact.kind) } else { :normal }
+}
+
 // The stations that have an inversion, in the order that they were recorded.
 pub spec fn suspects(survey: Survey) -> [Int] {
   range_list(0, survey.stations.size).filter(station => inverted_at(survey, station).size > 0)
@@ -38,10 +66,13 @@ pub spec fn suspects(survey: Survey) -> [Int] {
 // True if the list is right for the survey as it is now.
 pub spec fn is_current(listed: [Candidate], survey: Survey) -> Bool {
   listed.map(candidate => Int(candidate.station)) == suspects(survey)
-    and every candidate in listed {
-      candidate.station < survey.stations.size
-        and candidate.inversions == inverted_at(survey, candidate.station)
-    }
+    and every candidate in listed { is_right(candidate, survey) }
+}
+
+pub spec fn is_right(candidate: Candidate, survey: Survey) -> Bool {
+  candidate.station < survey.stations.size
+    and candidate.rows.map(row => Int(row)) == inverted_at(survey, candidate.station)
+    and candidate.open == open_at(survey, candidate.station)
 }
 
 // Returns every inversion, grouped by station, in the order that they were recorded.
@@ -49,11 +80,7 @@ pub fn candidates(survey: Survey) -> List<Candidate> {
   claim is_current(result, survey)
 
   // Each station that's listed has inversions, and is listed with those and nothing else.
-  claim every candidate in result {
-    candidate.station < survey.stations.size
-      and candidate.inversions.size > 0
-      and candidate.inversions == inverted_at(survey, candidate.station)
-  }
+  claim every candidate in result { candidate.rows.size > 0 and is_right(candidate, survey) }
 
   // No station that has an inversion is left out, or listed twice.
   claim every station in 0..survey.stations.size {
@@ -64,18 +91,31 @@ pub fn candidates(survey: Survey) -> List<Candidate> {
   claim every i in 1..result.size { result[i - 1].station < result[i].station }
 
   var found = List<Candidate>()
-  for index, station in survey.stations {
+  for index in 0..survey.stations.size {
     invariant found.map(candidate => Int(candidate.station))
       == range_list(0, index).filter(at => inverted_at(survey, at).size > 0)
-    invariant every candidate in found {
-      candidate.station < index and candidate.inversions == inverted_at(survey, candidate.station)
-    }
+    invariant every candidate in found { candidate.station < index and is_right(candidate, survey) }
 
-    inversions = station.contacts.filter(contact => is_inversion(survey.column, contact))
-    if not inversions.is_empty() { found.push(Candidate { station: index, inversions }) }
+    candidate = examine(survey, index)
+    if not candidate.rows.is_empty() { found.push(candidate) }
   }
 
   found
+}
+
+fn examine(survey: Survey, station: Size) -> Candidate {
+  require station < survey.stations.size
+
+  claim result.station == station and is_right(result, survey)
+
+  var rows = List<Size>(), open: Size = 0
+  for row, contact in survey.stations[station].contacts {
+    found = status(survey.column, contact)
+    if found is not :normal { rows.push(row) }
+    if found is :open { open += 1 }
+  }
+
+  Candidate { station, rows, open }
 }
 
 // Two units can't lie both ways round without a flag, and one of the ways is always normal.

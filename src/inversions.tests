@@ -5,8 +5,10 @@ import ./samples { codes, contact_of, id_of, knockan, legend, recorded }
 // Returns a line for each candidate, such as "K2: M/Od".
 fn listed(survey: Survey) -> List<Text> {
   candidates(survey).map(candidate => {
-    var line = "{survey.stations[candidate.station].name}:"
-    for contact in candidate.inversions {
+    station = survey.stations[candidate.station]
+    var line = "{station.name}:"
+    for row in candidate.rows {
+      contact = station.contacts[row]
       line.add(" {survey.column.unit(contact.upper).code}/{survey.column.unit(contact.lower).code}")
     }
 
@@ -26,6 +28,19 @@ test "reordering the column clears some inversions and makes others" {
   survey.swap_units(0, 2)
   expect listed(survey) == ["K1: T/L", "K2: Od/Cq"]
   expect recorded(survey) == recorded(knockan())
+}
+
+test "a fault, an intrusion or overturning explains an inversion, and no kind makes or hides one" {
+  survey = knockan()
+  statuses = Kind.all.map(
+    kind => (
+      status(survey.column, Contact { ..contact_of(survey, "M", "Od"), kind }),
+      status(survey.column, Contact { ..contact_of(survey, "Od", "M"), kind }),
+    )
+  )
+
+  expect statuses.map(pair => pair.0) == [:open, :open, :explained, :explained, :explained]
+  expect statuses.all(pair => pair.1 is :normal)
 }
 
 // The model knows units by their codes, and has no ids. Steps pick from a few, so they often meet.

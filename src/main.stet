@@ -236,8 +236,8 @@ fn print_report(path: Path) -> u8 {
   candidates = inversions.candidates(survey)
   Console.print("{report.title}: {report.summary(candidates).lower_ascii()}")
   for line in report.lines(survey, candidates) {
-    if line.is_heading { Console.print("") }
-    Console.print(printf.replace_control_chars(line.text))
+    if line is not :inversion(_, _) { Console.print("") }
+    Console.print(printf.replace_control_chars(report.text(survey, line)))
   }
 
   0

@@ -4,7 +4,10 @@ import server/scenarios {
   CommandResult, HostProcess, becomes_true, main_host, read_file, run_command, start_command, wait,
   write_file,
 }
-import ./samples { codes, crag_north, knockan, legend, recorded, remarks }
+import ./desk { down, up }
+import ./samples {
+  assynt, assynt_classified, codes, crag_north, knockan, legend, recorded, remarks,
+}
 
 fn with_legend(scene: fn()) {
   scenarios.run(
@@ -112,6 +115,42 @@ test "a name can't forge a line of the report, or control the terminal" with sce
     write_file("survey.json", survey_json.encode(knockan()).replace("K2", `K2\n\u001b[2J`))
     printed = run_command("survey.json --report").stdout
     expect printed.lines().size == 4 and not printed.contains("\x1b")
+  })
+}
+
+test "--report puts the stations that are all explained last" with scenarios {
+  with_legend(() => {
+    write_file("survey.json", survey_json.encode(assynt()))
+    program = start()
+    press(program, "", " 5 inversions at 3 stations")
+    press(program, "{up}{up}{up}kf\r Moine Thrust \r", "4 open of 5")
+    press(program, "{down}ki\r\r\t{down}{down}kd\rcheck way-up\r", "as depositional")
+    expect quit(program) == 0
+    expect run_command("survey.json --report").stdout.lines() == [
+      "Candidate faults or overturned beds: 3 open of 5 inversions at 3 stations",
+      "",
+      "Station B at 58.2, -5.2",
+      "  Od (Durness Limestone) over younger Sp (Canisp Porphyry) [explained: intrusive]",
+      "  L (Lewisian Gneiss) over younger M (Moine Schist) [open: depositional]; note: check way-up",
+      "",
+      "Station C at 58.3, -5.3",
+      "  M (Moine Schist) over younger Od (Durness Limestone)",
+      "  M (Moine Schist) over younger Od (Durness Limestone)",
+      "",
+      "Explained stations",
+      "",
+      "Station A at 58.1, -5.1",
+      "  M (Moine Schist) over younger Od (Durness Limestone) [explained: fault]; note: Moine Thrust",
+    ]
+  })
+}
+
+test "a note can't forge a line of the report, or control the terminal" with scenarios {
+  with_legend(() => {
+    contents = survey_json.encode(assynt_classified())
+    write_file("survey.json", contents.replace("Moine Thrust", `Moine\nThrust\u001b[2J`))
+    printed = run_command("survey.json --report").stdout.lines()
+    expect printed.size == 14 and printed[13].ends_with("; note: Moine\u{fffd}Thrust\u{fffd}[2J")
   })
 }
 

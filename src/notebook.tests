@@ -73,13 +73,32 @@ fn Notebook.is_inverted(self, upper: Str, lower: Str) -> Bool {
     and older.code == upper
 }
 
+fn Seen.is_explained(self) -> Bool { @kind is "fault" | "intrusive" | "overturned" }
+
+fn Notebook.inversions(self, stop: Stop) -> List<Seen> {
+  stop.contacts.filter(seen => @is_inverted(seen.upper, seen.lower))
+}
+
+fn Notebook.line(self, seen: Seen) -> Text {
+  var line = "  {@full_name(seen.upper)} over younger {@full_name(seen.lower)}"
+  if seen.is_explained() { line.add(" [explained: {seen.kind}]") }
+  if seen.kind == "depositional" { line.add(" [open: depositional]") }
+  if seen.note != "" { line.add("; note: {seen.note}") }
+  line
+}
+
 fn Notebook.report(self) -> List<Text> {
   var lines = List<Text>()
-  for stop in @stops {
-    inverted = stop.contacts.filter(seen => @is_inverted(seen.upper, seen.lower))
-    if not inverted.is_empty() { lines.push("Station {stop.name} at {stop.position}") }
-    for seen in inverted {
-      lines.push("  {@full_name(seen.upper)} over younger {@full_name(seen.lower)}")
+  for is_explained in [false, true] {
+    for stop in @stops {
+      inverted = @inversions(stop)
+      if inverted.is_empty() or inverted.all(seen => seen.is_explained()) != is_explained {
+        continue
+      }
+
+      if is_explained { lines.push_unique("Explained stations") }
+      lines.push("Station {stop.name} at {stop.position}")
+      for seen in inverted { lines.push(@line(seen)) }
     }
   }
 
@@ -211,7 +230,7 @@ fn take_step(edit desk: Desk, edit book: Notebook, step: Step) {
 // Its screen has room for the longest report that the steps can make.
 fn tall_desk(take survey: Survey) -> Desk {
   var desk = Desk(survey)
-  desk.session.resize((80, 40))
+  desk.session.resize((120, 40))
   desk
 }
 
@@ -225,8 +244,11 @@ fn expect_report(edit desk: Desk, expected: [Text]) {
   } else {
     expect shown == expected
     stations = expected.count(line => line.starts_with("Station"))
-    inversions = (expected.size - stations).with_noun("inversion")
-    expect screen[0].ends_with(" {inversions} at {stations.with_noun("station")}")
+    inversions = expected.count(line => line.starts_with(" "))
+    explained = expected.count(line => line.contains("[explained"))
+    open = if explained > 0 { "{inversions - explained} open of " } else { "" }
+    summary = "{open}{inversions.with_noun("inversion")} at {stations.with_noun("station")}"
+    expect screen[0].ends_with("  {summary}")
   }
 }
 

@@ -249,11 +249,13 @@ fn inversions_page(edit app: App, candidates: [Candidate]) {
     }
 
     app.report_line = ui.list("inversions", lines.size, app.report_line, row => {
-      dialogs.paragraph(lines[row].text, style: Style { bold: lines[row].is_heading })
+      style = Style { bold: lines[row] is not :inversion(_, _) }
+      dialogs.paragraph(report.text(app.survey, lines[row]), style: style)
     })
 
-    if ui.is_pressed(:enter, help: "go to the station") {
-      app.select_station(lines[app.report_line].station)
+    selected = lines[app.report_line]
+    if selected.station() is some(station) and ui.is_pressed(:enter, help: "go to the station") {
+      app.select_station(station)
       app.page = :stations
     }
   })

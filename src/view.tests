@@ -348,6 +348,40 @@ test "the inversions follow the column as it's reordered" {
   expect recorded(desk.app.survey) == recorded(knockan())
 }
 
+// Returns the inversions page's headings, such as "Station A".
+fn headings(edit desk: Desk) -> List<Text> {
+  rows = desk.press("3").lines().filter_map(line => line.strip_prefix("│"))
+  rows
+    .filter(row => not row.starts_with(" ") and row.contains("tation"))
+    .map(row => row.words().list()[..2].join(" "))
+}
+
+test "a kind and a note outlast a move in the column, and a flip" {
+  var desk = Desk(assynt_classified())
+  report = desk.press("3").lines()[..20].join("\n")
+  expect headings(edit desk) == ["Station B", "Station C", "Explained stations", "Station A"]
+
+  expect desk.press("2{down}Y").contains("1 open of 2 inversions at 1 station")
+  expect headings(edit desk) == ["Station B"]
+  screen = desk.press("1{up}{up}{up}")
+  expect not screen.contains("INVERSION")
+  expect screen.contains("fault") and screen.contains("Note: Moine Thrust")
+
+  expect desk.press("2o3").starts_with(report)
+  expect desk.press("1\tf").contains("3 open of 4 inversions at 2 stations")
+  expect recorded(desk.app.survey)[0] == "A: Od/M"
+  expect remarks(desk.app.survey, 0) == [(:fault, "Moine Thrust")]
+}
+
+test "a contact that's recorded again is open, and inherits nothing from the first" {
+  var desk = Desk(assynt_classified())
+  expect desk.press("{up}{up}{up}cM\rOd\r").contains("4 open of 6 inversions at 3 stations")
+  expect remarks(desk.app.survey, 0) == [(:fault, "Moine Thrust"), (:unclassified, "")]
+  expect headings(edit desk) == ["Station A", "Station B", "Station C"]
+  expect desk.press("1\t{up}xy").contains("4 open of 5 inversions at 3 stations")
+  expect remarks(desk.app.survey, 0) == [(:unclassified, "")]
+}
+
 test "a line break in a name can't forge a line of the list" {
   var desk = Desk(survey_json.decode(survey_json.encode(knockan()).replace("K2", `K2\nStation K9`)))
   expect desk.press("3").contains("Station K2?Station K9 at 58.0341, -5.0689")
