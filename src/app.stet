@@ -4,6 +4,7 @@ import unicode
 import ./column { Unit, UnitId }
 import ./inversions { comes_earlier, is_inversion }
 import ./position { Position, degrees_text, read_latitude, read_longitude }
+import ./report
 import ./survey {
   Contact, Kind, Station, StationName, Survey, classified, flipped, has_only_new_contacts,
   has_only_new_order, is_used, swapped,
@@ -366,9 +367,24 @@ pub fn App.submit_kind(edit self, form: KindForm) {
   claim has_only_new_contacts(@survey, old @survey, form.station, after)
   claim @station == old @station and @contact == old @contact and @dialog is none
 
+  // A station that's been explained moves down the list, so what's next is settled beforehand.
+  next = if @page is :inversions {
+    some(report.next_open(@survey, @report_lines(), :inversion(form.station, form.row)))
+  } else {
+    none
+  }
+
   @survey.classify_contact(form.station, form.row, form.kind, unicode.trim(form.note))
+  if next is some(line) {
+    @report_line = @report_lines().find(line) else panic("no kind hides an inversion")
+  }
+
   contact = @contact_text(@survey.stations[form.station].contacts[form.row])
   @changed(:done("Recorded {contact} as {form.kind.name}."))
+}
+
+fn App.report_lines(self) -> List<report.Line> {
+  report.lines(@survey, inversions.candidates(@survey))
 }
 
 pub fn App.remove(edit self, removal: Removal) {

@@ -21,6 +21,7 @@ type Step =
   | add_contact(station: Pick, upper: Pick, lower: Pick)
   | flip_contact(station: Pick, Pick)
   | classify(station: Pick, Pick, Kind, note: Pick, is_saved: Bool)
+  | classify_inversion(Pick, Kind, note: Pick)
   | remove_contact(station: Pick, Pick, is_confirmed: Bool)
   | reopen
 
@@ -103,6 +104,32 @@ fn Notebook.report(self) -> List<Text> {
   }
 
   lines
+}
+
+// An inversion's station, its row there, and its line in the report.
+data Entry { stop: Int, row: Int, line: Int }
+
+fn Notebook.entries(self) -> List<Entry> {
+  var entries = List<Entry>(), line = 0
+  for is_explained in [false, true] {
+    for stop, here in @stops {
+      inverted = @inversions(here)
+      if inverted.is_empty() or inverted.all(seen => seen.is_explained()) != is_explained {
+        continue
+      }
+
+      line += 1
+      for row, seen in here.contacts {
+        if not @is_inverted(seen.upper, seen.lower) { continue }
+        entries.push(Entry { stop, row, line })
+        line += 1
+      }
+    }
+
+    line += 1  // "Explained stations"
+  }
+
+  entries
 }
 
 fn Desk.select_unit(edit self, place: Int) { _ = @press("2{home}{down.repeat(place)}") }
@@ -222,6 +249,19 @@ fn take_step(edit desk: Desk, edit book: Notebook, step: Step) {
       desk.remove(is_confirmed)
       if is_confirmed { contacts.remove(row) }
     }
+    :classify_inversion(pick, kind, note) if not book.entries().is_empty() => {
+      listed = book.entries()
+      at = pick % listed.size
+      next = listed[at + 1..].first_where(
+        entry => not book.stops[entry.stop].contacts[entry.row].is_explained()
+      ) else listed[at]
+
+      _ = desk.press("3{home}{down.repeat(listed[at].line)}k{kind_keys(kind, note)}\r")
+      edit seen = book.stops[listed[at].stop].contacts[listed[at].row]
+      seen = Seen { ..seen, kind: kind.name, note: notes[note] }
+      moved = book.entries().first_where(entry => (entry.stop, entry.row) == (next.stop, next.row))
+      expect moved?.line == desk.app.report_line
+    }
     :reopen => desk = tall_desk(survey_json.decode(survey_json.encode(desk.app.survey)))
     else => {}  // The step names a row that isn't there.
   }
@@ -282,6 +322,9 @@ test "they agree through a day that has every kind of step" {
     :classify(0, 1, :intrusive, 4, false),
     :amend_station(1, 4),
     :flip_contact(0, 1),
+    :classify_inversion(0, :intrusive, 5),
+    :classify_inversion(1, :fault, 0),
+    :classify_inversion(2, :unclassified, 3),
     :move_unit(3, true),
     :move_unit(4, false),
     :reopen,

@@ -35,6 +35,23 @@ pub fn lines(survey: Survey, candidates: [Candidate]) -> List<Line> {
   if explained.is_empty() { open } else { open + [:divider] + explained }
 }
 
+// Returns the first open inversion below this line, or else the line itself.
+pub fn next_open(survey: Survey, listed: [Line], line: Line) -> Line {
+  claim if listed.find(line) is some(at) {
+    result == (listed[at + 1..].first_where(each => is_due_open(survey, each)) else line)
+  }
+
+  at = listed.find(line) else panic("the line is in the list")
+  listed[at + 1..].first_where(each => is_open(survey, each)) else line
+}
+
+fn is_open(survey: Survey, line: Line) -> Bool {
+  claim result == is_due_open(survey, line)
+
+  line is :inversion(station, row)
+    and inversions.status(survey.column, survey.stations[station].contacts[row]) is :open
+}
+
 pub fn text(survey: Survey, line: Line) -> Text {
   claim result == words_for(survey, line)
 
@@ -105,6 +122,12 @@ spec fn is_in(survey: Survey, line: Line) -> Bool {
     :inversion(at, row) => at < survey.stations.size and row < survey.stations[at].contacts.size
     :divider => true
   }
+}
+
+spec fn is_due_open(survey: Survey, line: Line) -> Bool {
+  line is :inversion(at, row)
+    and survey.stations.get(at)?.contacts.get(row) is some(contact)
+    and due_status(survey.column.order, contact) is :open
 }
 
 spec fn words_for(survey: Survey, line: Line) -> [u8] {

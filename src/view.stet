@@ -254,6 +254,10 @@ fn inversions_page(edit app: App, candidates: [Candidate]) {
     })
 
     selected = lines[app.report_line]
+    if selected is :inversion(station, row) and ui.is_pressed(:char('k'), help: "kind") {
+      app.begin_kind(station, row)
+    }
+
     if selected.station() is some(station) and ui.is_pressed(:enter, help: "go to the station") {
       app.select_station(station)
       app.page = :stations

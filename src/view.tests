@@ -1,5 +1,6 @@
 import ./column { Unit }
-import ./desk { Desk, backspace, clear_field, down, escape, up }
+import ./desk { Desk, backspace, clear_field, down, escape, home, up }
+import ./report
 import ./samples {
   assynt, assynt_classified, codes, contact_of, crag_north, id_of, knockan, legend, recorded,
   remarks,
@@ -71,7 +72,15 @@ test "a second y after a removal doesn't move a unit" {
 test "a key that closes a question or a form changes nothing if it's pressed again" {
   questions: List<Text> = ["x", "{up}x", "\tx", "2x", "2{down.repeat(4)}x", "2{down.repeat(5)}x"]
   forms: List<Text> = [
-    "n\r1\r2", "e\r\r", "cL\rT", "\tcL\rT", "2nX\r", "2e\r", "kf\r", "\tki\rsill",
+    "n\r1\r2",
+    "e\r\r",
+    "cL\rT",
+    "\tcL\rT",
+    "2nX\r",
+    "2e\r",
+    "kf\r",
+    "\tki\rsill",
+    "3{down}kf\r",
   ]
   for keys in questions + forms {
     var opened = Desk(knockan())
@@ -382,6 +391,64 @@ test "a contact that's recorded again is open, and inherits nothing from the fir
   expect remarks(desk.app.survey, 0) == [(:unclassified, "")]
 }
 
+// Returns the line that's selected on the inversions page.
+fn selected_line(desk: Desk) -> report.Line {
+  report.lines(desk.app.survey, inversions.candidates(desk.app.survey))[desk.app.report_line]
+}
+
+test "saving the form on the inversions page goes on to the next open one, or else stays" {
+  var desk = Desk(assynt_classified())
+  expect desk.press("3{down.repeat(4)}k").contains("Contact 1 at station C")
+  _ = desk.press("o\r\r")
+  expect remarks(desk.app.survey, 2) == [(:overturned, ""), (:unclassified, "")]
+  expect selected_line(desk) == :inversion(2, 1)
+
+  expect desk.press("kf\r\r").contains("1 open of 5 inversions at 3 stations")
+  expect headings(edit desk) == ["Station B", "Explained stations", "Station A", "Station C"]
+  expect selected_line(desk) == :inversion(2, 1)
+  expect ui.highlighted_text(desk.frame()).contains("[explained: fault]")
+}
+
+test "what's next is below in the list as it stood, wherever the station then moves" {
+  var desk = Desk(assynt())
+  _ = desk.press("3{down}kf\r\r")
+  expect selected_line(desk) == :inversion(1, 0)
+
+  // Esc stays, and a form that's saved unchanged goes on.
+  _ = desk.press("ki{escape}")
+  expect selected_line(desk) == :inversion(1, 0)
+  _ = desk.press("k\r\r")
+  expect selected_line(desk) == :inversion(1, 2)
+
+  // A goes back to the top when it's opened again, but nothing was below it.
+  _ = desk.press("{down.repeat(9)}kd\r\r")
+  expect selected_line(desk) == :inversion(0, 0) and desk.app.report_line == 1
+}
+
+test "the selection stays in view when its station moves to the end of a long list" {
+  var survey = assynt_classified()
+  for _ in 0..20 {
+    survey.add_station("E", Position { latitude: 0, longitude: 0 })
+    survey.add_contact(survey.stations.size - 1, contact_of(survey, "L", "M"))
+  }
+
+  for at in 4..24 { survey.classify_contact(at, 0, :fault, "") }
+  survey.classify_contact(23, 0, :unclassified, "last")
+  var desk = unsaved_desk(survey, (50, 12))
+  _ = desk.press("3{down.repeat(7)}ki\r\r")
+  expect ui.highlighted_text(desk.frame()).contains("intrusive")
+}
+
+test "k does nothing on a heading, and nor does Enter above the explained stations" {
+  var desk = Desk(assynt_classified())
+  for (row, keys) in [(0, "k"), (6, "k"), (6, "\r"), (7, "k")] {
+    screen = desk.press("3{home}{down.repeat(row)}")
+    expect desk.press(keys) == screen and desk.app.revision == 0
+  }
+
+  expect desk.press("\r").contains("Contacts at A")
+}
+
 test "a line break in a name can't forge a line of the list" {
   var desk = Desk(survey_json.decode(survey_json.encode(knockan()).replace("K2", `K2\nStation K9`)))
   expect desk.press("3").contains("Station K2?Station K9 at 58.0341, -5.0689")
@@ -460,7 +527,7 @@ fn wordy_desk(size: (Int, Int), repeats: Repeats) -> Desk {
 const openings: List<Text> = [
   "1", "2", "3", "x", "\tx", "\tf", "2\x1b[Fx", "2\x1b[Fxy", "2\x1b[Fo", "c", "c\r", "cL\r\r",
   "cvery\r", "cvery\rvery\r", "n", "n\r\r\r", "e\r\r", "2n", "2n\r\r", "2n\r", "k", "ko\r",
-  "k\r\r", "\t\x1b[Fk",
+  "k\r\r", "\t\x1b[Fk", "3\x1b[Fk", "3\x1b[Fkf\r\r",
 ]
 
 fn expect_in_view(edit desk: Desk) {
