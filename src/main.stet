@@ -1,4 +1,4 @@
-// contacts FILE [--report]
+// contacts FILE [--report | --geojson]
 //
 // Logs the contacts between rock units along a mapping traverse, and saves each change in FILE.
 import cli
@@ -10,6 +10,7 @@ import system
 import terminal
 import extra/term_ui as ui
 import ./app { App, SaveFailure }
+import ./geojson
 import ./inversions
 import ./report
 import ./spare { Spare }
@@ -21,8 +22,9 @@ import ./view
 // Logs the contacts between rock units in FILE, and lists those that are out of order.
 data Options {
   file: cli.File,
-  report: Bool,  // print the inversions by station, and exit
-}
+  report: Bool,   // print the inversions by station, and exit
+  geojson: Bool,  // print every contact as GeoJSON, and exit
+} where not (report and geojson), "--report and --geojson can't be given together"
 
 Options is cli.Cli { file as "FILE" }
 
@@ -230,9 +232,14 @@ fn log_contacts(path: Path) -> u8 {
   }
 }
 
-fn print_report(path: Path) -> u8 {
-  // A mistyped name mustn't look like a survey that has no inversions.
+// A mistyped name mustn't look like a survey that has nothing in it.
+fn read_existing(path: Path) -> Survey {
   (_, some(survey)) = open(path) else fail Failure { message: "there's no such file" }
+  survey
+}
+
+fn print_report(path: Path) -> u8 {
+  survey = read_existing(path)
   candidates = inversions.candidates(survey)
   Console.print("{report.title}: {report.summary(candidates).lower_ascii()}")
   for line in report.lines(survey, candidates) {
@@ -243,10 +250,21 @@ fn print_report(path: Path) -> u8 {
   0
 }
 
+fn print_map(path: Path) -> u8 {
+  claim never uses files except [files.read]
+
+  Console.print(geojson.encode(read_existing(path)))
+  0
+}
+
 fn main() -> u8 {
   options = cli.read<Options>("contacts") catch e { return cli.report(e) }
   path = options.file.path()
-  (if options.report { print_report(path) } else { log_contacts(path) }) catch failure {
+  {
+    if options.report { return print_report(path) }
+    if options.geojson { return print_map(path) }
+    log_contacts(path)
+  } catch failure {
     io.report(1, "contacts: {failure.message}")
   }
 }

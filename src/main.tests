@@ -1,4 +1,5 @@
 // These tests run the real main on a simulated machine, so waiting takes no time.
+import json
 import extra/tui
 import server/scenarios {
   CommandResult, HostProcess, becomes_true, main_host, read_file, run_command, start_command, wait,
@@ -154,6 +155,34 @@ test "a note can't forge a line of the report, or control the terminal" with sce
   })
 }
 
+test "--geojson prints the map, needs no terminal and changes no file" with scenarios {
+  at_home(() => {
+    contents = survey_json.encode(assynt_classified()) + "\n"
+    write_file("survey.json", contents)
+    before = main_host().edit_disk(disk => disk.files.keys())
+    expect run_command("survey.json --geojson")
+      == CommandResult { stdout: geojson.encode(assynt_classified()) + "\n" }
+    expect run_command("missing.json --geojson")
+      == CommandResult { exit_code: 1, stderr: "contacts: there's no such file\n" }
+
+    both = run_command("{each("survey", "missing")}.json --geojson --report")
+    expect both.exit_code == 2 and both.stdout == "" and both.stderr.contains("given together")
+    expect read_file("survey.json") == contents
+    expect main_host().edit_disk(disk => disk.files.keys()) == before
+  })
+}
+
+test "a file with an unknown kind is refused and left alone, however it's opened" with scenarios {
+  with_legend(() => {
+    contents = survey_json.encode(assynt_classified()).replace(`"fault"`, `"thrust"`)
+    write_file("survey.json", contents)
+    expect start().wait_for_exit(10s) == 1
+    result = run_command("survey.json {each("--report", "--geojson")}")
+    expect result.exit_code == 1 and result.stdout == ""
+    expect result.stderr.contains("isn't a valid survey") and read_file("survey.json") == contents
+  })
+}
+
 test "a full disk gets a warning, until the save works" with scenarios {
   with_legend(() => {
     program = start()
@@ -277,6 +306,29 @@ test "a spare holds kinds and notes too" with scenarios {
     press(program, "cL\rM\rkf\rgouge\r", "Recorded L over M as fault.")
     program.signal(:kill)
     expect remarks(saved(spares()[0]), 2) == [(:fault, "gouge")]
+  })
+}
+
+test "a long note that's typed on the smallest screen reaches the spare's map" with scenarios {
+  at_home(() => {
+    write_file("survey.json", survey_json.encode(assynt_classified()))
+    program = start_and_meddle()
+    program.resize(50, 12)
+    press(program, "cL\rM\r", "NOT SAVED")
+    note = "a".repeat(197) + "end"
+    press(program, "kf\r{note}", "aaend")
+    expect screen(program).lines()[11].starts_with("NOT SAVED")
+    press(program, "\r", "as fault")
+    program.signal(:kill)
+
+    map = json.parse(run_command("{spares()[0]} --geojson").stdout)
+    features = map.at("features").list(f: feature => feature.at("properties").json())
+    expect features.size == 7
+    expect features[6]
+      == `{"station":"D","upper":"L","upper_name":"Lewisian Gneiss","lower":"M",`
+        + `"lower_name":"Moine Schist","kind":"fault","note":"`
+        + note
+        + `","status":"explained"}`
   })
 }
 

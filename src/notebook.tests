@@ -2,7 +2,9 @@
 //
 // The proofs say what each action does. This covers the way from a key to that action, and from the
 // survey back to the screen.
+import json
 import ./desk { Desk, clear_field, down, escape, home }
+import ./geojson
 import ./samples { knockan }
 import ./survey { Kind, Survey }
 import ./survey_json
@@ -292,16 +294,48 @@ fn expect_report(edit desk: Desk, expected: [Text]) {
   }
 }
 
+// Returns a line for each point that the map should have.
+fn Notebook.points(self) -> List<Text> {
+  @stops.flat_map(stop => {
+    place = "{stop.position} {stop.name}"
+    if stop.contacts.is_empty() { return ["{place} - - - - -"] }
+    stop.contacts.map(seen => {
+      status = if not @is_inverted(seen.upper, seen.lower) {
+        "normal"
+      } else if seen.is_explained() {
+        "explained"
+      } else {
+        "open"
+      }
+
+      "{place} {seen.upper} {seen.lower} {seen.kind} {seen.note} {status}"
+    })
+  })
+}
+
+fn mapped_points(survey: Survey) -> List<Text> {
+  json.parse(geojson.encode(survey)).at("features").list(f: feature => {
+    coordinates = feature.at("geometry").at("coordinates")
+    var line = "{coordinates.item(1).json()}, {coordinates.item(0).json()}"
+    for name in ["station", "upper", "lower", "kind", "note", "status"] {
+      line.add(" {feature.at("properties").at(name).opt_text() else "-"}")
+    }
+
+    line
+  })
+}
+
 fn work_through(steps: [Step]) {
   var desk = tall_desk(knockan()), book = Notebook.of(knockan())
   for step in steps {
     take_step(edit desk, edit book, step)
     expect Notebook.of(desk.app.survey) == book
     expect_report(edit desk, book.report())
+    expect mapped_points(desk.app.survey) == book.points()
   }
 }
 
-test "the survey and the screen agree with a notebook after every step" (steps: Steps) {
+test "the survey, the screen and the map agree with a notebook after every step" (steps: Steps) {
   work_through(steps)
 }
 
