@@ -1,9 +1,9 @@
 #!/usr/bin/env python3
 """Runs the built program, $PROGRAM, on a survey far larger than a field season's.
 
-It reorders the column and records a contact on a pseudo-terminal, and then checks the saved file
-and the report against answers that are worked out here. It then does the same with the file changed
-under it, since only the built program has its limits on where a spare may go enforced.
+It reorders the column and records and classifies contacts on a pseudo-terminal, and then checks the
+saved file, the report and the map against answers that are worked out here. It then works with the
+file changed under it, since only the built program has its limits on where a spare may go enforced.
 """
 import fcntl
 import json
@@ -28,6 +28,13 @@ stations = [
     }
     for n in range(10_000)
 ]
+explaining = ["fault", "intrusive", "overturned"]
+for station in stations[100:]:
+    for contact in station["contacts"]:
+        if rng.random() < 0.5:
+            contact["kind"] = rng.choice(explaining + ["depositional"])
+        if rng.random() < 0.5:
+            contact["note"] = f'{rng.randrange(100)}" gouge \\ grès'
 with open("survey.json", "w") as file:
     json.dump({"column": [{"code": code} for code in codes], "stations": stations}, file)
 
@@ -78,25 +85,60 @@ def check_saved(path):
     assert saved["stations"] == stations
 
 
-exit_code, _ = work(b"cU7\rU70\r2YYY3q")
+def status(contact):
+    if codes.index(contact["upper"]) > codes.index(contact["lower"]):
+        return "normal"
+    return "explained" if contact.get("kind") in explaining else "open"
+
+
+def line(contact):
+    kind = f" [{status(contact)}: {contact['kind']}]" if "kind" in contact else ""
+    note = f"; note: {contact['note']}" if "note" in contact else ""
+    return f"  {contact['upper']} over younger {contact['lower']}{kind}{note}"
+
+
+def printed_by(option):
+    return subprocess.check_output([os.environ["PROGRAM"], "survey.json", option], encoding="utf-8")
+
+
+exit_code, _ = work(b"cU7\rU70\rkd\rwet\r2YYY3\x1b[Bkf\r\rki\r\rq")
 assert exit_code == 0 and os.listdir(home) == []
 
-stations[-1]["contacts"].append({"upper": "U7", "lower": "U70"})
+stations[-1]["contacts"].append({"upper": "U7", "lower": "U70", "kind": "depositional", "note": "wet"})
 codes.insert(3, codes.pop(0))
+contacts = [(station, contact) for station in stations for contact in station["contacts"]]
+inverted = [contact for _, contact in contacts if status(contact) != "normal"]
+inverted[0]["kind"], inverted[1]["kind"] = "fault", "intrusive"
 check_saved("survey.json")
 
-expected = []
+first, last = [], ["", "Explained stations"]
 for station in stations:
-    inversions = [
-        f"  {contact['upper']} over younger {contact['lower']}"
-        for contact in station["contacts"]
-        if codes.index(contact["upper"]) < codes.index(contact["lower"])
-    ]
+    inversions = [contact for contact in station["contacts"] if status(contact) != "normal"]
     if inversions:
-        expected += ["", f"Station {station['name']} at 58, -5"] + inversions
+        part = first if "open" in map(status, inversions) else last
+        part += ["", f"Station {station['name']} at 58, -5", *map(line, inversions)]
 
-report = subprocess.check_output([os.environ["PROGRAM"], "survey.json", "--report"], text=True)
-assert report.splitlines()[1:] == expected
+summary, *report = printed_by("--report").splitlines()
+still_open = sum(status(contact) == "open" for contact in inverted)
+assert f": {still_open:,} open of {len(inverted):,} inversions at " in summary
+assert report == first + last
+
+assert json.loads(printed_by("--geojson"))["features"] == [
+    {
+        "type": "Feature",
+        "geometry": {"type": "Point", "coordinates": [-5, 58]},
+        "properties": {
+            "station": station["name"],
+            "upper_name": "",
+            "lower_name": "",
+            "kind": "unclassified",
+            "note": "",
+            "status": status(contact),
+            **contact,
+        },
+    }
+    for station, contact in contacts
+]
 
 exit_code, printed = work(b"cU8\rU80\r2YYY3q", meddles=True)
 [name] = os.listdir(f"{home}/unsaved-surveys")
