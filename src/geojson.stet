@@ -1,7 +1,7 @@
 // The survey as a GeoJSON FeatureCollection (RFC 7946), for a mapping program.
 import json { Json }
 import ./column { Column }
-import ./inversions { Status }
+import ./inversions { Status, due_status }
 import ./position { Degrees, degrees_text }
 import ./survey { Contact, Kind, Station, Survey }
 
@@ -31,10 +31,14 @@ pub fn encode(survey: Survey) -> Text {
 }
 
 fn features(survey: Survey) -> List<Feature> {
+  claim as_spots(result) == spots_for(survey)
+
   survey.stations.flat_map(station => features_at(survey.column, station))
 }
 
 fn features_at(column: Column, station: Station) -> List<Feature> {
+  claim as_spots(result) == spots_at(column, station)
+
   position = station.position
   geometry = Point { coordinates: (number(position.longitude), number(position.latitude)) }
   if station.contacts.is_empty() {
@@ -64,4 +68,46 @@ fn properties(column: Column, station: Station, contact: Contact) -> Properties 
     note: contact.note,
     status: inversions.status(column, contact),
   }
+}
+
+// The rest of this file says what the map has to be. It takes each status from `due_status`, as the
+// claims on the report do, so the two agree.
+
+// A Feature as a proof sees it.
+spec data Spot { x: List<u8>, y: List<u8>, properties: Properties }
+
+spec fn as_spots(listed: [Feature]) -> [Spot] {
+  listed.map(feature => Spot {
+    x: feature.geometry.coordinates.0.source.bytes,
+    y: feature.geometry.coordinates.1.source.bytes,
+    properties: feature.properties,
+  })
+}
+
+spec fn spots_for(survey: Survey) -> [Spot] {
+  survey.stations.flat_map(station => spots_at(survey.column, station))
+}
+
+// One for each of the station's contacts, or else one for the station itself.
+spec fn spots_at(column: Column, station: Station) -> [Spot] {
+  bare = Spot {
+    x: degrees_text(station.position.longitude).bytes,
+    y: degrees_text(station.position.latitude).bytes,
+    properties: Properties { station: station.name },
+  }
+
+  if station.contacts.size == 0 { return [bare] }
+  station.contacts.map(contact => Spot {
+    ..bare,
+    properties: Properties {
+      station: station.name,
+      upper: column.units.get(contact.upper)?.code,
+      upper_name: column.units.get(contact.upper)?.name,
+      lower: column.units.get(contact.lower)?.code,
+      lower_name: column.units.get(contact.lower)?.name,
+      kind: contact.kind,
+      note: contact.note,
+      status: due_status(column.order, contact),
+    },
+  })
 }

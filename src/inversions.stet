@@ -32,8 +32,12 @@ pub spec fn due_status(order: [UnitId], contact: Contact) -> Status {
 // The rows of a station's contacts that are inversions, whatever their kinds.
 pub spec fn inverted_at(survey: Survey, station: Int) -> [Int] {
   contacts = survey.stations.get(station)?.contacts else return []
-  range_list(0, contacts.size)
-    .filter(row => comes_earlier(survey.column.order, contacts[row].upper, contacts[row].lower))
+  range_list(0, contacts.size).filter(row => is_inverted_at(survey, station, row))
+}
+
+pub spec fn is_inverted_at(survey: Survey, station: Int, row: Int) -> Bool {
+  contact = survey.stations.get(station)?.contacts.get(row) else return false
+  comes_earlier(survey.column.order, contact.upper, contact.lower)
 }
 
 // How many of a station's contacts are open inversions.

@@ -1,6 +1,9 @@
 // The list of inversions in words, for the evening's map work.
 import ./column { Column, Unit, UnitId }
-import ./inversions { Candidate, due_status, inverted_at, is_current, open_at, suspects }
+import ./inversions {
+  Candidate, comes_earlier, due_status, inverted_at, is_current, is_inverted_at, is_right, open_at,
+  suspects,
+}
 import ./survey { Contact, Survey }
 
 pub const title = "Candidate faults or overturned beds"
@@ -25,14 +28,46 @@ pub fn lines(survey: Survey, candidates: [Candidate]) -> List<Line> {
   claim result.count(line => line is :inversion(_, _)) == total(candidates)
   claim every line in result { is_in(survey, line) }
 
-  var open = List<Line>(), explained = List<Line>()
-  for candidate in candidates {
-    edit part = if candidate.open > 0 { open } else { explained }
-    part.push(:heading(candidate.station))
-    for row in candidate.rows { part.push(:inversion(candidate.station, row)) }
+  // Each inversion is below its own station's heading.
+  claim is_grouped(result)
+
+  open = section(survey, candidates, has_open: true)
+  explained = section(survey, candidates, has_open: false)
+  if explained.is_empty() { open } else { open + [:divider] + explained }
+}
+
+// Lists the stations that have an open inversion, or else those that have none.
+fn section(survey: Survey, candidates: [Candidate], has_open: Bool) -> List<Line> {
+  proved require is_current(candidates, survey)
+
+  claim as_entries(result) == entries_of(survey, suspects(survey), has_open)
+  claim result.count(line => line is :inversion(_, _)) == total_in(candidates, has_open)
+  claim every line in result { is_in(survey, line) }
+  claim is_grouped(result)
+
+  var listed = List<Line>()
+  for at, candidate in candidates {
+    invariant as_entries(listed) == entries_of(survey, suspects(survey)[..at], has_open)
+    invariant listed.count(line => line is :inversion(_, _)) == total_in(candidates[..at], has_open)
+    invariant every line in listed { is_in(survey, line) }
+    invariant is_grouped(listed)
+
+    if (candidate.open > 0) == has_open { listed.append(station_lines(survey, candidate)) }
   }
 
-  if explained.is_empty() { open } else { open + [:divider] + explained }
+  listed
+}
+
+fn station_lines(survey: Survey, candidate: Candidate) -> List<Line> {
+  proved require is_right(candidate, survey)
+
+  claim as_entries(result) == entries_at(survey, candidate.station)
+  claim result.count(line => line is :inversion(_, _)) == candidate.rows.size
+  claim every line in result { is_in(survey, line) }
+  claim is_grouped(result)
+
+  [Line.heading(candidate.station)]
+    + candidate.rows.map(row => Line.inversion(candidate.station, row))
 }
 
 // Returns the first open inversion below this line, or else the line itself.
@@ -104,16 +139,28 @@ spec fn as_entries(listed: [Line]) -> [Entry] {
 }
 
 spec fn entries_for(survey: Survey) -> [Entry] {
-  open = suspects(survey).filter(station => open_at(survey, station) > 0)
-  explained = suspects(survey).filter(station => open_at(survey, station) == 0)
-  open.flat_map(station => entries_at(survey, station))
-    + (if explained.size == 0 { [] } else { [Entry.divider] })
-    + explained.flat_map(station => entries_at(survey, station))
+  open = entries_of(survey, suspects(survey), has_open: true)
+  explained = entries_of(survey, suspects(survey), has_open: false)
+  if explained.size == 0 { open } else { open + [Entry.divider] + explained }
+}
+
+spec fn entries_of(survey: Survey, stations: [Int], has_open: Bool) -> [Entry] {
+  stations.flat_map(station => if (open_at(survey, station) > 0) == has_open {
+    entries_at(survey, station)
+  } else {
+    []
+  })
 }
 
 // A station's heading, and then each of its inversions.
 spec fn entries_at(survey: Survey, station: Int) -> [Entry] {
   [Entry.heading(station)] + inverted_at(survey, station).map(row => Entry.inversion(station, row))
+}
+
+spec fn is_grouped(listed: [Line]) -> Bool {
+  every i in 0..listed.size {
+    if listed[i] is :inversion(station, _) { i > 0 and listed[i - 1].station() == station }
+  }
 }
 
 spec fn is_in(survey: Survey, line: Line) -> Bool {
@@ -161,6 +208,14 @@ spec fn named(column: Column, id: UnitId) -> [u8] {
 
 spec fn total(candidates: [Candidate]) -> Int { candidates.sum(candidate => candidate.rows.size) }
 
+spec fn total_in(candidates: [Candidate], has_open: Bool) -> Int {
+  candidates.sum(candidate => if (candidate.open > 0) == has_open {
+    candidate.rows.size
+  } else {
+    0
+  })
+}
+
 spec fn total_open(candidates: [Candidate]) -> Int { candidates.sum(candidate => candidate.open) }
 
 spec fn summary_of(open: Int, inversions: Int, stations: Int) -> [u8] {
@@ -196,4 +251,67 @@ pub proof fn summary_counts_the_survey(survey: Survey, candidates: [Candidate]) 
     at => inverted_at(survey, at).size,
   )
   prove total(candidates) == count
+  prove total_open(candidates) == suspects(survey).sum(at => open_at(survey, at))
+  prove every at in 0..survey.stations.size {
+    inverted_at(survey, at).size > 0 or open_at(survey, at) == 0
+  }
+
+  filter_sum(
+    range_list(0, survey.stations.size),
+    at => inverted_at(survey, at).size > 0,
+    at => open_at(survey, at),
+  )
+  prove total_open(candidates) == open
+}
+
+// Explaining hides nothing: whatever its kind, an inversion is listed once, and no other contact
+// is.
+pub proof fn each_inversion_is_listed_once(survey: Survey, station: Int, row: Int) {
+  require 0 <= station < survey.stations.size and 0 <= row < survey.stations[station].contacts.size
+
+  spec contact = survey.stations[station].contacts[row]
+  claim times_listed(entries_for(survey), station, row)
+    == if comes_earlier(survey.column.order, contact.upper, contact.lower) { 1 } else { 0 }
+
+  listed_by_own_station(survey, suspects(survey), true, station, row)
+  listed_by_own_station(survey, suspects(survey), false, station, row)
+  kept_once(survey.stations[station].contacts.size, at => is_inverted_at(survey, station, at), row)
+  kept_once(survey.stations.size, at => inverted_at(survey, at).size > 0, station)
+  prove times_listed(entries_for(survey), station, row)
+    == times_listed(entries_of(survey, suspects(survey), true), station, row)
+      + times_listed(entries_of(survey, suspects(survey), false), station, row)
+}
+
+spec fn times_listed(entries: [Entry], station: Int, row: Int) -> Int {
+  entries.count(entry => entry == Entry.inversion(station, row))
+}
+
+proof fn listed_by_own_station(
+  survey: Survey,
+  stations: [Int],
+  has_open: Bool,
+  station: Int,
+  row: Int,
+) {
+  claim times_listed(entries_of(survey, stations, has_open), station, row)
+    == if (open_at(survey, station) > 0) == has_open and inverted_at(survey, station).has(row) {
+      stations.count(each => each == station)
+    } else {
+      0
+    }
+
+  if stations.last() is some(last) {
+    listed_by_own_station(survey, stations[..stations.size - 1], has_open, station, row)
+    prove times_listed(entries_at(survey, last), station, row)
+      == if last == station and inverted_at(survey, station).has(row) { 1 } else { 0 }
+  }
+}
+
+proof fn kept_once(size: Int, keeps: fn(Int) -> Bool, wanted: Int) {
+  require 0 <= size
+
+  claim range_list(0, size).filter(keeps).count(each => each == wanted)
+    == if 0 <= wanted < size and keeps(wanted) { 1 } else { 0 }
+
+  if size > 0 { kept_once(size - 1, keeps, wanted) }
 }
