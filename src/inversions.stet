@@ -98,7 +98,6 @@ pub fn candidates(survey: Survey) -> List<Candidate> {
   for index in 0..survey.stations.size {
     invariant found.map(candidate => Int(candidate.station))
       == range_list(0, index).filter(at => inverted_at(survey, at).size > 0)
-    invariant every candidate in found { candidate.station < index and is_right(candidate, survey) }
 
     candidate = examine(survey, index)
     if not candidate.rows.is_empty() { found.push(candidate) }

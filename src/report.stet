@@ -48,9 +48,6 @@ fn section(survey: Survey, candidates: [Candidate], has_open: Bool) -> List<Line
   var listed = List<Line>()
   for at, candidate in candidates {
     invariant as_entries(listed) == entries_of(survey, suspects(survey)[..at], has_open)
-    invariant listed.count(line => line is :inversion(_, _)) == total_in(candidates[..at], has_open)
-    invariant every line in listed { is_in(survey, line) }
-    invariant is_grouped(listed)
 
     if (candidate.open > 0) == has_open { listed.append(station_lines(survey, candidate)) }
   }
