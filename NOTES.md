@@ -36,6 +36,7 @@ None.
 - The Stations page shows each classified contact's kind, and as much of the selected one's note as fits. An explained inversion keeps its mark.
 - Saving the form on the Inversions page, even unchanged, selects the next open inversion below, in the list as it stood before. If there's none, the selection stays with the contact.
 - A file leaves out a kind that's unclassified and a note that's empty. Any kind but the five words is refused, and so is a null kind or note.
+- The map's coordinates have the saved values, without the zeros that the file has at their ends.
 - `--geojson` changes no file, and fails on a missing or refused one as `--report` does. Giving both is a usage error, with exit code 2.
 - Every removal asks first, and there's no undo. Removing a station removes its contacts.
 - The key that closes a question or a form changes nothing if it's pressed again.
