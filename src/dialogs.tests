@@ -1,5 +1,5 @@
-import ./desk { Desk, backspace, clear_field, down, up }
-import ./samples { crag_north }
+import ./desk { Desk, backspace, clear_field, down, escape, up }
+import ./samples { crag_north, remarks, thrust_and_sill }
 
 type PickerKey = letter(Letter) | unseen(Unseen) | erase | clear | up | down | enter | tab
 
@@ -108,4 +108,30 @@ test "with nothing typed, no key or click but an arrow lets Enter pick a unit" {
 test "an accent with no letter picks nothing, since it matches every unit" {
   var desk = Desk(crag_north())
   expect desk.press("c\u{301}\r").contains("use the arrows") and picked_codes(desk.app).is_empty()
+}
+
+test "a kind's name chooses that kind, in either case and with spaces around it" {
+  var desk = Desk(thrust_and_sill())
+  screen = desk.press("{up}k{each("fault", "Fault", "F", "fault ", " FAULT")}\rMoine Thrust\r")
+  expect remarks(desk.app.survey, 0) == [(:fault, "Moine Thrust")]
+  expect screen.contains("0 open of 2 inversions at 2 stations")
+}
+
+test "each start of each name saves its own kind, and keeps the note" {
+  kind = each(Kind.all)
+  for size in 1..=kind.name.size {
+    var desk = Desk(thrust_and_sill())
+    _ = desk.press("k{kind.name[..size]}\r\r")
+    expect desk.app.dialog is none and remarks(desk.app.survey, 1) == [(kind, "sill")]
+  }
+}
+
+test "a word that's no kind marks none, and is refused from either field" {
+  var desk = Desk(thrust_and_sill())
+  keys = each("thrust\r\r", "fualt\r\r", "dike\r\r", "fMoine Thrust\r\r", "thrust\t\r")
+  screen = desk.press("k{keys}")
+  expect desk.app.dialog is some(:kind(_)) and screen.contains("no kind")
+  expect screen.count("( )") == 5 and ui.highlighted_text(desk.frame()) == ""
+  _ = desk.press(escape)
+  expect desk.app.revision == 0 and remarks(desk.app.survey, 1) == [(:intrusive, "sill")]
 }

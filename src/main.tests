@@ -7,7 +7,7 @@ import server/scenarios {
 }
 import ./desk { down, up }
 import ./samples {
-  assynt, assynt_classified, codes, crag_north, knockan, legend, recorded, remarks,
+  assynt, assynt_classified, codes, crag_north, knockan, legend, recorded, remarks, thrust_and_sill,
 }
 
 fn with_legend(scene: fn()) {
@@ -142,6 +142,21 @@ test "--report puts the stations that are all explained last" with scenarios {
       "",
       "Station A at 58.1, -5.1",
       "  M (Moine Schist) over younger Od (Durness Limestone) [explained: fault]; note: Moine Thrust",
+    ]
+  })
+}
+
+test "an inversion that's typed as depo stays open in the report" with scenarios {
+  with_legend(() => {
+    write_file("survey.json", survey_json.encode(thrust_and_sill()))
+    program = start()
+    press(program, "3{down}kdepo\rcheck way-up\r", "1 open of 2 inversions at 2 stations")
+    expect quit(program) == 0
+    expect run_command("survey.json --report").stdout.lines()[2..6] == [
+      "Station A at 58.1, -5.1",
+      "  M (Moine Schist) over younger Od (Durness Limestone) [open: depositional]; note: check way-up",
+      "",
+      "Explained stations",
     ]
   })
 }

@@ -113,3 +113,15 @@ pub fn assynt_classified() -> Survey {
   survey.classify_contact(1, 2, :depositional, "check way-up")
   survey
 }
+
+// The schist is on the limestone at both A and B, and B's contact has been explained.
+pub fn thrust_and_sill() -> Survey {
+  var survey = Survey.new()
+  _ = survey.add_unit(0, Unit { code: "M", name: "Moine Schist" })
+  _ = survey.add_unit(1, Unit { code: "Od", name: "Durness Limestone" })
+  survey.add_station("A", Position { latitude: 58.1, longitude: -5.1 })
+  survey.add_station("B", Position { latitude: 58.2, longitude: -5.2 })
+  for at in 0..2 { survey.add_contact(at, contact_of(survey, "M", "Od")) }
+  survey.classify_contact(1, 0, :intrusive, "sill")
+  survey
+}
