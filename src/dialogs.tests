@@ -1,5 +1,6 @@
-import ./desk { Desk, backspace, clear_field, down, escape, up }
+import ./desk { Desk, backspace, clear_field, down, escape, home, up }
 import ./samples { crag_north, remarks, thrust_and_sill }
+import ./survey { Kind }
 
 type PickerKey = letter(Letter) | unseen(Unseen) | erase | clear | up | down | enter | tab
 
@@ -134,4 +135,148 @@ test "a word that's no kind marks none, and is refused from either field" {
   expect screen.count("( )") == 5 and ui.highlighted_text(desk.frame()) == ""
   _ = desk.press(escape)
   expect desk.app.revision == 0 and remarks(desk.app.survey, 1) == [(:intrusive, "sill")]
+}
+
+type Letters = Int where 1 <= it <= 12
+type Keyboard = Int where 0 <= it < 32
+
+const keyboard = "abcdefghijklmnopqrstuvwxyz1-?\u{e9}\u{130}\u{5ca9}"
+
+type KindKey =
+  | name(Kind, Letters, is_capital: Bool)
+  | stray(Keyboard)
+  | space
+  | erase
+  | up
+  | down
+  | home
+  | end
+  | save(is_from_note: Bool)
+
+type KindKeys = List<KindKey> where it.size <= 20
+
+// What a person at the form has done so far. `typed` never starts with a space.
+data Classifier { saved: Kind, before: Kind, last_marked: Kind, typed: List<Char> = [] }
+
+fn Classifier.new(saved: Kind) -> Classifier {
+  Classifier { saved, before: saved, last_marked: saved }
+}
+
+fn Classifier.word(self) -> Text { @typed.map(char => "{char}").join("").trim() }
+
+fn Classifier.marked(self) -> Kind? {
+  if @typed.is_empty() { return @before }
+  word = @word().lower_ascii()
+  Kind.all.first_where(kind => kind.name.first_bytes(word.size) == word)
+}
+
+fn Classifier.write(edit self, text: Str) {
+  initials = "u d f i o U D F I O".words().list()
+  for char in text.chars {
+    if initials.has(@word()) and initials.has("{char}") { @typed.clear() }
+    if char != ' ' or not @typed.is_empty() { @typed.push(char) }
+    @last_marked = @marked() else @last_marked
+  }
+}
+
+fn Classifier.erase(edit self) {
+  while @typed.pop() == ' ' {}
+  @last_marked = @marked() else @last_marked
+}
+
+fn Classifier.move_to(edit self, place: Int) {
+  kind = Kind.all.get(place) else @last_marked
+  self = Classifier { saved: @saved, before: kind, last_marked: kind }
+}
+
+// Returns what the terminal sends for the key.
+fn Classifier.press(edit self, key: KindKey) -> Text {
+  keys: Text = match key {
+    :name(kind, size, is_capital) => {
+      start = kind.name.first_bytes(size)
+      if is_capital { start.upper_ascii() } else { start }
+    }
+    :stray(at) => "{keyboard.char_list()[at]}"
+    :space => " "
+    :erase => backspace
+    :up => up
+    :down => down
+    :home => home
+    :end => "\x1b[F"
+
+    // Each ends on the kind, in this form if it's refused and otherwise in a new one.
+    :save(is_from_note) => (if is_from_note { "\t\r" } else { "\r\r" })
+      + if @marked() is not none { "k" } else if is_from_note { "\t" } else { "" }
+  }
+
+  match key {
+    :name(_, _, _) | :stray(_) | :space => @write(keys)
+    :erase => @erase()
+    :up => @move_to(Int(@last_marked) - 1)
+    :down => @move_to(Int(@last_marked) + 1)
+    :home => @move_to(0)
+    :end => @move_to(4)
+    :save(_) => if @marked() is some(kind) { self = Classifier(kind) }
+  }
+
+  keys
+}
+
+fn classify_by(start: Kind, keys: [KindKey]) {
+  var survey = thrust_and_sill(), classifier = Classifier(start)
+  survey.classify_contact(1, 0, start, "sill")
+  var desk = Desk(survey)
+  desk.session.resize((50, 12))
+  _ = desk.press("k")
+  for key in keys {
+    screen = desk.press(classifier.press(key))
+    expect remarks(desk.app.survey, 1) == [(classifier.saved, "sill")]
+
+    marked = classifier.marked()
+    for kind in Kind.all {
+      expect screen.contains("(*) {kind.name}") == (marked == kind)
+    }
+
+    expect ui.highlighted_text(desk.frame()) == (marked.map(kind => "(*) {kind.name}") else "")
+    if key is :save(_) { expect screen.contains("no kind") == (marked is none) }
+
+    // The end of a long word is what has to be in view.
+    row = screen.lines().first_where(line => line.starts_with("│ Kind")) else panic("it's hidden")
+    expect row.cut('(').0.contains(classifier.word().last_bytes(20))
+  }
+}
+
+test "only a kind that was moved to or begun is marked, or ever saved" (
+  start: Kind,
+  keys: KindKeys,
+) {
+  classify_by(start, keys)
+}
+
+// A quick run draws only a few short lists, so this has every kind of key after every other.
+test "that holds for any two keys after a word, whether or not it's a kind" {
+  words: List<List<KindKey>> = [
+    [],
+    [:name(:fault, 1, true)],
+    [:name(:overturned, 2, false), :stray(23)],
+  ]
+  keys: List<KindKey> = [
+    :name(:depositional, 1, false),
+    :name(:unclassified, 12, true),
+    :stray(0),
+    :space,
+    :erase,
+    :up,
+    :down,
+    :home,
+    :end,
+    :save(false),
+    :save(true),
+  ]
+  word = words[each(0..words.size)]
+  for first in keys {
+    for second in keys {
+      classify_by(:intrusive, word + [first, second, :save(false)])
+    }
+  }
 }
