@@ -16,6 +16,7 @@ None.
 10. A contact's kind and note are only ever those that I gave to that very contact. No other action changes them or passes them to another.
 11. Explaining hides nothing: every inversion is still counted and listed once, under its own station.
 12. The map has every contact exactly once, at its own station, and agrees with the report on which are open and which explained.
+13. A contact only ever gets a kind that I moved to, or whose name I began to type. A word that's no kind saves nothing.
 
 ## Other rules
 - A unit needs a code, but not a name. Codes that differ only in case are different units, and so are look-alikes from different alphabets, such as a Latin A and a Cyrillic А.
@@ -31,6 +32,10 @@ None.
 - In the list of stations a name has its room first, so from 50 columns up one that's up to 20 columns wide is whole. A position is beside it if it fits whole, and is otherwise left out. The selected station's position is always below the list.
 - Faults and overturned beds share one heading.
 - Any contact may have any kind. A new one is unclassified and has no note. Flipping a contact or changing the column keeps both.
+- What's typed or pasted on the kind is one word, in either case, and the spaces around it don't count. Any start of a kind's name chooses that kind. While the word is just one kind's first letter, any kind's first letter replaces it, even after a space.
+- Any other word marks no kind. Enter, in either field, then says so and stays in that field, and the refusal goes when the word changes.
+- Backspace erases the word's last letter, along with any spaces after it. With none left, the kind is what it was before the word. A long word scrolls, so that its end is in view.
+- Up, Down or the wheel drops the word, and moves on from the kind that was last marked, stopping at either end. Home, End, a page key or a click on a kind drops it too.
 - An inversion is explained if its kind is fault, intrusive or overturned, and is otherwise open. The summary says how many are open only if some are explained.
 - A note loses the spaces around it when its form is saved. One in a file is read as it's written, as a name is.
 - The Stations page shows each classified contact's kind, and as much of the selected one's note as fits. An explained inversion keeps its mark.

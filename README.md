@@ -18,7 +18,7 @@ Press 1, 2 or 3 for a page, Up and Down for a row, and q to quit. The last line 
 | 2 Column | n adds a unit just younger than the selected one, e edits it and x removes it. o makes it one place older, and a capital Y one place younger. |
 | 3 Inversions | Enter goes to the station. k gives the inversion a kind and a note, and then selects the next open one. |
 
-To pick a unit, type a few letters or use Up and Down, and then press Enter. Enter alone picks nothing. To choose a kind, type its first letter or use Up and Down.
+To pick a unit, type a few letters or use Up and Down, and then press Enter. Enter alone picks nothing. To choose a kind, type any start of its name, such as `f` or `fault`, or use Up and Down. A word that's no kind can't be saved.
 
 To try it on a new file, type these, with Enter for each ⏎:
 
@@ -28,7 +28,7 @@ To try it on a new file, type these, with Enter for each ⏎:
 | `1n⏎58.0341⏎-5.0689⏎` | add station 1, by latitude and longitude |
 | `cmoi⏎dur⏎` | record the schist on top of the limestone |
 | `3` | see that it's an inversion |
-| Down, `kf⏎Moine Thrust⏎` | explain it as a fault |
+| Down, `kfault⏎Moine Thrust⏎` | explain it as a fault |
 
 ## Open and explained
 A contact's kind is unclassified, depositional, fault, intrusive or overturned. An inversion is explained if it's one of the last three. Otherwise it's open, since a depositional one may mean that the column is wrong. Stations with an open inversion are listed first, and the rest follow under "Explained stations".

@@ -3,6 +3,7 @@
 import unicode
 import ./column { Unit, UnitId }
 import ./inversions { comes_earlier, is_inversion }
+import ./kind_choice { KindChoice }
 import ./position { Position, degrees_text, read_latitude, read_longitude }
 import ./report
 import ./survey {
@@ -36,7 +37,7 @@ pub fn ContactForm.choice(self) -> Size? {
 }
 
 // The kind and the note of one of a station's contacts.
-pub data KindForm { station: Size, row: Size, kind: Kind, note: Text }
+pub data KindForm { station: Size, row: Size, kind: KindChoice, note: Text }
 
 // Something that the user has asked to remove, and has yet to confirm.
 pub type Removal = unit(place: Size) | station(index: Size) | contact(station: Size, row: Size)
@@ -348,14 +349,20 @@ fn App.contact_changed(edit self, contact: Contact) {
 
 pub fn App.begin_kind(edit self, station: Size, row: Size) {
   claim if (old @survey).stations.get(station)?.contacts.get(row) is some(was) {
-    @dialog == :kind(KindForm { station, row, kind: was.kind, note: was.note })
+    @dialog == :kind(KindForm { station, row, kind: KindChoice(was.kind), note: was.note })
   } else {
     was_refused(self, old self) and @dialog == old @dialog
   }
 
   contact = @survey.stations.get(station)?.contacts.get(row)
     else return @refuse("There's no contact here. Press c to add one.")
-  @open(:kind(KindForm { station, row, kind: contact.kind, note: contact.note }))
+  @open(:kind(KindForm { station, row, kind: KindChoice(contact.kind), note: contact.note }))
+}
+
+// Returns the kind that's marked, or else says that the word is no kind.
+pub fn App.accept_kind(edit self, choice: KindChoice) -> Kind? {
+  if choice.marked() is none { @refuse("That's no kind. Use Backspace or the arrows.") }
+  choice.marked()
 }
 
 pub fn App.submit_kind(edit self, form: KindForm) {
@@ -363,9 +370,16 @@ pub fn App.submit_kind(edit self, form: KindForm) {
   require form.row < @survey.stations[form.station].contacts.size
 
   spec before = (old @survey).stations[form.station].contacts
-  spec after = classified(before, form.row, form.kind, unicode.trim(form.note))
-  claim has_only_new_contacts(@survey, old @survey, form.station, after)
-  claim @station == old @station and @contact == old @contact and @dialog is none
+  claim if form.kind.marked() is some(marked) {
+    after = classified(before, form.row, marked, unicode.trim(form.note))
+    has_only_new_contacts(@survey, old @survey, form.station, after) and @dialog is none
+  } else {
+    was_refused(self, old self) and @dialog == old @dialog and @revision == old @revision
+  }
+
+  claim @station == old @station and @contact == old @contact
+
+  kind = @accept_kind(form.kind) else return
 
   // A station that's been explained moves down the list, so what's next is settled beforehand.
   next = if @page is :inversions {
@@ -374,13 +388,13 @@ pub fn App.submit_kind(edit self, form: KindForm) {
     none
   }
 
-  @survey.classify_contact(form.station, form.row, form.kind, unicode.trim(form.note))
+  @survey.classify_contact(form.station, form.row, kind, unicode.trim(form.note))
   if next is some(line) {
     @report_line = @report_lines().find(line) else panic("no kind hides an inversion")
   }
 
   contact = @contact_text(@survey.stations[form.station].contacts[form.row])
-  @changed(:done("Recorded {contact} as {form.kind.name}."))
+  @changed(:done("Recorded {contact} as {kind.name}."))
 }
 
 fn App.report_lines(self) -> List<report.Line> {

@@ -4,6 +4,7 @@ import extra/term_ui as ui
 import extra/tui { Run, Style }
 import ./app { App, ContactForm, KindForm, Notice, Removal, StationForm, UnitForm }
 import ./column { Unit }
+import ./kind_choice { KindChoice }
 import ./survey { Kind }
 import ./unit_search { legend_line }
 
@@ -162,7 +163,10 @@ fn kind_dialog(edit app: App, take form: KindForm) {
   ui.dialog("kind", heading, () => {
     ui.label("On top".pad_end(label_width) + upper)
     ui.label("Beneath".pad_end(label_width) + lower)
-    if kind_field(edit form.kind) { ui.focus("Note") }
+    before = copy form.kind
+    if kind_field(edit form.kind) and app.accept_kind(form.kind) is not none { ui.focus("Note") }
+    if form.kind != before { app.notice = none }
+
     is_submitted = field("Note", edit form.note)
     app.dialog = :kind(form)
     if is_submitted { app.submit_kind(form) }
@@ -171,22 +175,66 @@ fn kind_dialog(edit app: App, take form: KindForm) {
 }
 
 // Returns true when Enter is pressed in the field.
-fn kind_field(edit chosen: Kind) -> Bool {
+fn kind_field(edit choice: KindChoice) -> Bool {
+  var is_entered = false
   ui.row(() => {
     ui.label("Kind", width: :fixed(label_width))
-    row = ui.list("Kind", Kind.all.size, Int(chosen), height: :fixed(Kind.all.size), at => {
-      ui.label("({if Kind.all[at] == chosen { "*" } else { " " }}) {Kind.all[at].name}")
+    ui.control("Kind", width: :fill, has_focus => {
+      is_entered = ui.is_pressed(:enter)
+      handle_kind_keys(edit choice)
+      show_word(choice, has_focus)
+      kind_list(edit choice, has_focus)
     })
-
-    chosen = Kind.all[row]
   })
 
-  if not ui.has_focus("Kind") { return false }
-  for kind in Kind.all {
-    if ui.is_pressed(:char(Char(kind.name[0]))) { chosen = kind }
-  }
+  is_entered
+}
 
-  ui.is_pressed(:enter)
+fn handle_kind_keys(edit choice: KindChoice) {
+  if ui.is_pressed(:up) { choice.move_by(-1) }
+  if ui.is_pressed(:down) { choice.move_by(1) }
+  if ui.is_pressed(:home) or ui.is_pressed(:page_up) { choice = KindChoice(:unclassified) }
+  if ui.is_pressed(:end) or ui.is_pressed(:page_down) { choice = KindChoice(:overturned) }
+
+  // Some terminals send Ctrl-H for Backspace.
+  if ui.is_pressed(:backspace) or ui.is_pressed(:char('h'), mods: :ctrl) { choice.erase() }
+  ui.on_event(event => {
+    match event {
+      :key(:char(char), :plain) => choice.add(char)
+      :paste(text) => for char in text.chars { choice.add(char) }
+      :mouse(mouse) if mouse.act is :scroll_up => choice.move_by(-1)
+      :mouse(mouse) if mouse.act is :scroll_down => choice.move_by(1)
+      else => return false
+    }
+
+    true
+  })
+}
+
+// A long word scrolls, so that its end and the cursor stay in view.
+fn show_word(choice: KindChoice, has_focus: Bool) {
+  ui.canvas(height: :fixed(1), (edit frame) => {
+    if choice.word().is_empty() {
+      frame.put(0, 0, "a few letters of its name", ui.theme().muted)
+    }
+
+    width = tui.display_width(choice.word()) + if choice.ends_in_space() { 1 } else { 0 }
+    start = min(frame.columns - 1 - width, 0)
+    frame.put(start, 0, choice.word(), Style {})
+    if has_focus { frame.cursor = (start + width, 0) }
+  })
+}
+
+// A `ui.list` always has a row selected, and here there may be none.
+fn kind_list(edit choice: KindChoice, has_focus: Bool) {
+  selection = if has_focus { ui.theme().selection } else { ui.theme().inactive_selection }
+  for kind in Kind.all {
+    is_marked = choice.marked() == kind
+    ui.row(style: if is_marked { selection } else { Style {} }, () => {
+      ui.label("({if is_marked { "*" } else { " " }}) {kind.name}")
+      if ui.is_clicked() { choice = KindChoice(kind) }
+    })
+  }
 }
 
 fn removal_dialog(edit app: App, removal: Removal) {

@@ -132,9 +132,67 @@ test "a word that's no kind marks none, and is refused from either field" {
   keys = each("thrust\r\r", "fualt\r\r", "dike\r\r", "fMoine Thrust\r\r", "thrust\t\r")
   screen = desk.press("k{keys}")
   expect desk.app.dialog is some(:kind(_)) and screen.contains("no kind")
-  expect screen.count("( )") == 5 and ui.highlighted_text(desk.frame()) == ""
+  expect screen.count("( )") == 5 and not ui.highlighted_text(desk.frame()).contains("(")
   _ = desk.press(escape)
   expect desk.app.revision == 0 and remarks(desk.app.survey, 1) == [(:intrusive, "sill")]
+}
+
+// Returns the kind that's saved if these keys are pressed on an intrusive contact's kind.
+fn kind_saved_by(keys: Str) -> Kind? {
+  var desk = Desk(thrust_and_sill())
+  _ = desk.press("k{keys}\r\r")
+  if desk.app.revision == 0 { none } else { desk.app.survey.stations[1].contacts[0].kind }
+}
+
+test "one first letter replaces another, and the arrows still choose" {
+  for (keys, kind) in [
+    ("fi", Kind.intrusive),
+    ("ff", :fault),
+    ("fover", :overturned),
+    (" f I", :intrusive),
+    ("{down}{down}", :fault),
+  ] {
+    var desk = Desk(thrust_and_sill())
+    _ = desk.press("{up}k{keys}\r\r")
+    expect remarks(desk.app.survey, 0) == [(kind, "")]
+  }
+}
+
+test "Backspace erases the word's last letter, and with none left the kind is as it was" {
+  expect kind_saved_by("faulr{each(backspace, "\x08", " {backspace}")}") == :fault
+  expect kind_saved_by("fe\u{301}{backspace}") == :fault
+  expect kind_saved_by("dy{backspace}{backspace}") == :intrusive
+  expect kind_saved_by("{down}fd{backspace}{backspace}") == :overturned
+}
+
+test "Up or Down drops the word, and moves on from the kind that was last marked" {
+  expect kind_saved_by("thrust{down}") == :overturned
+  expect kind_saved_by("fx{up}") == :depositional
+  expect kind_saved_by("ux{up}") == :unclassified
+}
+
+test "the page keys, the wheel and a click drop the word too" {
+  (page_up, page_down) = ("\x1b[5~", "\x1b[6~")
+  expect kind_saved_by("thrust{page_up}") == :unclassified
+  expect kind_saved_by("thrust{page_down}") == :overturned
+
+  // The mouse is on the row for a fault.
+  for (button, kind) in [(64, Kind.fault), (65, :overturned), (0, :fault)] {
+    expect kind_saved_by("thrust\x1b[<{button};32;13M") == kind
+  }
+}
+
+test "a paste is read as if it were typed" {
+  expect kind_saved_by("\x1b[200~\u{a0}Fault\r\n\x1b[201~") == :fault
+  expect kind_saved_by("\x1b[200~{each("thrust", "fa\rult")}\x1b[201~") is none
+}
+
+test "a refusal goes when the word is corrected, and the note is kept" {
+  var desk = Desk(thrust_and_sill())
+  expect desk.press("kfaulr\t 2\r").contains("no kind")
+  expect not desk.press("\t{backspace}").contains("no kind")
+  _ = desk.press("\r\r")
+  expect remarks(desk.app.survey, 1) == [(:fault, "sill 2")]
 }
 
 type Letters = Int where 1 <= it <= 12

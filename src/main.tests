@@ -5,7 +5,7 @@ import server/scenarios {
   CommandResult, HostProcess, becomes_true, main_host, read_file, run_command, start_command, wait,
   write_file,
 }
-import ./desk { down, up }
+import ./desk { down, escape, up }
 import ./samples {
   assynt, assynt_classified, codes, crag_north, knockan, legend, recorded, remarks, thrust_and_sill,
 }
@@ -321,6 +321,24 @@ test "a spare holds kinds and notes too" with scenarios {
     press(program, "cL\rM\rkf\rgouge\r", "Recorded L over M as fault.")
     program.signal(:kill)
     expect remarks(saved(spares()[0]), 2) == [(:fault, "gouge")]
+  })
+}
+
+test "the smallest screen shows a refused word beside NOT SAVED, and a name reaches the spare"
+    with scenarios {
+  at_home(() => {
+    write_file("survey.json", survey_json.encode(thrust_and_sill()))
+    program = start_and_meddle()
+    program.resize(50, 12)
+    press(program, "cM\rOd\r", "NOT SAVED")
+    press(program, "kthrust\r", "no kind")
+    visible = screen(program).lines()[..12].join("\n")
+    expect ["NOT SAVED", "thrust", "no kind"].all(text => visible.contains(text))
+
+    press(program, escape, "Contacts at B")
+    press(program, "kfault\r\r", "as fault")
+    expect remarks(saved(spares()[0]), 1) == [(:intrusive, "sill"), (:fault, "")]
+    expect remarks(saved(), 1) == [(:intrusive, "sill")]
   })
 }
 

@@ -287,7 +287,7 @@ test "the form starts with the kind and the note, and changes them only if it's 
   var desk = Desk(assynt_classified())
   screen = desk.press("{up}{up}{up}k")
   expect screen.contains("(*) fault") and screen.contains("Note       Moine Thrust")
-  for keys in ["\r\r", "ki\rxyz{escape}", "ki{escape}", "kqx1\r\r"] {
+  for keys in ["\r\r", "ki\rxyz{escape}", "ki{escape}", "kqx1\r\r{escape}"] {
     _ = desk.press(keys)
     expect desk.app.dialog is none and remarks(desk.app.survey, 0) == [(:fault, "Moine Thrust")]
   }
@@ -527,7 +527,7 @@ fn wordy_desk(size: (Int, Int), repeats: Repeats) -> Desk {
 const openings: List<Text> = [
   "1", "2", "3", "x", "\tx", "\tf", "2\x1b[Fx", "2\x1b[Fxy", "2\x1b[Fo", "c", "c\r", "cL\r\r",
   "cvery\r", "cvery\rvery\r", "n", "n\r\r\r", "e\r\r", "2n", "2n\r\r", "2n\r", "k", "ko\r",
-  "k\r\r", "\t\x1b[Fk", "3\x1b[Fk", "3\x1b[Fkf\r\r",
+  "k\r\r", "\t\x1b[Fk", "3\x1b[Fk", "3\x1b[Fkf\r\r", "kthrust\r", "kthrust\t\r",
 ]
 
 fn expect_in_view(edit desk: Desk) {
@@ -541,11 +541,16 @@ fn expect_in_view(edit desk: Desk) {
 
   if desk.app.dialog is none | some(:removal(_)) { return }
 
-  // Whatever has the focus in a form is a line to type on, or the kinds, which lead to one.
+  // Whatever has the focus in a form is a line to type on, and the kind leads to another.
   var typist = copy desk
   if desk.app.dialog is some(:kind(form)) and desk.session.focused_name() == "Kind" {
-    expect ui.highlighted_text(typist.frame()).contains(form.kind.name)
-    _ = typist.press("\r")
+    if form.kind.marked() is some(kind) {
+      expect ui.highlighted_text(typist.frame()).contains(kind.name)
+    }
+
+    refused = typist.press("%%\r")
+    expect ["%%", "no kind", "NOT SAVED"].all(text => refused.contains(text))
+    _ = typist.press("\t")
   }
 
   screen = typist.press("{clear_field}@@")

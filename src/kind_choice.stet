@@ -1,0 +1,52 @@
+// Choosing a contact's kind, by typing the start of its name or by moving to it.
+import unicode
+import ./survey { Kind }
+
+// `untyped` is the kind while there's no word: the contact's own, or the last that was moved to.
+pub type KindChoice { typed: Text = "", pub readonly untyped: Kind, pub readonly last_marked: Kind }
+
+// Starts from this kind, with nothing typed.
+pub fn KindChoice.new(kind: Kind) -> KindChoice { KindChoice { untyped: kind, last_marked: kind } }
+
+pub fn KindChoice.word(self) -> Str { unicode.trim(@typed) }
+
+pub fn KindChoice.ends_in_space(self) -> Bool { @typed.ends_with(" ") }
+
+// Returns none if the word is no kind.
+pub fn KindChoice.marked(self) -> Kind? {
+  if @word().is_empty() { @untyped } else { kind_begun_by(@word()) }
+}
+
+pub fn KindChoice.add(edit self, char: Char) {
+  // No name's second letter is another's first, so this never gets in the way of typing one.
+  if is_initial(@word()) and is_initial("{char}") { return @retype("{char}") }
+
+  if not char.is_space() {
+    @retype("{@typed}{char}")
+  } else if not @word().is_empty() {
+    @retype("{@typed} ")
+  }
+}
+
+// Erases the word's last letter.
+pub fn KindChoice.erase(edit self) {
+  word = @word()
+  @retype(word[..unicode.grapheme_start(word, word.size - 1)])
+}
+
+// Drops the word, and moves on from the kind that was last marked, unless that's at the end.
+pub fn KindChoice.move_by(edit self, step: i8) {
+  self = KindChoice(Kind.all.get(Int(@last_marked) + step) else @last_marked)
+}
+
+fn KindChoice.retype(edit self, take typed: Text) {
+  @typed = typed
+  if @marked() is some(kind) { @last_marked = kind }
+}
+
+fn kind_begun_by(word: Str) -> Kind? {
+  start = word.lower_ascii()
+  Kind.all.first_where(kind => kind.name.starts_with(start))
+}
+
+fn is_initial(word: Str) -> Bool { word.size == 1 and kind_begun_by(word) is not none }
