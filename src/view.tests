@@ -3,7 +3,7 @@ import ./desk { Desk, backspace, clear_field, down, escape, home, up }
 import ./report
 import ./samples {
   assynt, assynt_classified, codes, contact_of, crag_north, id_of, knockan, legend, recorded,
-  remarks,
+  remarks, thrust_and_sill,
 }
 import ./survey { Kind, StationName, Survey }
 import ./survey_json
@@ -363,6 +363,38 @@ fn headings(edit desk: Desk) -> List<Text> {
   rows
     .filter(row => not row.starts_with(" ") and row.contains("tation"))
     .map(row => row.words().list()[..2].join(" "))
+}
+
+// Returns what's inside the panel of inversions, a row at a time, with its indent.
+fn listed_inversions(screen: Str) -> List<Text> {
+  rows = screen.lines().filter_map(line => line.strip_prefix("│")?.strip_suffix("│"))
+  rows.map(row => Text(row.trim_suffix("┃").trim_end())).filter(row => not row.is_empty())
+}
+
+test "the rest of a long inversion is indented further than its start" {
+  var desk = Desk(thrust_and_sill())
+  expect listed_inversions(desk.press("{up}kf\rMoine Thrust\r3")) == [
+    "Explained stations",
+    "Station A at 58.1, -5.1",
+    "  M (Moine Schist) over younger Od (Durness Limestone) [explained: fault];",
+    "    note: Moine Thrust",
+    "Station B at 58.2, -5.2",
+    "  M (Moine Schist) over younger Od (Durness Limestone) [explained: intrusive];",
+    "    note: sill",
+  ]
+
+  desk.session.resize((50, 24))
+  expect listed_inversions(desk.press("")) == [
+    "Explained stations",
+    "Station A at 58.1, -5.1",
+    "  M (Moine Schist) over younger Od (Durness",
+    "    Limestone) [explained: fault]; note: Moine",
+    "    Thrust",
+    "Station B at 58.2, -5.2",
+    "  M (Moine Schist) over younger Od (Durness",
+    "    Limestone) [explained: intrusive]; note:",
+    "    sill",
+  ]
 }
 
 test "a kind and a note outlast a move in the column, and a flip" {
