@@ -7,6 +7,7 @@ import ./samples {
 }
 import ./survey { Kind, StationName, Survey }
 import ./survey_json
+import ./unit_code
 import ./unit_search
 
 test "a legend is typed in from oldest to youngest" {
@@ -395,6 +396,59 @@ test "the rest of a long inversion is indented further than its start" {
     "    Limestone) [explained: intrusive]; note:",
     "    sill",
   ]
+}
+
+table Piece | text: Str {
+  short     | "of "
+  heading   | "Station "
+  joined    | "way-up/"
+  unbroken  | "slickensidedmylonite"
+  wide      | "\u{5ca9}\u{77f3}"
+  accented  | "gre\u{300}s"
+  gap       | "      "
+}
+
+type Pieces = List<Piece> where it.size <= 12
+
+fn indent_of(row: Str) -> Int { row.size - row.trim_start().size }
+
+// Draws a list whose station, unit and note all have this text in them, and reads it back.
+fn expect_readable_list(columns: Columns, text: Str) {
+  var survey = thrust_and_sill()
+  survey.amend_station(0, "A{text}", survey.stations[0].position)
+  survey.rename_unit(id_of(survey, "M"), Unit {
+    code: unit_code.read_code("{text}M") else "M",
+    name: text,
+  })
+
+  survey.classify_contact(1, 0, :fault, text)
+  var desk = Desk(survey)
+  desk.session.resize((columns, 60))
+  var rows = listed_inversions(desk.press("3"))
+  for line in report.lines(survey, inversions.candidates(survey)) {
+    first = rows.remove(0)
+    expect indent_of(first) == if line is :inversion(_, _) { 2 } else { 0 }
+
+    // No later row is in line with a station or with an inversion, and no letter is lost.
+    var shown = first
+    while rows.first() is some(next) and indent_of(next) > 2 { shown.add(rows.remove(0)) }
+    expect shown.replace(" ", "") == report.text(survey, line).replace(" ", "")
+  }
+
+  expect rows.is_empty()
+}
+
+test "a row's indent tells a station from an inversion, and both from the rest of either" (
+  columns: Columns,
+  pieces: Pieces,
+) {
+  expect_readable_list(columns, pieces.map(piece => piece.text).join(""))
+}
+
+// A quick run draws only a few short lists.
+test "that holds wherever the edge falls in a long run of any one piece" {
+  piece = each(Piece.all)
+  for columns in 50..=70 { expect_readable_list(columns, piece.text.repeat(12)) }
 }
 
 test "a kind and a note outlast a move in the column, and a flip" {
