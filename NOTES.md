@@ -30,6 +30,7 @@ None.
 - A name or a note in a file may have a line break. It's kept, and the map has it, but on the screen and in the report it's a mark, and never starts a new line.
 - Stations and their contacts are listed in the order that they were recorded. In the list of inversions, though, stations with an open one come first, and the rest follow under "Explained stations", which is left out if there are none.
 - In the list of stations a name has its room first, so from 50 columns up one that's up to 20 columns wide is whole. A position is beside it if it fits whole, and is otherwise left out. The selected station's position is always below the list.
+- On the Inversions page, the later rows of a long inversion or a long heading start four columns in. An inversion that's taller than the whole list is cut short there, and is whole in `--report`.
 - Faults and overturned beds share one heading.
 - Any contact may have any kind. A new one is unclassified and has no note. Flipping a contact or changing the column keeps both.
 - What's typed or pasted on the kind is one word, in either case, and the spaces around it don't count. Any start of a kind's name chooses that kind. While the word is just one kind's first letter, any kind's first letter replaces it, even after a space.

@@ -26,11 +26,13 @@ pub fn show(edit app: App) {
   }
 }
 
-// Wraps text that has names in it. A name from the file may have a line break of any kind, which is
-// drawn as ?, so that the rest of the name can't pass for a line of its own.
-pub fn paragraph(text: Str, style: Style = Style {}) {
-  parts = unicode.split_where(text, char => char.is_space() and char.is_unsafe_to_print())
-  ui.text(parts.join("?"), style: style)
+// Wraps text that has names in it.
+pub fn paragraph(text: Str, style: Style = Style {}) { ui.text(without_breaks(text), style: style) }
+
+// A name from the file may have a line break of any kind, which is drawn as ?, so that the rest of
+// the name can't pass for a line of its own.
+pub fn without_breaks(text: Str) -> Text {
+  unicode.split_where(text, char => char.is_space() and char.is_unsafe_to_print()).join("?")
 }
 
 pub fn show_notice(notice: Notice) {

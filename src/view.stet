@@ -1,6 +1,6 @@
 // What the screen shows, and what each key does.
 import extra/term_ui as ui
-import extra/tui { Style }
+import extra/tui { Run, Style }
 import ./app { App, Page, SaveFailure, UnitForm }
 import ./column { Column }
 import ./dialogs
@@ -250,7 +250,7 @@ fn inversions_page(edit app: App, candidates: [Candidate]) {
 
     app.report_line = ui.list("inversions", lines.size, app.report_line, row => {
       style = Style { bold: lines[row] is not :inversion(_, _) }
-      dialogs.paragraph(report.text(app.survey, lines[row]), style: style)
+      show_report_line(report.text(app.survey, lines[row]), style)
     })
 
     selected = lines[app.report_line]
@@ -262,5 +262,27 @@ fn inversions_page(edit app: App, candidates: [Candidate]) {
       app.select_station(station)
       app.page = :stations
     }
+  })
+}
+
+// This is further in than a heading or an inversion starts, so a later row can't pass for either.
+const later_rows_indent = 4
+
+fn show_report_line(line: Str, style: Style) {
+  // The line's own indent is set apart, or a long first word could leave it alone on a row.
+  text = dialogs.without_breaks(line.trim_start())
+  indent = line.size - line.trim_start().size
+  ui.with_size(height: :fit, (columns, _) => {
+    rows = tui.wrap([Run { text }], max(columns - indent, 1))
+    first_size = rows[0].sum(run => run.text.size)
+    show_indented(text[..first_size], indent, style)
+    if rows.size > 1 { show_indented(text[first_size..], later_rows_indent, style) }
+  })
+}
+
+fn show_indented(text: Str, indent: Size, style: Style) {
+  ui.row(() => {
+    ui.label("", width: :fixed(indent))
+    ui.text(text, style: style, width: :fill)
   })
 }

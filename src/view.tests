@@ -380,8 +380,8 @@ test "the rest of a long inversion is indented further than its start" {
     "  M (Moine Schist) over younger Od (Durness Limestone) [explained: fault];",
     "    note: Moine Thrust",
     "Station B at 58.2, -5.2",
-    "  M (Moine Schist) over younger Od (Durness Limestone) [explained: intrusive];",
-    "    note: sill",
+    "  M (Moine Schist) over younger Od (Durness Limestone) [explained:",
+    "    intrusive]; note: sill",
   ]
 
   desk.session.resize((50, 24))
@@ -523,6 +523,23 @@ test "the selection stays in view when its station moves to the end of a long li
   var desk = unsaved_desk(survey, (50, 12))
   _ = desk.press("3{down.repeat(7)}ki\r\r")
   expect ui.highlighted_text(desk.frame()).contains("intrusive")
+}
+
+test "a selected inversion that wraps is whole, however it's reached" {
+  var survey = thrust_and_sill()
+  for row in 1..30 {
+    survey.add_contact(1, contact_of(survey, "M", "Od"))
+    survey.classify_contact(1, row, :fault, "gouge ".repeat(row % 9) + "{row}")
+  }
+
+  var desk = Desk(survey)
+  desk.session.resize((each(50, 80), each(12, 24)))
+  (page_up, page_down, end) = ("\x1b[5~", "\x1b[6~", "\x1b[F")
+  for keys in ["3", end, up, page_up, page_up, home, page_down, page_down, down, down, "1\t3"] {
+    _ = desk.press(keys)
+    highlighted = ui.highlighted_text(desk.frame()).words().list().join(" ")
+    expect highlighted.ends_with(report.text(survey, selected_line(desk)).trim())
+  }
 }
 
 test "k does nothing on a heading, and nor does Enter above the explained stations" {
