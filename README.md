@@ -67,7 +67,8 @@ The proofs cover every survey and every input, for calls that return. They don't
 - While the picker's text has nothing visible in it, Enter picks nothing until you've moved to a row. That only Up or Down makes that first move, and that erasing the text undoes it, is only tested.
 - Picking two different units adds that contact at the selected station, with the first on top. It starts unclassified, with no note. Flipping reverses the selected contact, and keeps its kind and note. Either gives a warning exactly when the contact is then an inversion.
 - Adding, editing or removing a unit, a station or a contact changes that and nothing else. An edited station keeps its contacts, and a removed one takes them with it. A form that's refused leaves the survey as it was. That e opens the selected row, and that a form passes on what you typed, is only tested.
-- On the Stations page, the form for a kind and a note is opened for the selected contact, with that contact's own, or is refused if there's none. Saving it gives the form's kind and note, less the spaces around it, to the contact that it was opened for, and changes nothing else in the survey. No other action changes a kind or a note. Which contact k takes on the Inversions page, what's selected afterwards, and that the form passes on what you typed, are only tested.
+- On the Stations page, the form for a kind and a note is opened for the selected contact, with that contact's own, or is refused if there's none. Saving it gives the marked kind and the note, less the spaces around it, to the contact that it was opened for, and changes nothing else in the survey. No other action changes a kind or a note. Which contact k takes on the Inversions page, what's selected afterwards, and that the form passes on what you typed, are only tested.
+- A word on the kind marks a kind exactly when it's a start of that kind's name, in either case. With no word, the mark is on the kind that the form started with or that you last moved to. While no kind is marked, saving is refused, the form stays open and the survey is unchanged. A move up or down drops the word, and goes on from the kind that was last marked. Which keys move, and how your keys make the word, including spaces, Backspace and one first letter replacing another, are only tested.
 - A removal asks about the selected row, and only y carries it out. Only o moves a unit older, only Y moves one younger, and only f flips a contact. That a key does anything at all is only tested.
 
 **What you read**
@@ -82,7 +83,7 @@ The proofs cover every survey and every input, for calls that return. They don't
 - Nothing changes the disk but saving the survey, saving the spare and removing the spare. The spare is removed only when the survey as it stands has been saved in its own file. That a save puts the survey's JSON in the file, and that the file survives a crash, is only tested.
 
 ## What's only tested
-- The screens and keys, including what a form starts with, which row is highlighted, the words of questions and notices, the INVERSION mark, kind and note beside a contact, that an answer pressed twice changes nothing more, that NOT SAVED and the line that you type on stay in view, and that a listed name or position is whole. Generated days of work at the keyboard are compared with a plain notebook, along with their report and their map, after every step.
+- The screens and keys, including what a form starts with, which row is highlighted, the words of questions and notices, the INVERSION mark, kind and note beside a contact, that an answer pressed twice changes nothing more, that NOT SAVED and the line that you type on stay in view, that a listed name or position is whole, and how a long inversion wraps. Generated days of work at the keyboard are compared with a plain notebook, along with their report and their map, after every step.
 - Which spellings are read as the same code, and that only a code with nothing visible in it is refused as blank.
 - Reading and writing a position.
 - Finding a unit by its name or by part of its code, and the order of those matches.
