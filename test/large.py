@@ -101,7 +101,7 @@ def printed_by(option):
     return subprocess.check_output([os.environ["PROGRAM"], "survey.json", option], encoding="utf-8")
 
 
-exit_code, _ = work(b"cU7\rU70\rkd\rwet\r2YYY3\x1b[Bkf\r\rki\r\rq")
+exit_code, _ = work(b"cU7\rU70\rkdepo\rwet\r2YYY3\x1b[BkFault\r\rkdike\r\r\x7f\x7f\r\rq")
 assert exit_code == 0 and os.listdir(home) == []
 
 stations[-1]["contacts"].append({"upper": "U7", "lower": "U70", "kind": "depositional", "note": "wet"})
