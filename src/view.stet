@@ -239,6 +239,9 @@ fn column_page(edit app: App) {
   })
 }
 
+// A list keeps this much free, whether or not it has a scrollbar.
+const scrollbar_width = 1
+
 fn inversions_page(edit app: App, candidates: [Candidate]) {
   proved require is_current(candidates, app.survey)
 
@@ -248,9 +251,13 @@ fn inversions_page(edit app: App, candidates: [Candidate]) {
       return ui.text("No contact has an older unit on top of a younger one.")
     }
 
-    app.report_line = ui.list("inversions", lines.size, app.report_line, row => {
-      style = Style { bold: lines[row] is not :inversion(_, _) }
-      show_report_line(report.text(app.survey, lines[row]), style)
+    // Measuring each line would take another pass over the survey whenever the list scrolls.
+    ui.with_size((columns, _) => {
+      room = max(columns - scrollbar_width, 0)
+      app.report_line = ui.list("inversions", lines.size, app.report_line, row => {
+        style = Style { bold: lines[row] is not :inversion(_, _) }
+        show_report_line(report.text(app.survey, lines[row]), room, style)
+      })
     })
 
     selected = lines[app.report_line]
@@ -268,16 +275,14 @@ fn inversions_page(edit app: App, candidates: [Candidate]) {
 // This is further in than a heading or an inversion starts, so a later row can't pass for either.
 const later_rows_indent = 4
 
-fn show_report_line(line: Str, style: Style) {
+fn show_report_line(line: Str, columns: Size, style: Style) {
   // The line's own indent is set apart, or a long first word could leave it alone on a row.
   text = dialogs.without_breaks(line.trim_start())
   indent = line.size - line.trim_start().size
-  ui.with_size(height: :fit, (columns, _) => {
-    rows = tui.wrap([Run { text }], max(columns - indent, 1))
-    first_size = rows[0].sum(run => run.text.size)
-    show_indented(text[..first_size], indent, style)
-    if rows.size > 1 { show_indented(text[first_size..], later_rows_indent, style) }
-  })
+  rows = tui.wrap([Run { text }], max(columns - indent, 1))
+  first_size = rows[0].sum(run => run.text.size)
+  show_indented(text[..first_size], indent, style)
+  if rows.size > 1 { show_indented(text[first_size..], later_rows_indent, style) }
 }
 
 fn show_indented(text: Str, indent: Size, style: Style) {
