@@ -1,7 +1,7 @@
 # Notes
 
 ## Open questions about the spec
-None.
+- Should a removal's question take a whole word, as the kind does? It takes the one key y or n, so the rest of a typed word lands on the page. On the Column page, the o of "no" then moves the unit one place older, and the e of "yes" opens a form. Preventing that means changing a key, or needing Enter after the answer.
 
 ## Rules that must always hold
 1. Every contact that I record names two units that are in the column, and the two are different.
