@@ -8,6 +8,7 @@ import server/scenarios {
 import ./desk { down, escape, up }
 import ./samples {
   assynt, assynt_classified, codes, crag_north, knockan, legend, recorded, remarks, thrust_and_sill,
+  thrust_and_till,
 }
 
 fn with_legend(scene: fn()) {
@@ -339,6 +340,17 @@ test "the smallest screen shows a refused word beside NOT SAVED, and a name reac
     press(program, "kfault\r\r", "as fault")
     expect remarks(saved(spares()[0]), 1) == [(:intrusive, "sill"), (:fault, "")]
     expect remarks(saved(), 1) == [(:intrusive, "sill")]
+  })
+}
+
+test "the inversions follow a corrected column that's only in the spare" with scenarios {
+  at_home(() => {
+    write_file("survey.json", survey_json.encode(thrust_and_till()))
+    program = start_and_meddle()
+    press(program, "3{down.repeat(3)}2{down}{down}o3", "Station A at 58.1, -5.1")
+    shown = screen(program)
+    expect shown.contains("1 inversion at 1 station") and not shown.contains("Station B")
+    expect shown.contains("NOT SAVED") and codes(saved(spares()[0])) == ["M", "Q", "Od", "Qa"]
   })
 }
 

@@ -125,3 +125,22 @@ pub fn thrust_and_sill() -> Survey {
   survey.classify_contact(1, 0, :intrusive, "sill")
   survey
 }
+
+// A has M over Od, and B has Od over Q. Both are inversions, and no contact uses Qa.
+pub fn thrust_and_till() -> Survey {
+  var survey = Survey.new()
+  for place, (code, name) in [
+    ("M", "Moine Schist"),
+    ("Od", "Durness Limestone"),
+    ("Q", "Till"),
+    ("Qa", "Alluvium"),
+  ] {
+    _ = survey.add_unit(place, Unit { code, name })
+  }
+
+  survey.add_station("A", Position { latitude: 58.1, longitude: -5.1 })
+  survey.add_station("B", Position { latitude: 58.2, longitude: -5.2 })
+  survey.add_contact(0, contact_of(survey, "M", "Od"))
+  survey.add_contact(1, contact_of(survey, "Od", "Q"))
+  survey
+}

@@ -3,7 +3,7 @@ import ./desk { Desk, backspace, clear_field, down, escape, home, up }
 import ./report
 import ./samples {
   assynt, assynt_classified, codes, contact_of, crag_north, id_of, knockan, legend, recorded,
-  remarks, thrust_and_sill,
+  remarks, thrust_and_sill, thrust_and_till,
 }
 import ./survey { Kind, StationName, Survey }
 import ./survey_json
@@ -540,6 +540,37 @@ test "a selected inversion that wraps is whole, however it's reached" {
     highlighted = ui.highlighted_text(desk.frame()).words().list().join(" ")
     expect highlighted.ends_with(report.text(survey, selected_line(desk)).trim())
   }
+}
+
+fn expect_only_a_is_listed(edit desk: Desk) {
+  screen = desk.press("")
+  expect screen.contains("1 inversion at 1 station")
+  expect listed_inversions(screen)[0] == "Station A at 58.1, -5.1"
+  expect not screen.contains("Station B")
+  expect ui.highlighted_text(desk.frame()).contains("M (Moine Schist) over younger Od")
+}
+
+test "after the column is corrected, the last inversion is selected, and k acts on it" {
+  var desk = Desk(thrust_and_till())
+  desk.session.resize(each((80, 24), (50, 12)))
+  _ = desk.press("3{down.repeat(3)}2{down}{down}o")
+  if each(false, true) {
+    _ = desk.press("3kf\r\r")
+  } else {
+    _ = desk.press("3")
+    expect_only_a_is_listed(edit desk)
+    _ = desk.press("kf\r\r")
+  }
+
+  expect remarks(desk.app.survey, 0) == [(:fault, "")]
+  expect remarks(desk.app.survey, 1) == [(:unclassified, "")]
+}
+
+test "after the selected inversion is put right at its station, Enter goes to the last one's" {
+  var desk = Desk(thrust_and_till())
+  _ = desk.press("3{down.repeat(3)}\r{each("\txy\r", "\tf", "xy\r")}{each("3", "23")}")
+  expect_only_a_is_listed(edit desk)
+  expect desk.press("\r").contains("Contacts at A")
 }
 
 test "k does nothing on a heading, and nor does Enter above the explained stations" {
