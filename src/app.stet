@@ -65,9 +65,9 @@ pub type App {
   pub readonly revision: Int = 0,
   pub page: Page,
   // The selected row of each list, or 0 if it's empty.
-  pub unit: Size = 0,
+  pub readonly unit: Size = 0,
   pub readonly station: Size,
-  pub contact: Size = 0,
+  pub readonly contact: Size = 0,
   pub report_line: Size = 0,
   pub dialog: Dialog? = none,
   pub notice: Notice? = none,
@@ -77,6 +77,15 @@ pub type App {
   claim every method {
     @revision > old @revision or (@revision == old @revision and identical(@survey, old @survey))
   }
+  // Each selected row is in its list, whether or not that's on the screen.
+  claim is_row(@unit, @survey.column.order.size) and is_row(@station, @survey.stations.size)
+  claim is_row(@contact, contacts_at(@survey, @station))
+
+spec fn is_row(row: Int, rows: Int) -> Bool { row < rows or row == 0 }
+
+spec fn contacts_at(survey: Survey, station: Int) -> Int {
+  survey.stations.get(station)?.contacts.size else 0
+}
 
 // Work resumes at the last station, but a new survey needs its column first.
 pub fn App.new(take survey: Survey) -> App {
@@ -123,6 +132,12 @@ spec fn shows_recorded(app: App, contact: Contact) -> Bool {
 }
 
 pub fn App.selected_unit(self) -> UnitId? { @survey.column.order.get(@unit) }
+
+pub fn App.select_unit(edit self, place: Size) {
+  proved require is_row(place, @survey.column.order.size)
+
+  @unit = place
+}
 
 pub fn App.begin_amending_unit(edit self) {
   id = @selected_unit() else return
@@ -207,8 +222,16 @@ pub fn App.move_unit(edit self, direction: Direction) {
 pub fn App.selected_station(self) -> read Station? { @survey.stations.get(@station) }
 
 pub fn App.select_station(edit self, index: Size) {
+  proved require is_row(index, @survey.stations.size)
+
   if index != @station { @contact = 0 }
   @station = index
+}
+
+pub fn App.select_contact(edit self, row: Size) {
+  proved require is_row(row, contacts_at(@survey, @station))
+
+  @contact = row
 }
 
 pub fn App.begin_station(edit self) {
@@ -265,8 +288,8 @@ pub fn App.submit_station(edit self, form: StationForm) {
   if form.amends is some(index) {
     @survey.amend_station(index, name, Position { latitude, longitude })
   } else {
-    @select_station(@survey.stations.size)
     @survey.add_station(name, Position { latitude, longitude })
+    @select_station(@survey.stations.size - 1)
   }
 
   @changed(:done("Recorded station {name}."))
@@ -442,6 +465,7 @@ pub fn App.remove(edit self, removal: Removal) {
     :contact(station, row) => {
       text = @contact_text(@survey.stations[station].contacts[row])
       @survey.remove_contact(station, row)
+      @station = station
       @contact = row_after_removal(row, @survey.stations[station].contacts.size)
       @changed(:done("Removed {text}."))
     }

@@ -1,4 +1,6 @@
 // What the screen shows, and what each key does.
+must only panic explicitly
+
 import extra/term_ui as ui
 import extra/tui { Run, Style }
 import ./app { App, Page, SaveFailure, UnitForm }
@@ -158,9 +160,11 @@ fn contact_list(edit app: App) {
   ui.panel("Contacts at {station.name}", width: :fill, height: :fill, () => {
     if station.contacts.is_empty() { return ui.text("There are none yet. Press c to add one.") }
     ui.with_size((_, rows) => {
-      app.contact = ui.list("contacts", station.contacts.size, app.contact, row => {
+      selected = ui.list("contacts", station.contacts.size, app.contact, row => {
         show_contact(app.survey.column, station.contacts[row])
       })
+
+      app.select_contact(selected)
 
       // The note may have the rows that the list doesn't need, or a third of them if that's more.
       room = max(rows - rows_per_contact * station.contacts.size, rows / 3)
@@ -178,6 +182,8 @@ fn contact_list(edit app: App) {
 const rows_per_contact = 2
 
 fn show_contact(column: Column, contact: Contact) {
+  require column.has(contact.upper) and column.has(contact.lower)
+
   ui.row(gap: 1, () => {
     ui.label("     " + legend_line(column.unit(contact.upper)), width: :fill)
     if is_inversion(column, contact) { ui.label("INVERSION", style: inverted) }
@@ -218,7 +224,7 @@ fn column_page(edit app: App) {
     if order.is_empty() {
       ui.text("There are no units yet. Press n to add each one, starting with the oldest.")
     } else {
-      app.unit = ui.table_list("units", unit_columns, order.size, app.unit, (row, cell) => {
+      selected = ui.table_list("units", unit_columns, order.size, app.unit, (row, cell) => {
         unit = app.survey.column.unit(order[row])
         if cell == 0 {
           ui.label(unit.code, style: Style { bold: true })
@@ -226,6 +232,8 @@ fn column_page(edit app: App) {
           ui.label(unit.name)
         }
       })
+
+      app.select_unit(selected)
     }
 
     if ui.is_pressed(:char('n'), help: "new unit") { app.open(:unit(UnitForm { amends: none })) }
@@ -245,8 +253,19 @@ const scrollbar_width = 1
 fn inversions_page(edit app: App, candidates: [Candidate]) {
   proved require is_current(candidates, app.survey)
 
+  // The selected row is in the list as it is now, and the keys act on that row.
+  spec listed = report.lines((old app).survey, candidates)
+  claim listed.is_empty() or app.report_line < listed.size
+  claim before App.begin_kind(now, station, row) {
+    listed.get(now.report_line) == :inversion(station, row)
+  }
+
+  claim before App.select_station(now, station) {
+    listed.get(now.report_line)?.station() == station
+  }
+
+  lines = report.lines(app.survey, candidates)
   ui.panel(report.title, height: :fill, () => {
-    lines = report.lines(app.survey, candidates)
     if lines.is_empty() {
       return ui.text("No contact has an older unit on top of a younger one.")
     }
@@ -259,17 +278,18 @@ fn inversions_page(edit app: App, candidates: [Candidate]) {
         show_report_line(report.text(app.survey, lines[row]), room, style)
       })
     })
-
-    selected = lines[app.report_line]
-    if selected is :inversion(station, row) and ui.is_pressed(:char('k'), help: "kind") {
-      app.begin_kind(station, row)
-    }
-
-    if selected.station() is some(station) and ui.is_pressed(:enter, help: "go to the station") {
-      app.select_station(station)
-      app.page = :stations
-    }
   })
+
+  if lines.is_empty() { return }
+  selected = lines[app.report_line]
+  if selected is :inversion(station, row) and ui.is_pressed(:char('k'), help: "kind") {
+    app.begin_kind(station, row)
+  }
+
+  if selected.station() is some(station) and ui.is_pressed(:enter, help: "go to the station") {
+    app.select_station(station)
+    app.page = :stations
+  }
 }
 
 // This is further in than a heading or an inversion starts, so a later row can't pass for either.
@@ -280,9 +300,10 @@ fn show_report_line(line: Str, columns: Size, style: Style) {
   text = dialogs.without_breaks(line.trim_start())
   indent = line.size - line.trim_start().size
   rows = tui.wrap([Run { text }], max(columns - indent, 1))
-  first_size = rows[0].sum(run => run.text.size)
-  show_indented(text[..first_size], indent, style)
-  if rows.size > 1 { show_indented(text[first_size..], later_rows_indent, style) }
+  first = (rows.first() else panic("no line is empty")).map(run => run.text).join("")
+  rest = text.strip_prefix(first) else panic("wrapping keeps the text")
+  show_indented(first, indent, style)
+  if not rest.is_empty() { show_indented(rest, later_rows_indent, style) }
 }
 
 fn show_indented(text: Str, indent: Size, style: Style) {
