@@ -29,6 +29,7 @@
 - A position is in decimal degrees. Latitude is from -90 to 90 and longitude from -180 to 180. What's typed is rounded to six places, and a file may have no more than six.
 - A name or a note in a file may have a line break. It's kept, and the map has it, but on the screen and in the report it's a mark, and never starts a new line.
 - Stations and their contacts are listed in the order that they were recorded. In the list of inversions, though, stations with an open one come first, and the rest follow under "Explained stations", which is left out if there are none.
+- On a narrow screen the summary has its room before the tabs, if it's up to 36 letters long. A longer one is cut short along with them.
 - In the list of stations a name has its room first, so from 50 columns up one that's up to 20 columns wide is whole. A position is beside it if it fits whole, and is otherwise left out. The selected station's position is always below the list.
 - On the Inversions page, the later rows of a long inversion or a long heading start four columns in. An inversion that's taller than the whole list is cut short there, and is whole in `--report`.
 - Faults and overturned beds share one heading.

@@ -12,6 +12,9 @@ import ./report
 import ./survey { Contact, Survey }
 import ./unit_search { legend_line }
 
+// On the smallest screen, this leaves the tabs room for their numbers.
+const max_whole_summary = 36
+
 const notice_time = 6s
 const inverted = Style { color: :red, bold: true }
 const alarm = Style { color: :red, bold: true, reverse: true }
@@ -38,9 +41,11 @@ pub fn show(edit app: App) {
   ui.row(() => {
     page_tabs(edit app)
     ui.spacer()
+    summary = report.summary(candidates)
     ui.label(
-      report.summary(candidates),
+      summary,
       style: if candidates.is_empty() { Style {} } else { inverted },
+      width: if summary.size <= max_whole_summary { :fixed(summary.size) } else { :auto },
     )
   })
 

@@ -190,6 +190,21 @@ test "a name has its room first, and its position is beside it if that fits too"
     == ["JS-009 58.034112, -5.068934", "Knockan Crag north 2", "Knockan Crag north 3 58.1, -5.1"]
 }
 
+test "on a narrow screen the summary is whole, and the tabs keep their numbers" {
+  (survey, summary) = each(
+    (thrust_and_till(), "2 inversions at 2 stations"),
+    (assynt_classified(), "3 open of 5 inversions at 3 stations"),
+  )
+
+  var desk = Desk(survey)
+  for columns in 50..=80 {
+    desk.session.resize((columns, 12))
+    top = desk.press("").lines()[0]
+    expect top.strip_suffix(summary) is some(tabs)
+      and ["1", "2", "3"].all(key => tabs.contains(key))
+  }
+}
+
 test "a station needs a name and a position on the globe" {
   var desk = Desk(legend())
   expect desk.press("n{clear_field}\r\r\r").contains("A station needs a name.")
