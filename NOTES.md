@@ -17,6 +17,7 @@
 11. Explaining hides nothing: every inversion is still counted and listed once, under its own station.
 12. The map has every contact exactly once, at its own station, and agrees with the report on which are open and which explained.
 13. A contact only ever gets a kind that I moved to, or whose name I began to type. A word that's no kind saves nothing.
+14. No order of keys stops the program, except quitting. The selected row is always one that's in its list.
 
 ## Other rules
 - A unit needs a code, but not a name. Codes that differ only in case are different units, and so are look-alikes from different alphabets, such as a Latin A and a Cyrillic А.
@@ -32,6 +33,7 @@
 - On a narrow screen the summary has its room before the tabs, if it's up to 36 letters long. A longer one is cut short along with them.
 - In the list of stations a name has its room first, so from 50 columns up one that's up to 20 columns wide is whole. A position is beside it if it fits whole, and is otherwise left out. The selected station's position is always below the list.
 - On the Inversions page, the later rows of a long inversion or a long heading start four columns in. An inversion that's taller than the whole list is cut short there, and is whole in `--report`.
+- The Inversions page keeps its selected row while I'm on another page. If the list doesn't reach that row when I come back, its last row is selected.
 - Faults and overturned beds share one heading.
 - Any contact may have any kind. A new one is unclassified and has no note. Flipping a contact or changing the column keeps both.
 - What's typed or pasted on the kind is one word, in either case, and the spaces around it don't count. Any start of a kind's name chooses that kind. While the word is just one kind's first letter, any kind's first letter replaces it, even after a space.

@@ -67,8 +67,9 @@ The proofs cover every survey and every input, for calls that return. They don't
 - While the picker's text has nothing visible in it, Enter picks nothing until you've moved to a row. That only Up or Down makes that first move, and that erasing the text undoes it, is only tested.
 - Picking two different units adds that contact at the selected station, with the first on top. It starts unclassified, with no note. Flipping reverses the selected contact, and keeps its kind and note. Either gives a warning exactly when the contact is then an inversion.
 - Adding, editing or removing a unit, a station or a contact changes that and nothing else. An edited station keeps its contacts, and a removed one takes them with it. A form that's refused leaves the survey as it was. That e opens the selected row, and that a form passes on what you typed, is only tested.
-- On the Stations page, the form for a kind and a note is opened for the selected contact, with that contact's own, or is refused if there's none. Saving it gives the marked kind and the note, less the spaces around it, to the contact that it was opened for, and changes nothing else in the survey. No other action changes a kind or a note. Which contact k takes on the Inversions page, what's selected afterwards, and that the form passes on what you typed, are only tested.
+- On the Stations page, the form for a kind and a note is opened for the selected contact, with that contact's own, or is refused if there's none. Saving it gives the marked kind and the note, less the spaces around it, to the contact that it was opened for, and changes nothing else in the survey. No other action changes a kind or a note. What's selected afterwards on the Inversions page, and that the form passes on what you typed, are only tested.
 - A word on the kind marks a kind exactly when it's a start of that kind's name, in either case. With no word, the mark is on the kind that the form started with or that you last moved to. While no kind is marked, saving is refused, the form stays open and the survey is unchanged. A move up or down drops the word, and goes on from the kind that was last marked. Which keys move, and how your keys make the word, including spaces, Backspace and one first letter replacing another, are only tested.
+- The selected unit, station and contact are always in their lists, unless the list is empty. So is the selected row of the Inversions page whenever that's drawn, and k and Enter there act on that row. That it's the same row as before, or else the last, is only tested.
 - A removal asks about the selected row, and only y carries it out. Only o moves a unit older, only Y moves one younger, and only f flips a contact. That a key does anything at all is only tested.
 
 **What you read**
@@ -84,6 +85,7 @@ The proofs cover every survey and every input, for calls that return. They don't
 
 ## What's only tested
 - The screens and keys, including what a form starts with, which row is highlighted, the words of questions and notices, the INVERSION mark, kind and note beside a contact, that an answer pressed twice changes nothing more, that NOT SAVED and the line that you type on stay in view, that a listed name or position is whole, and how a long inversion wraps. Generated days of work at the keyboard are compared with a plain notebook, along with their report and their map, after every step.
+- That no order of keys stops the program.
 - Which spellings are read as the same code, and that only a code with nothing visible in it is refused as blank.
 - Reading and writing a position.
 - Finding a unit by its name or by part of its code, and the order of those matches.
@@ -93,6 +95,6 @@ The proofs cover every survey and every input, for calls that return. They don't
 - The built program on 500 units, 10,000 stations and 30,000 contacts.
 
 ## What's checked at run time
-- That a selected row exists.
+- That what a form or a question was opened for still exists.
 - That no file is touched outside your survey and `unsaved-surveys`.
 - That a code is in its one spelling, as it's made. The proof that no two codes look alike rests on this.

@@ -68,6 +68,7 @@ pub type App {
   pub readonly unit: Size = 0,
   pub readonly station: Size,
   pub readonly contact: Size = 0,
+  // This list isn't stored, so its row is brought back into it when the page is shown.
   pub report_line: Size = 0,
   pub dialog: Dialog? = none,
   pub notice: Notice? = none,

@@ -286,6 +286,9 @@ fn inversions_page(edit app: App, candidates: [Candidate]) {
   })
 
   if lines.is_empty() { return }
+
+  // The list may have got shorter, and isn't drawn in a pass that has yet to measure its room.
+  app.report_line = min(app.report_line, lines.size - 1)
   selected = lines[app.report_line]
   if selected is :inversion(station, row) and ui.is_pressed(:char('k'), help: "kind") {
     app.begin_kind(station, row)
