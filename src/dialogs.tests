@@ -1,5 +1,5 @@
 import ./desk { Desk, backspace, clear_field, down, escape, home, up }
-import ./samples { crag_north, remarks, thrust_and_sill }
+import ./samples { codes, crag_north, recorded, remarks, thrust_and_sill, thrust_and_till }
 import ./survey { Kind }
 
 type PickerKey = letter(Letter) | unseen(Unseen) | erase | clear | up | down | enter | tab
@@ -337,4 +337,60 @@ test "that holds for any two keys after a word, whether or not it's a kind" {
       classify_by(:intrusive, word + [first, second, :save(false)])
     }
   }
+}
+
+const on_od = "2{down}"
+const on_qa = "2{down}{down}{down}"
+const refusal = "answer yes or no"
+
+// Presses the keys on the survey that has the till, starting at station B.
+fn desk_after(keys: Str) -> Desk {
+  var desk = Desk(thrust_and_till())
+  _ = desk.press(keys)
+  desk
+}
+
+test "no, or Esc after any answer, closes the question and changes nothing" {
+  desk = desk_after(each(on_od, on_qa) + each("xno\r", "xn\r", "xNo\r\r", "xyes{escape}"))
+  expect desk.app.dialog is none and desk.app.revision == 0
+}
+
+test "each question starts with no answer, and says how to give one" {
+  var desk = desk_after("{on_qa}xyes{escape}")
+  screen = desk.press("x")
+  expect screen.contains("Type yes/no, then Enter") and not screen.contains(refusal)
+  expect desk.press("\r").contains("Remove unit Qa from the column?") and desk.app.revision == 0
+}
+
+test "yes and Enter removes what was named, and changes nothing else" {
+  unit = desk_after(on_qa + each("xyes\r\r", "xy\r", "xYES\r", "xye \r"))
+  expect codes(unit.app.survey) == ["M", "Od", "Q"] and unit.app.dialog is none
+
+  station = desk_after("xyes\r\r\r")
+  expect recorded(station.app.survey) == ["A: M/Od"] and station.app.dialog is none
+}
+
+test "yes doesn't remove a unit that's in use" {
+  var desk = desk_after(on_od)
+  expect desk.press("xy\r").contains("Can't remove Od: a contact at station A uses it.")
+  expect desk.app.dialog is none and desk.app.revision == 0
+}
+
+test "any other word, or none, is refused and stays to be corrected" {
+  word = each("", "ok", "yn", "yy", "q", "3", "y es", "yess", "nope")
+  var desk = desk_after("\tx{word}\r")
+  screen = desk.press("")
+  expect ["Remove Od over Q from station B?", "Answer     {word}", refusal].all(
+    text => screen.contains(text)
+  )
+
+  expect desk.app.revision == 0 and desk.app.page is :stations and not desk.session.has_quit()
+}
+
+test "Backspace erases the answer's last letter, and the refusal goes" {
+  var desk = desk_after("\tx{each("yn", "yn\r", "yn \r")}")
+  expect not desk.press(each(backspace, "\x08")).contains(refusal) and desk.app.revision == 0
+  _ = desk.press("\r")
+  expect recorded(desk.app.survey) == ["A: M/Od", "B:"]
+  expect codes(desk.app.survey) == codes(thrust_and_till())
 }

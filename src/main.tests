@@ -354,6 +354,20 @@ test "the inversions follow a corrected column that's only in the spare" with sc
   })
 }
 
+test "the smallest screen shows a refused answer beside NOT SAVED" with scenarios {
+  at_home(() => {
+    write_file("survey.json", survey_json.encode(thrust_and_till()))
+    program = start_and_meddle()
+    program.resize(50, 12)
+    press(program, "cM\rOd\r", "NOT SAVED")
+    press(program, "xnope\r", "answer yes or no")
+    visible = screen(program).lines()[..12].join("\n")
+    expect ["NOT SAVED", "Remove station B and its 2 contacts?", "nope", "answer yes or no"].all(
+      text => visible.contains(text)
+    )
+  })
+}
+
 test "a long note that's typed on the smallest screen reaches the spare's map" with scenarios {
   at_home(() => {
     write_file("survey.json", survey_json.encode(assynt_classified()))
