@@ -240,10 +240,10 @@ fn kind_list(edit choice: KindChoice, has_focus: Bool) {
 }
 
 fn removal_dialog(edit app: App, removal: Removal) {
-  // Only y removes anything, and it removes what the question named.
+  // Only Enter removes anything, and it removes what the question named.
   claim before App.remove(_, removed) {
     last ui.is_pressed(key, _, _) returned true
-      and key == :char('y')
+      and key == :enter
       and last question(_, asked) returned _
       and asked == removed
   }

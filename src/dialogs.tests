@@ -394,3 +394,88 @@ test "Backspace erases the answer's last letter, and the refusal goes" {
   expect recorded(desk.app.survey) == ["A: M/Od", "B:"]
   expect codes(desk.app.survey) == codes(thrust_and_till())
 }
+
+// Each question, the keys that ask it, and the column and the stations after a yes.
+table Asked | keys: Str  | left: Str {
+  unit      | "2\x1b[Fx" | "M Od Q, A: M/Od, B: Od/Q"
+  used_unit | "2\x1b[Bx" | "M Od Q Qa, A: M/Od, B: Od/Q"
+  station   | "\x1b[Ax"  | "M Od Q Qa, B: Od/Q"
+  contact   | "\tx"      | "M Od Q Qa, A: M/Od, B:"
+}
+
+// These letters are the answers' own, the pages' keys, and some that only look like an answer's.
+const answer_letters = "yesnoYESNOckxfq123\u{e9}\u{17f}\u{443}\u{5ca9}".char_list()
+
+// Tab, the arrows, End, Page Down, and a click on a tab.
+const moves: List<Text> = ["\t", up, down, "\x1b[C", "\x1b[F", "\x1b[6~", "\x1b[<0;3;1M"]
+
+type AnswerKey = start(is_yes: Bool, u8) | letter(u8) | space | move(u8) | erase | enter | escape
+type AnswerKeys = List<AnswerKey> where it.size <= 12
+
+fn answer_text(key: AnswerKey) -> Text {
+  match key {
+    :start(is_yes, size) => (if is_yes { "yes" } else { "no" }).first_bytes(1 + size % 3)
+    :letter(at) => "{answer_letters[at % answer_letters.size]}"
+    :space => " "
+    :move(at) => moves[at % moves.size]
+    :erase => backspace
+    :enter => "\r"
+    :escape => escape
+  }
+}
+
+fn outline(app: App) -> Text {
+  ([codes(app.survey).join(" ")] + recorded(app.survey)).join(", ")
+}
+
+// Presses the keys until a plain reading of them closes the question.
+fn answer_by(asked: Asked, keys: [AnswerKey]) {
+  var desk = desk_after(asked.keys), typed = List<Char>()
+  desk.session.resize((50, 12))
+  was = copy desk.app
+  for key in keys {
+    screen = desk.press(answer_text(key))
+    if key is :start(_, _) | :letter(_) | :space { typed.extend(answer_text(key).char_list()) }
+    if key is :erase {
+      while typed.pop() == ' ' {}
+    }
+
+    word = Text(typed.map(char => "{char}").join("").trim())
+    if key is :enter and word.lower_ascii() is "y" | "ye" | "yes" {
+      expect desk.app.dialog is none and outline(desk.app) == asked.left
+      return
+    }
+
+    app = desk.app
+    expect app.revision == 0 and not desk.session.has_quit()
+    expect (app.page, app.unit, app.station, app.contact)
+      == (was.page, was.unit, was.station, was.contact)
+
+    is_canceled = key is :escape or (key is :enter and word.lower_ascii() is "n" | "no")
+    expect (app.dialog is none) == is_canceled
+    if is_canceled { return }
+
+    if key is :enter { expect screen.contains(refusal) }
+    row = screen.lines().first_where(line => line.starts_with("│ Answer")) else panic("it's hidden")
+    expect row.contains(word.last_bytes(20))
+  }
+}
+
+test "only a yes and Enter removes anything, and no other key changes anything" (
+  asked: Asked,
+  keys: AnswerKeys,
+) {
+  answer_by(asked, keys + [:enter])
+}
+
+// A quick run draws only a few short lists.
+test "that holds for every key, on its own and after either answer" {
+  asked = each(Asked.all)
+  keys = List.filled_by(answer_letters.size, at => AnswerKey.letter(u8(at)))
+    + List.filled_by(moves.size, at => AnswerKey.move(u8(at)))
+    + [:space, :erase, :enter, :escape]
+  for key in keys {
+    answer_by(asked, [key, :enter])
+    for is_yes in [false, true] { answer_by(asked, [:start(is_yes, 0), key, :enter]) }
+  }
+}
