@@ -7,6 +7,7 @@ import ./column { Unit }
 import ./kind_choice { KindChoice }
 import ./survey { Kind }
 import ./unit_search { legend_line }
+import ./word { Word }
 
 const label_width = 11
 
@@ -184,7 +185,7 @@ fn kind_field(edit choice: KindChoice) -> Bool {
     ui.control("Kind", width: :fill, has_focus => {
       is_entered = ui.is_pressed(:enter)
       handle_kind_keys(edit choice)
-      show_word(choice, has_focus)
+      show_word(choice.typed, "a few letters of its name", has_focus)
       kind_list(edit choice, has_focus)
     })
   })
@@ -197,13 +198,10 @@ fn handle_kind_keys(edit choice: KindChoice) {
   if ui.is_pressed(:down) { choice.move_by(1) }
   if ui.is_pressed(:home) or ui.is_pressed(:page_up) { choice = KindChoice(:unclassified) }
   if ui.is_pressed(:end) or ui.is_pressed(:page_down) { choice = KindChoice(:overturned) }
-
-  // Some terminals send Ctrl-H for Backspace.
-  if ui.is_pressed(:backspace) or ui.is_pressed(:char('h'), mods: :ctrl) { choice.erase() }
+  if is_backspace_pressed() { choice.erase() }
+  for char in typed_text().chars { choice.add(char) }
   ui.on_event(event => {
     match event {
-      :key(:char(char), :plain) => choice.add(char)
-      :paste(text) => for char in text.chars { choice.add(char) }
       :mouse(mouse) if mouse.act is :scroll_up => choice.move_by(-1)
       :mouse(mouse) if mouse.act is :scroll_down => choice.move_by(1)
       else => return false
@@ -213,16 +211,34 @@ fn handle_kind_keys(edit choice: KindChoice) {
   })
 }
 
-// A long word scrolls, so that its end and the cursor stay in view.
-fn show_word(choice: KindChoice, has_focus: Bool) {
-  ui.canvas(height: :fixed(1), (edit frame) => {
-    if choice.word().is_empty() {
-      frame.put(0, 0, "a few letters of its name", ui.theme().muted)
+// Some terminals send Ctrl-H for Backspace.
+fn is_backspace_pressed() -> Bool {
+  ui.is_pressed(:backspace) or ui.is_pressed(:char('h'), mods: :ctrl)
+}
+
+// Returns what has just been typed or pasted, which is empty in most passes.
+fn typed_text() -> Text {
+  var typed = ""
+  ui.on_event(event => {
+    match event {
+      :key(:char(char), :plain) => typed.push_char(char)
+      :paste(text) => typed.add(text)
+      else => return false
     }
 
-    width = tui.display_width(choice.word()) + if choice.ends_in_space() { 1 } else { 0 }
+    true
+  })
+
+  typed
+}
+
+// A long word scrolls, so that its end and the cursor stay in view.
+fn show_word(word: Word, placeholder: Str, has_focus: Bool) {
+  ui.canvas(height: :fixed(1), (edit frame) => {
+    if word.text().is_empty() { frame.put(0, 0, placeholder, ui.theme().muted) }
+    width = tui.display_width(word.text()) + if word.ends_in_space() { 1 } else { 0 }
     start = min(frame.columns - 1 - width, 0)
-    frame.put(start, 0, choice.word(), Style {})
+    frame.put(start, 0, word.text(), Style {})
     if has_focus { frame.cursor = (start + width, 0) }
   })
 }

@@ -1,21 +1,19 @@
 // Choosing a contact's kind, by typing the start of its name or by moving to it.
-import unicode
 import ./survey { Kind }
+import ./word { Word, begins }
 
 // `untyped` is the kind while there's no word: the contact's own, or the last that was moved to.
-pub type KindChoice { typed: Text = "", untyped: Kind, last_marked: Kind }
+pub type KindChoice { pub readonly typed: Word, untyped: Kind, last_marked: Kind }
   claim @marked() is none or @marked() == @last_marked
 
 // Starts from this kind, with nothing typed.
 pub fn KindChoice.new(kind: Kind) -> KindChoice {
   claim result.word() == "" and result.marked() == kind
 
-  KindChoice { untyped: kind, last_marked: kind }
+  KindChoice { typed: Word(), untyped: kind, last_marked: kind }
 }
 
-pub fn KindChoice.word(self) -> Str { unicode.trim(@typed) }
-
-pub fn KindChoice.ends_in_space(self) -> Bool { @typed.ends_with(" ") }
+pub fn KindChoice.word(self) -> Str { @typed.text() }
 
 // Returns none if the word is no kind.
 pub fn KindChoice.marked(self) -> Kind? {
@@ -31,21 +29,18 @@ pub fn KindChoice.add(edit self, char: Char) {
   claim @untyped == old @untyped and @last_marked == (@marked() else old @last_marked)
 
   // No name's second letter is another's first, so this never gets in the way of typing one.
-  if is_initial(@word()) and is_initial("{char}") { return @retype("{char}") }
-
-  if not char.is_space() {
-    @retype("{@typed}{char}")
-  } else if not @word().is_empty() {
-    @retype("{@typed} ")
-  }
+  var typed = if is_initial(@word()) and is_initial("{char}") { Word() } else { @typed }
+  typed.add(char)
+  @retype(typed)
 }
 
 // Erases the word's last letter.
 pub fn KindChoice.erase(edit self) {
   claim @untyped == old @untyped and @last_marked == (@marked() else old @last_marked)
 
-  word = @word()
-  @retype(word[..unicode.grapheme_start(word, word.size - 1)])
+  var typed = @typed
+  typed.erase()
+  @retype(typed)
 }
 
 // Drops the word, and moves on from the kind that was last marked, unless that's at the end.
@@ -57,8 +52,8 @@ pub fn KindChoice.move_by(edit self, step: i8) {
   self = KindChoice(Kind.all.get(Int(@last_marked) + step) else @last_marked)
 }
 
-fn KindChoice.retype(edit self, take typed: Text) {
-  if marked_by(unicode.trim(typed), @untyped) is some(kind) { @last_marked = kind }
+fn KindChoice.retype(edit self, take typed: Word) {
+  if marked_by(typed.text(), @untyped) is some(kind) { @last_marked = kind }
   @typed = typed
 }
 
@@ -69,10 +64,6 @@ fn marked_by(word: Str, untyped: Kind) -> Kind? {
 fn kind_begun_by(word: Str) -> Kind? {
   start = word.lower_ascii()
   Kind.all.first_where(kind => kind.name.starts_with(start))
-}
-
-spec fn begins(word: [u8], name: [u8]) -> Bool {
-  word.size <= name.size and every i in 0..word.size { word[i].lower_ascii() == name[i] }
 }
 
 fn is_initial(word: Str) -> Bool { word.size == 1 and kind_begun_by(word) is not none }
