@@ -1,7 +1,7 @@
 # Notes
 
 ## Open questions about the spec
-- Should a removal's question take a whole word, as the kind does? It takes the one key y or n, so the rest of a typed word lands on the page. On the Column page, the o of "no" then moves the unit one place older, and the e of "yes" opens a form. Preventing that means changing a key, or needing Enter after the answer.
+None.
 
 ## Rules that must always hold
 1. Every contact that I record names two units that are in the column, and the two are different.
@@ -18,6 +18,7 @@
 12. The map has every contact exactly once, at its own station, and agrees with the report on which are open and which explained.
 13. A contact only ever gets a kind that I moved to, or whose name I began to type. A word that's no kind saves nothing.
 14. No order of keys stops the program, except quitting. The selected row is always one that's in its list.
+15. Only a yes and Enter removes anything, and only what the question named. Nothing that I type as an answer changes anything else.
 
 ## Other rules
 - A unit needs a code, but not a name. Codes that differ only in case are different units, and so are look-alikes from different alphabets, such as a Latin A and a Cyrillic А.
@@ -48,6 +49,9 @@
 - The map's coordinates have the saved values, without the zeros that the file has at their ends.
 - `--geojson` changes no file, and fails on a missing or refused one as `--report` does. Giving both is a usage error, with exit code 2.
 - Every removal asks first, and there's no undo. Removing a station removes its contacts.
+- A removal's answer is one word, in either case, that's typed, pasted and erased as a kind's is, except that no letter replaces another. Each question starts with none. Enter on any start of "yes" removes, and on any start of "no" cancels. Esc always cancels.
+- Enter on any other answer, or on none, says to answer yes or no and keeps what I typed. That refusal goes when the word changes.
+- A question that's too tall for the screen scrolls by the page keys or the wheel, and the answer stays in view.
 - The key that closes a question or a form changes nothing if it's pressed again.
 - A new file is made at the first change. One that's damaged, breaks a rule or has an unknown field is refused and left alone, with exit code 1.
 - The smallest screen that has to work is 50 by 12. From there up, the words NOT SAVED stay in view whatever is open, and so does the line that I'm typing on. While a form or a question is open, the warning is one line, which leaves out the reason if there's no room for it. A spare's name may be cut short on that line, or on a crowded page if it's over 90 letters long.

@@ -20,6 +20,8 @@ Press 1, 2 or 3 for a page, Up and Down for a row, and q to quit. The last line 
 
 To pick a unit, type a few letters or use Up and Down, and then press Enter. Enter alone picks nothing. To choose a kind, type any start of its name, such as `f` or `fault`, or use Up and Down. A word that's no kind can't be saved.
 
+A removal asks first. Type `yes` or `no`, or any start of either, and then press Enter. Esc cancels too.
+
 To try it on a new file, type these, with Enter for each ⏎:
 
 | Type | To |
@@ -70,7 +72,8 @@ The proofs cover every survey and every input, for calls that return. They don't
 - On the Stations page, the form for a kind and a note is opened for the selected contact, with that contact's own, or is refused if there's none. Saving it gives the marked kind and the note, less the spaces around it, to the contact that it was opened for, and changes nothing else in the survey. No other action changes a kind or a note. What's selected afterwards on the Inversions page, and that the form passes on what you typed, are only tested.
 - A word on the kind marks a kind exactly when it's a start of that kind's name, in either case. With no word, the mark is on the kind that the form started with or that you last moved to. While no kind is marked, saving is refused, the form stays open and the survey is unchanged. A move up or down drops the word, and goes on from the kind that was last marked. Which keys move, and how your keys make the word, including spaces, Backspace and one first letter replacing another, are only tested.
 - The selected unit, station and contact are always in their lists, unless the list is empty. So is the selected row of the Inversions page whenever that's drawn, and k and Enter there act on that row. That it's the same row as before, or else the last, is only tested.
-- A removal asks about the selected row, and only y carries it out. Only o moves a unit older, only Y moves one younger, and only f flips a contact. That a key does anything at all is only tested.
+- A removal asks about the selected row, and starts with no answer. Only Enter on a start of "yes", in either case, carries it out, and it removes what the question named. On a start of "no", Enter closes the question and changes nothing else. On any other word, or none, it's refused, and the question and the survey stay as they were. How your keys make the answer, that Esc cancels, and that no key reaches the page behind the question, are only tested.
+- Only o moves a unit older, only Y moves one younger, and only f flips a contact. That a key does anything at all is only tested.
 
 **What you read**
 - The list of inversions has exactly the contacts whose upper unit comes earlier in the column than their lower one, each once and under its own station, whatever its kind. Stations with an open inversion come first, and each part is in the order recorded. That covers the words of each line, with its kind and note, except for how a position is written.

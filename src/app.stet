@@ -1,6 +1,7 @@
 // The state of the interface, and what the user can do to it. This module knows nothing about the
 // screen or the disk.
 import unicode
+import ./answer { read_answer, says }
 import ./column { Unit, UnitId }
 import ./inversions { comes_earlier, is_inversion }
 import ./kind_choice { KindChoice }
@@ -12,6 +13,7 @@ import ./survey {
 }
 import ./unit_code { read_code }
 import ./unit_search
+import ./word { Word }
 
 pub table Page | key: Char | title: Str {
   stations     | '1'       | "1 Stations"
@@ -42,12 +44,14 @@ pub data KindForm { station: Size, row: Size, kind: KindChoice, note: Text }
 // Something that the user has asked to remove, and has yet to confirm.
 pub type Removal = unit(place: Size) | station(index: Size) | contact(station: Size, row: Size)
 
+pub data RemovalForm { removal: Removal, answer: Word }
+
 pub type Dialog =
   | unit(UnitForm)
   | station(StationForm)
   | contact(ContactForm)
   | kind(KindForm)
-  | removal(Removal)
+  | removal(RemovalForm)
 
 // What came of the user's last action.
 pub type Notice = done(Text) | warning(Text)
@@ -425,6 +429,31 @@ fn App.report_lines(self) -> List<report.Line> {
   report.lines(@survey, inversions.candidates(@survey))
 }
 
+pub fn App.begin_removal(edit self, removal: Removal) {
+  @open(:removal(RemovalForm { removal, answer: Word() }))
+}
+
+// True if the dialog asks about this removal, and has no answer yet.
+pub spec fn asks_about(dialog: Dialog, removal: Removal) -> Bool {
+  dialog is :removal(form) and form.removal == removal and form.answer.text() == ""
+}
+
+pub fn App.submit_removal(edit self, form: RemovalForm) {
+  claim before App.remove(_, removed) { says(form.answer, :yes) and removed == form.removal }
+  claim if says(form.answer, :yes) {
+    App.remove.calls.size == 1 and @dialog is none
+  } else if says(form.answer, :no) {
+    identical(self, App { ..old self, dialog: none, notice: none })
+  } else {
+    was_refused(self, old self) and @dialog == old @dialog and @revision == old @revision
+  }
+
+  match read_answer(form.answer) else return @refuse("Please answer yes or no.") {
+    :yes => @remove(form.removal)
+    :no => @cancel()
+  }
+}
+
 pub fn App.remove(edit self, removal: Removal) {
   spec was = old @survey
   claim match removal {
@@ -442,7 +471,7 @@ pub fn App.remove(edit self, removal: Removal) {
       and has_only_new_contacts(@survey, was, index, station.contacts.without(row))
   }
 
-  // The question closes, so a second y can't remove the row that filled the gap.
+  // The question closes, so a second Enter can't remove the row that filled the gap.
   claim @dialog is none
 
   @dialog = none

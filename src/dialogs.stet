@@ -2,7 +2,7 @@
 import unicode
 import extra/term_ui as ui
 import extra/tui { Run, Style }
-import ./app { App, ContactForm, KindForm, Notice, Removal, StationForm, UnitForm }
+import ./app { App, ContactForm, KindForm, Notice, Removal, RemovalForm, StationForm, UnitForm }
 import ./column { Unit }
 import ./kind_choice { KindChoice }
 import ./survey { Kind }
@@ -23,7 +23,7 @@ pub fn show(edit app: App) {
     :station(form) => station_dialog(edit app, form)
     :contact(form) => contact_dialog(edit app, form)
     :kind(form) => kind_dialog(edit app, form)
-    :removal(removal) => removal_dialog(edit app, removal)
+    :removal(form) => removal_dialog(edit app, form)
   }
 }
 
@@ -255,21 +255,48 @@ fn kind_list(edit choice: KindChoice, has_focus: Bool) {
   }
 }
 
-fn removal_dialog(edit app: App, removal: Removal) {
-  // Only Enter removes anything, and it removes what the question named.
-  claim before App.remove(_, removed) {
+fn removal_dialog(edit app: App, take form: RemovalForm) {
+  // Only Enter takes an answer, and it's for what the question named.
+  claim before App.submit_removal(_, answered) {
     last ui.is_pressed(key, _, _) returned true
       and key == :enter
       and last question(_, asked) returned _
-      and asked == removed
+      and asked == answered.removal
   }
 
+  // Until then, nothing that's typed here changes the survey.
+  claim if App.submit_removal never called { identical(app.survey, (old app).survey) }
+
   ui.dialog("removal", "Remove", () => {
-    paragraph(question(app, removal))
-    if ui.is_pressed(:char('y')) { app.remove(removal) }
-    if ui.is_pressed(:char('n')) { app.cancel() }
-    footer(edit app, "y remove")
+    ui.scroll(
+      "question",
+      takes_focus: false,
+      height: :fit,
+      () => paragraph(question(app, form.removal)),
+    )
+    before = copy form.answer
+    is_submitted = answer_field(edit form.answer)
+    if form.answer.text() != before.text() { app.notice = none }
+    app.dialog = :removal(form)
+    if is_submitted { app.submit_removal(form) }
+    footer(edit app, "Type yes/no, then Enter")
   })
+}
+
+// Returns true when Enter is pressed in the field.
+fn answer_field(edit answer: Word) -> Bool {
+  var is_entered = false
+  ui.row(() => {
+    ui.label("Answer", width: :fixed(label_width))
+    ui.control("Answer", width: :fill, has_focus => {
+      if is_backspace_pressed() { answer.erase() }
+      for char in typed_text().chars { answer.add(char) }
+      show_word(answer, "", has_focus)
+      is_entered = ui.is_pressed(:enter)
+    })
+  })
+
+  is_entered
 }
 
 fn question(app: App, removal: Removal) -> Text {

@@ -395,6 +395,22 @@ test "Backspace erases the answer's last letter, and the refusal goes" {
   expect codes(desk.app.survey) == codes(thrust_and_till())
 }
 
+test "a pasted answer is read as if it were typed, and still needs Enter" {
+  var desk = desk_after("{on_qa}x\x1b[200~\u{a0}Yes\r\n\x1b[201~")
+  expect desk.app.dialog is some(:removal(_)) and desk.app.revision == 0
+  expect desk.press("\r").contains("Removed unit Qa.")
+}
+
+test "a question that's taller than the screen scrolls, and leaves the answer in view" {
+  var survey = thrust_and_till()
+  survey.amend_station(1, "very ".repeat(120) + "long", survey.stations[1].position)
+  var desk = Desk(survey)
+  desk.session.resize((50, 12))
+  expect desk.press("xnope").contains("Remove station very")
+  screen = desk.press("\x1b[6~\x1b[6~")  // Page Down
+  expect screen.contains("contact?") and screen.contains("Answer     nope")
+}
+
 // Each question, the keys that ask it, and the column and the stations after a yes.
 table Asked | keys: Str  | left: Str {
   unit      | "2\x1b[Fx" | "M Od Q, A: M/Od, B: Od/Q"

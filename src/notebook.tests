@@ -148,7 +148,7 @@ fn Desk.select_contact(edit self, station: Int, row: Int) {
 }
 
 fn Desk.remove(edit self, is_confirmed: Bool) {
-  _ = @press(if is_confirmed { "xy" } else { "xn" })
+  _ = @press(if is_confirmed { "xyes\r" } else { "xno\r" })
 }
 
 // Opens a form by its key, replaces what's in each field, and gives up if that's refused.

@@ -52,20 +52,20 @@ test "a unit moves along the column, and stops at its ends" {
   expect codes(desk.app.survey) == ["M", "T", "Cq", "Cf", "L", "Od"]
 }
 
-test "a unit is removed only after y, and only if no contact uses it" {
+test "a unit is removed only after yes, and only if no contact uses it" {
   var desk = Desk(knockan())
-  expect desk.press("2xy").contains("Can't remove L: a contact at station K1 uses it.")
+  expect desk.press("2xy\r").contains("Can't remove L: a contact at station K1 uses it.")
   expect desk.press("{down.repeat(4)}x").contains("Remove unit Cf from the column?")
-  _ = desk.press("n")
+  _ = desk.press("n\r")
   expect desk.app.revision == 0
-  _ = desk.press("xy")
+  _ = desk.press("xy\r")
   expect codes(desk.app.survey) == ["L", "M", "T", "Cq", "Od"]
 }
 
-test "a second y after a removal doesn't move a unit" {
+test "a second answer after a removal doesn't move a unit" {
   var desk = Desk(knockan())
-  expect desk.press("2xyy").contains("Can't remove L")
-  _ = desk.press("{down.repeat(2)}nX\r\rxyy")
+  expect desk.press("2xy\ry\r").contains("Can't remove L")
+  _ = desk.press("{down.repeat(2)}nX\r\rxy\ry\r")
   expect codes(desk.app.survey) == codes(knockan())
 }
 
@@ -83,7 +83,7 @@ test "a key that closes a question or a form changes nothing if it's pressed aga
     "\tki\rsill",
     "3{down}kf\r",
   ]
-  for keys in questions + forms {
+  for keys in questions.flat_map(keys => [keys + "y", keys + "n"]) + forms {
     var opened = Desk(knockan())
     _ = opened.press(keys)
     expect opened.app.dialog is not none
@@ -217,9 +217,9 @@ test "a station keeps its contacts when it's edited, and loses them when it's re
   var desk = Desk(knockan())
   expect desk.press("ea\r\r9\r").contains("58.0341, -5.06899")
   expect desk.press("{up}x").contains("Remove station K1 and its 2 contacts?")
-  _ = desk.press("y")
+  _ = desk.press("y\r")
   expect recorded(desk.app.survey) == ["K2a: Od/Cq M/Od"]
-  expect desk.press("xy").contains("There are no stations yet")
+  expect desk.press("xy\r").contains("There are no stations yet")
 }
 
 test "a contact is recorded from a few letters of each unit" {
@@ -281,7 +281,7 @@ test "an inversion is pointed out as it's recorded, and can be flipped or remove
   expect screen.contains("L over Cq, an inversion") and screen.contains("INVERSION")
   expect not desk.press("\tf").contains("INVERSION")
   expect desk.press("{up}x").contains("Remove Cq over T from station K1?")
-  _ = desk.press("y")
+  _ = desk.press("y\r")
   expect recorded(desk.app.survey) == ["K1: T/L Cq/L", "K2: Od/Cq M/Od"]
 }
 
@@ -488,7 +488,7 @@ test "a contact that's recorded again is open, and inherits nothing from the fir
   expect desk.press("{up}{up}{up}cM\rOd\r").contains("4 open of 6 inversions at 3 stations")
   expect remarks(desk.app.survey, 0) == [(:fault, "Moine Thrust"), (:unclassified, "")]
   expect headings(edit desk) == ["Station A", "Station B", "Station C"]
-  expect desk.press("1\t{up}xy").contains("4 open of 5 inversions at 3 stations")
+  expect desk.press("1\t{up}xy\r").contains("4 open of 5 inversions at 3 stations")
   expect remarks(desk.app.survey, 0) == [(:unclassified, "")]
 }
 
@@ -610,7 +610,7 @@ test "no character splits a name or a note over two rows, on any page, question 
   survey.rename_unit(id_of(survey, "M"), Unit { code: "M", name })
   for row in 0..2 { survey.classify_contact(1, row, :fault, name) }
 
-  keys = each("1", "2", "3", "c", "cM\r", "e", "e\r\r\r", "k", "x", "xy", "\tx", "2xy")
+  keys = each("1", "2", "3", "c", "cM\r", "e", "e\r\r\r", "k", "x", "xy\r", "\tx", "2xy\r")
   var desk = Desk(survey)
   rows = desk.press(keys).lines()
   expect rows.any(row => row.contains("<"))
@@ -626,7 +626,7 @@ test "Enter goes from an inversion to its station" {
 test "the warning of a failed save shows on every page, and beside every dialog" {
   var desk = Desk(knockan())
   desk.app.save_failure = SaveFailure { reason: "the disk is full", spare: none }
-  keys = each("1", "2", "3", "n", "cl\r", "k", "x", "xy", "2e", "2x", "2Y")
+  keys = each("1", "2", "3", "n", "cl\r", "k", "x", "xy\r", "2e", "2x", "2Y")
   expect desk.press(keys).contains("NOT SAVED: the disk is full")
 }
 
@@ -674,9 +674,9 @@ fn wordy_desk(size: (Int, Int), repeats: Repeats) -> Desk {
 
 // Each opens a page or a dialog, and some bring up a refusal or a notice too.
 const openings: List<Text> = [
-  "1", "2", "3", "x", "\tx", "\tf", "2\x1b[Fx", "2\x1b[Fxy", "2\x1b[Fo", "c", "c\r", "cL\r\r",
+  "1", "2", "3", "x", "\tx", "\tf", "2\x1b[Fx", "2\x1b[Fxy\r", "2\x1b[Fo", "c", "c\r", "cL\r\r",
   "cvery\r", "cvery\rvery\r", "n", "n\r\r\r", "e\r\r", "2n", "2n\r\r", "2n\r", "k", "ko\r",
-  "k\r\r", "\t\x1b[Fk", "3\x1b[Fk", "3\x1b[Fkf\r\r", "kthrust\r", "kthrust\t\r",
+  "k\r\r", "\t\x1b[Fk", "3\x1b[Fk", "3\x1b[Fkf\r\r", "kthrust\r", "kthrust\t\r", "xnope\r",
 ]
 
 fn expect_in_view(edit desk: Desk) {
@@ -688,9 +688,9 @@ fn expect_in_view(edit desk: Desk) {
     expect desk.press("").replace("\n", "").contains(name)
   }
 
-  if desk.app.dialog is none | some(:removal(_)) { return }
+  if desk.app.dialog is none { return }
 
-  // Whatever has the focus in a form is a line to type on, and the kind leads to another.
+  // Whatever has the focus in a dialog is a line to type on, and the kind leads to another.
   var typist = copy desk
   if desk.app.dialog is some(:kind(form)) and desk.session.focused_name() == "Kind" {
     if form.kind.marked() is some(kind) {
@@ -704,6 +704,11 @@ fn expect_in_view(edit desk: Desk) {
 
   screen = typist.press("{clear_field}@@")
   expect screen.contains("@@") and screen.contains("NOT SAVED")
+  if desk.app.dialog is some(:removal(_)) {
+    refused = typist.press("{"w".repeat(60)}%%\r")
+    expect ["w%%", "answer yes or no", "NOT SAVED"].all(text => refused.contains(text))
+  }
+
   if desk.app.dialog is some(:contact(form)) and form.choice() is some(row) {
     id = unit_search.matches(desk.app.survey.column, form.typed).get(row) else return
     expect ui.highlighted_text(desk.frame()).contains(desk.app.code(id).first_bytes(4))
@@ -743,7 +748,7 @@ test "no keys or clicks change the survey without asking for a save" (
   choices: List<u8>,
   starts_empty: Bool,
 ) {
-  phrases = ["1\r2\r3\r", "c{down}\r{down}{down}\r", "xy", "\txy", "kf\rwet\r"]
+  phrases = ["1\r2\r3\r", "c{down}\r{down}{down}\r", "xy\r", "\txy\r", "kf\rwet\r"]
   var desk = Desk(if starts_empty { Survey.new() } else { knockan() })
   _ = desk.frame()
   for choice in choices {
