@@ -51,6 +51,7 @@ None.
 - Every removal asks first, and there's no undo. Removing a station removes its contacts.
 - A removal's answer is one word, in either case, that's typed, pasted and erased as a kind's is, except that no letter replaces another. Each question starts with none. Enter on any start of "yes" removes, and on any start of "no" cancels. Esc always cancels.
 - Enter on any other answer, or on none, says to answer yes or no and keeps what I typed. That refusal goes when the word changes.
+- A terminal sends Esc and a key within 50 ms of it as that key with Alt. At a question, that erases the answer and leaves the question open.
 - A question that's too tall for the screen scrolls by the page keys or the wheel, and the answer stays in view.
 - The key that closes a question or a form changes nothing if it's pressed again.
 - A new file is made at the first change. One that's damaged, breaks a rule or has an unknown field is refused and left alone, with exit code 1.

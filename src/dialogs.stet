@@ -291,6 +291,15 @@ fn answer_field(edit answer: Word) -> Bool {
     ui.control("Answer", width: :fill, has_focus => {
       if is_backspace_pressed() { answer.erase() }
       for char in typed_text().chars { answer.add(char) }
+
+      // An Esc with another key close behind it arrives as that key with Alt. It may have been
+      // either, so the answer goes, but the question stays to keep further letters off the page.
+      ui.on_event(event => {
+        has_alt = event is :key(_, mods) and mods.has_alt
+        if has_alt { answer = Word() }
+        has_alt
+      })
+
       show_word(answer, "", has_focus)
       is_entered = ui.is_pressed(:enter)
     })

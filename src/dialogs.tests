@@ -395,6 +395,11 @@ test "Backspace erases the answer's last letter, and the refusal goes" {
   expect codes(desk.app.survey) == codes(thrust_and_till())
 }
 
+test "an Esc that runs into the next key doesn't leave a yes for Enter to carry out" {
+  key = each("x", "3", "Y", "\r", "\t", down, backspace, escape)
+  expect desk_after("{on_qa}xyes{escape}{key}\r").app.revision == 0
+}
+
 test "a pasted answer is read as if it were typed, and still needs Enter" {
   var desk = desk_after("{on_qa}x\x1b[200~\u{a0}Yes\r\n\x1b[201~")
   expect desk.app.dialog is some(:removal(_)) and desk.app.revision == 0
