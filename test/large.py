@@ -2,8 +2,9 @@
 """Runs the built program, $PROGRAM, on a survey far larger than a field season's.
 
 It reorders the column and records and classifies contacts on a pseudo-terminal, and then checks the
-saved file, the report and the map against answers that are worked out here. It then works with the
-file changed under it, since only the built program has its limits on where a spare may go enforced.
+saved file, the report and the map against answers that are worked out here. Next it removes the
+station at the end of the inversions. It then works with the file changed under it, since only the
+built program has its limits on where a spare may go enforced.
 """
 import fcntl
 import json
@@ -139,6 +140,14 @@ assert json.loads(printed_by("--geojson"))["features"] == [
     }
     for station, contact in contacts
 ]
+
+# Enter goes to the station at the end of the list. Once that's removed, k is on the new last row.
+exit_code, _ = work(b"3\x1b[F\rxno\rxnope\r\x7f\x7f\rxyes\r\r3kdepo\r\rq")
+assert exit_code == 0
+*_, kept, removed = [s for s in stations if f"Station {s['name']} at 58, -5" in last]
+stations.remove(removed)
+[contact for contact in kept["contacts"] if status(contact) != "normal"][-1]["kind"] = "depositional"
+check_saved("survey.json")
 
 exit_code, printed = work(b"cU8\rU80\r2YYY3q", meddles=True)
 [name] = os.listdir(f"{home}/unsaved-surveys")
