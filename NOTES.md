@@ -1,7 +1,7 @@
 # Notes
 
 ## Open questions about the spec
-None.
+- What should a merge do with a contact between the two units, such as X over Od? It would become Od over Od, which breaks rule 1, and dropping it would break rule 16. So for now that merge is refused, and names the first station that has such a contact. Once those contacts are removed, it goes ahead.
 
 ## Rules that must always hold
 1. Every contact that I record names two units that are in the column, and the two are different.
@@ -19,6 +19,8 @@ None.
 13. A contact only ever gets a kind that I moved to, or whose name I began to type. A word that's no kind saves nothing.
 14. No order of keys stops the program, except quitting. The selected row is always one that's in its list.
 15. Only a yes and Enter removes anything, and only what the question named. Nothing that I type as an answer changes anything else.
+16. A merge loses no contact, kind or note, and changes no contact that didn't name the merged unit.
+17. A merge happens whole or not at all, only on a yes and Enter, and only for the two units that the question named.
 
 ## Other rules
 - A unit needs a code, but not a name. Codes that differ only in case are different units, and so are look-alikes from different alphabets, such as a Latin A and a Cyrillic А.
@@ -36,7 +38,7 @@ None.
 - On the Inversions page, the later rows of a long inversion or a long heading start four columns in. An inversion that's taller than the whole list is cut short there, and is whole in `--report`.
 - The Inversions page keeps its selected row while I'm on another page. If the list doesn't reach that row when I come back, its last row is selected.
 - Faults and overturned beds share one heading.
-- Any contact may have any kind. A new one is unclassified and has no note. Flipping a contact or changing the column keeps both.
+- Any contact may have any kind. A new one is unclassified and has no note. Flipping a contact, changing the column or merging units keeps both.
 - What's typed or pasted on the kind is one word, in either case, and the spaces around it don't count. Any start of a kind's name chooses that kind. While the word is just one kind's first letter, any kind's first letter replaces it, even after a space.
 - Any other word marks no kind. Enter, in either field, then says so and stays in that field, and the refusal goes when the word changes.
 - Backspace erases the word's last letter, along with any spaces after it. With none left, the kind is what it was before the word. A long word scrolls, so that its end is in view.
@@ -53,6 +55,10 @@ None.
 - Enter on any other answer, or on none, says to answer yes or no and keeps what I typed. That refusal goes when the word changes.
 - A terminal sends Esc and a key within 50 ms of it as that key with Alt. At a question, that erases the answer and leaves the question open.
 - A question that's too tall for the screen scrolls by the page keys or the wheel, and the answer stays in view.
+- On the Column page, m merges the selected unit into another, which is picked as a contact's unit is. With only one unit, it says that there's nothing to merge it into.
+- The merged unit is still offered in that picker. Picking it, or a unit that it has a contact with, is refused, and the picker stays open.
+- A merge asks first, with the number of contacts that name the merged unit, and is answered as a removal is. A no, or Esc at either step, goes back to the page. There's no undo.
+- After a merge, each contact that named the merged unit names the kept one on the same side, in the same place at its station. Two that now read the same both stay. The merged unit's code is free again. The kept unit has its own code, name and order among the others, and is selected.
 - The key that closes a question or a form changes nothing if it's pressed again.
 - A new file is made at the first change. One that's damaged, breaks a rule or has an unknown field is refused and left alone, with exit code 1.
 - The smallest screen that has to work is 50 by 12. From there up, the words NOT SAVED stay in view whatever is open, and so does the line that I'm typing on. While a form or a question is open, the warning is one line, which leaves out the reason if there's no room for it. A spare's name may be cut short on that line, or on a crowded page if it's over 90 letters long.
