@@ -27,16 +27,19 @@ pub data UnitForm { amends: UnitId?, code: Text = "", name: Text = "" }
 // `amends` is none for a new station.
 pub data StationForm { amends: Size?, name: Text, latitude: Text = "", longitude: Text = "" }
 
-// A new contact at the selected station. Its upper unit is picked first, and then its lower one.
-// `moved_to` is the row among the matches that the user has moved to since the text last changed.
-pub data ContactForm { upper: UnitId? = none, typed: Text = "", moved_to: Size? = none }
+// A search for a unit. `moved_to` is the row among the matches that the user has moved to since the
+// text last changed.
+pub data Picker { typed: Text = "", moved_to: Size? = none }
 
 // Returns the highlighted row. There's none until the user has typed something or used an arrow.
-pub fn ContactForm.choice(self) -> Size? {
+pub fn Picker.choice(self) -> Size? {
   claim if @moved_to is some(row) { result == row } else { result is none or result == 0 }
 
   if @moved_to is none and unit_search.is_search(@typed) { 0 } else { @moved_to }
 }
+
+// A new contact at the selected station. Its upper unit is picked first, and then its lower one.
+pub data ContactForm { upper: UnitId? = none, picker: Picker = Picker {} }
 
 // The kind and the note of one of a station's contacts.
 pub data KindForm { station: Size, row: Size, kind: KindChoice, note: Text }
@@ -314,10 +317,22 @@ pub fn App.begin_contact(edit self) {
   @open(:contact(ContactForm {}))
 }
 
+// Returns the unit that's highlighted, or else says why there's none.
+fn App.accept_match(edit self, picker: Picker) -> UnitId? {
+  choice = picker.choice() else {
+    @refuse("Type a few letters, or use the arrows.")
+    return none
+  }
+
+  picked = unit_search.matches(@survey.column, picker.typed).get(choice)
+  if picked is none { @refuse("No unit matches that.") }
+  picked
+}
+
 // Takes the chosen match as the contact's next unit, and records the contact once it has both.
 pub fn App.pick_unit(edit self, form: ContactForm) {
-  spec offered = unit_search.matches((old @survey).column, form.typed)
-  spec chosen = if form.choice() is some(row) { offered.get(row) } else { none }
+  spec offered = unit_search.matches((old @survey).column, form.picker.typed)
+  spec chosen = if form.picker.choice() is some(row) { offered.get(row) } else { none }
   claim match (form.upper, chosen) {
     (none, some(first)) =>
       identical(@survey, old @survey) and @dialog == :contact(ContactForm { upper: first })
@@ -333,13 +348,11 @@ pub fn App.pick_unit(edit self, form: ContactForm) {
   claim @station == old @station
 
   // Enter alone never picks a unit.
-  claim if read_code(form.typed) is none and form.moved_to is none {
+  claim if read_code(form.picker.typed) is none and form.picker.moved_to is none {
     was_refused(self, old self) and @dialog == old @dialog
   }
 
-  choice = form.choice() else return @refuse("Type a few letters, or use the arrows.")
-  picked = unit_search.matches(@survey.column, form.typed).get(choice)
-    else return @refuse("No unit matches that.")
+  picked = @accept_match(form.picker) else return
   upper = form.upper else return @open(:contact(ContactForm { upper: picked }))
 
   contact = Contact { upper, lower: picked }

@@ -2,7 +2,9 @@
 import unicode
 import extra/term_ui as ui
 import extra/tui { Run, Style }
-import ./app { App, ContactForm, KindForm, Notice, Removal, RemovalForm, StationForm, UnitForm }
+import ./app {
+  App, ContactForm, KindForm, Notice, Picker, Removal, RemovalForm, StationForm, UnitForm,
+}
 import ./column { Unit }
 import ./kind_choice { KindChoice }
 import ./survey { Kind }
@@ -95,38 +97,44 @@ fn contact_dialog(edit app: App, take form: ContactForm) {
       ui.label("On top".pad_end(label_width) + legend_line(app.survey.column.unit(upper)))
     }
 
-    before = copy form.typed
     title = if form.upper is none { "On top" } else { "Beneath" }
-    is_picked = field(title, edit form.typed, "a few letters of a code or name")
-    if form.typed != before {
-      form.moved_to = none
-      app.notice = none
-    }
-
-    ui.separator()
-    match_list(edit app, edit form)
+    is_picked = picker_field(edit app, title, edit form.picker)
     app.dialog = :contact(form)
     if is_picked { app.pick_unit(form) }
     footer(edit app, "Up/Down choose  Enter pick")
   })
 }
 
+// Shows the search with its matches below it, and returns true when Enter is pressed.
+fn picker_field(edit app: App, title: Str, edit picker: Picker) -> Bool {
+  before = copy picker.typed
+  is_picked = field(title, edit picker.typed, "a few letters of a code or name")
+  if picker.typed != before {
+    picker.moved_to = none
+    app.notice = none
+  }
+
+  ui.separator()
+  match_list(edit app, edit picker)
+  is_picked
+}
+
 // The arrows move the highlight while the focus stays in the field.
-fn match_list(edit app: App, edit form: ContactForm) {
-  matches = unit_search.matches(app.survey.column, form.typed)
-  if form.choice() is some(choice) {
+fn match_list(edit app: App, edit picker: Picker) {
+  matches = unit_search.matches(app.survey.column, picker.typed)
+  if picker.choice() is some(choice) {
     moved_to = ui.list("matches", matches.size, choice, takes_focus: false, row => {
-      show_match(app.survey.column.unit(matches[row]), form.typed)
+      show_match(app.survey.column.unit(matches[row]), picker.typed)
     })
 
-    if moved_to != choice { form.moved_to = moved_to }
+    if moved_to != choice { picker.moved_to = moved_to }
   } else {
     ui.scroll_list("column", matches.size, takes_focus: false, row => {
-      show_match(app.survey.column.unit(matches[row]), form.typed)
+      show_match(app.survey.column.unit(matches[row]), picker.typed)
     })
 
     if ui.is_pressed(:up) or ui.is_pressed(:down) {
-      form.moved_to = 0
+      picker.moved_to = 0
       app.notice = none
     }
   }

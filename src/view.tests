@@ -709,8 +709,8 @@ fn expect_in_view(edit desk: Desk) {
     expect ["w%%", "answer yes or no", "NOT SAVED"].all(text => refused.contains(text))
   }
 
-  if desk.app.dialog is some(:contact(form)) and form.choice() is some(row) {
-    id = unit_search.matches(desk.app.survey.column, form.typed).get(row) else return
+  if desk.app.dialog is some(:contact(form)) and form.picker.choice() is some(row) {
+    id = unit_search.matches(desk.app.survey.column, form.picker.typed).get(row) else return
     expect ui.highlighted_text(desk.frame()).contains(desk.app.code(id).first_bytes(4))
   }
 }
