@@ -144,3 +144,27 @@ pub fn thrust_and_till() -> Survey {
   survey.add_contact(1, contact_of(survey, "Od", "Q"))
   survey
 }
+
+// X is a field code for what turns out to be Od. The two never meet, and no contact uses Qa.
+pub fn grey_carbonate() -> Survey {
+  var survey = thrust_and_till()
+  while not survey.stations.is_empty() { survey.remove_station(0) }
+  _ = survey.add_unit(1, Unit { code: "X", name: "Grey carbonate" })
+  _ = survey.add_unit(2, Unit { code: "Cq", name: "Basal Quartzite" })
+  survey.add_station("A", Position { latitude: 58.1, longitude: -5.1 })
+  survey.add_station("B", Position { latitude: 58.2, longitude: -5.2 })
+  survey.add_station("C", Position { latitude: 58.3, longitude: -5.3 })
+  for (at, upper, lower) in [
+    (0, "M", "X"),
+    (0, "M", "Od"),
+    (1, "X", "Cq"),
+    (1, "Q", "X"),
+    (2, "Cq", "X"),
+  ] {
+    survey.add_contact(at, contact_of(survey, upper, lower))
+  }
+
+  survey.classify_contact(0, 0, :fault, "Moine Thrust")
+  survey.classify_contact(2, 0, :overturned, "")
+  survey
+}

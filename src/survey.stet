@@ -38,6 +38,15 @@ pub spec fn is_used(survey: Survey, unit: UnitId) -> Bool {
   }
 }
 
+// True if any contact has one of the units on top of the other.
+pub spec fn are_in_contact(survey: Survey, a: UnitId, b: UnitId) -> Bool {
+  any station in survey.stations {
+    any contact in station.contacts {
+      (contact.upper == a and contact.lower == b) or (contact.upper == b and contact.lower == a)
+    }
+  }
+}
+
 // True if `now` is `was` with these units in this order, and with nothing else changed.
 pub spec fn has_only_new_order(now: Survey, was: Survey, order: [UnitId]) -> Bool {
   now.column.order == order and now.stations == was.stations and every id in was.column.order {
@@ -54,6 +63,31 @@ pub spec fn has_only_new_contacts(now: Survey, was: Survey, at: Int, contacts: [
     and now.stations[at].position == was.stations[at].position
     and now.stations[at].contacts == contacts
     and every i in 0..now.stations.size { i == at or now.stations[i] == was.stations[i] }
+}
+
+// True if `now` is `was` without the unit at `place`, whose contacts name `kept` on the same side
+// instead, and with nothing else changed.
+pub spec fn has_only_merged(now: Survey, was: Survey, place: Int, kept: UnitId) -> Bool {
+  merged = was.column.order.get(place) else return false
+  now.column.order == was.column.order.without(place)
+    and (every id in now.column.order { now.column.units.get(id) == was.column.units.get(id) })
+    and now.stations.size == was.stations.size
+    and every at in 0..now.stations.size {
+      is_relinked(now.stations[at], was.stations[at], merged, kept)
+    }
+}
+
+spec fn is_relinked(now: Station, was: Station, merged: UnitId, kept: UnitId) -> Bool {
+  now.name == was.name
+    and now.position == was.position
+    and now.contacts.size == was.contacts.size
+    and every row, contact in was.contacts {
+      now.contacts[row] == Contact {
+        ..contact,
+        upper: if contact.upper == merged { kept } else { contact.upper },
+        lower: if contact.lower == merged { kept } else { contact.lower },
+      }
+    }
 }
 
 pub spec fn swapped(order: [UnitId], a: Int, b: Int) -> [UnitId] {
@@ -130,6 +164,46 @@ pub fn Survey.remove_unit(edit self, place: Size) {
   id = @column.order[place]
   if @stations.first_where(station => station.contacts.any(each => each.names(id))) is some(user) {
     fail UnitInUse { code: @column.unit(id).code, station: user.name }
+  }
+
+  @column.remove(place)
+}
+
+// Returns the first station that has a contact between two different units, either way up.
+pub fn Survey.where_units_meet(self, a: UnitId, b: UnitId) -> read Station? {
+  require a != b
+
+  claim (result is not none) == are_in_contact(self, a, b)
+
+  @stations.first_where(station => station.contacts.any(each => each.names(a) and each.names(b)))
+}
+
+// Gives the contacts of the unit at `place` to `kept`, and removes it. The two mustn't meet, since
+// that contact would be left with one unit on both sides.
+pub fn Survey.merge_unit(edit self, place: Size, kept: UnitId) {
+  require place < @column.order.size and @column.has(kept) and @column.order[place] != kept
+  require @where_units_meet(@column.order[place], kept) is none
+
+  claim has_only_merged(self, old self, place, kept)
+
+  // No contact, kind or note is lost, and no other unit's contact changes.
+  claim every at, station in old @stations {
+    every row, was in station.contacts {
+      @stations.get(at)?.contacts.get(row) is some(now)
+        and (now.kind, now.note) == (was.kind, was.note)
+        and (now == was or was.names((old @column).order[place]))
+    }
+  }
+
+  // Its code is free again.
+  claim @column.find((old @column).unit((old @column).order[place]).code) is none
+
+  merged = @column.order[place]
+  for edit station in @stations {
+    for edit contact in station.contacts {
+      if contact.upper == merged { contact.upper = kept }
+      if contact.lower == merged { contact.lower = kept }
+    }
   }
 
   @column.remove(place)

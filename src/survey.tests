@@ -1,4 +1,4 @@
-import ./samples { codes, contact_of, id_of, knockan, recorded, remarks }
+import ./samples { codes, contact_of, grey_carbonate, id_of, knockan, recorded, remarks }
 
 test "a contact needs two different units" {
   var survey = knockan()
@@ -53,4 +53,22 @@ test "a kind and a note stay with their contact through flips, removals and edit
   survey.add_contact(0, contact_of(survey, "Od", "M"))
   expect recorded(survey) == ["K2: Od/M Od/M"]
   expect remarks(survey, 0) == [(:fault, "Moine Thrust"), (:unclassified, "")]
+}
+
+test "a merged unit's contacts name the kept one, and keep their sides, places, kinds and notes" {
+  var survey = grey_carbonate()
+  survey.merge_unit(1, id_of(survey, "Od"))
+  expect codes(survey) == ["M", "Cq", "Od", "Q", "Qa"]
+  expect recorded(survey) == ["A: M/Od M/Od", "B: Od/Cq Q/Od", "C: Cq/Od"]
+  for at in 0..3 { expect remarks(survey, at) == remarks(grey_carbonate(), at) }
+}
+
+test "two units meet at the first station that has a contact between them, either way up" {
+  survey = grey_carbonate()
+  for (a, b, station) in [("X", "Cq", "B"), ("Cq", "X", "B"), ("X", "Q", "B"), ("M", "X", "A")] {
+    expect survey.where_units_meet(id_of(survey, a), id_of(survey, b))?.name == station
+  }
+
+  // Both are at station A, but in different contacts.
+  expect survey.where_units_meet(id_of(survey, "X"), id_of(survey, "Od")) is none
 }
