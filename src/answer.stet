@@ -1,4 +1,4 @@
-// Reading what's typed at a removal's question.
+// Reading what's typed at the question before a removal or a merge.
 import ./word { Word, begins }
 
 pub type Answer = yes | no

@@ -8,8 +8,8 @@ import ./kind_choice { KindChoice }
 import ./position { Position, degrees_text, read_latitude, read_longitude }
 import ./report
 import ./survey {
-  Contact, Kind, Station, StationName, Survey, classified, flipped, has_only_new_contacts,
-  has_only_new_order, is_used, swapped,
+  Contact, Kind, Station, StationName, Survey, are_in_contact, classified, flipped, has_only_merged,
+  has_only_new_contacts, has_only_new_order, is_used, swapped,
 }
 import ./unit_code { read_code }
 import ./unit_search
@@ -41,16 +41,25 @@ pub fn Picker.choice(self) -> Size? {
 // A new contact at the selected station. Its upper unit is picked first, and then its lower one.
 pub data ContactForm { upper: UnitId? = none, picker: Picker = Picker {} }
 
+// The search for the unit to keep, when the one at `place` is to be merged into it.
+pub data MergeForm { place: Size, picker: Picker = Picker {} }
+
 // The kind and the note of one of a station's contacts.
 pub data KindForm { station: Size, row: Size, kind: KindChoice, note: Text }
 
-// Something that the user has asked to remove, and has yet to confirm.
-pub type Removal = unit(place: Size) | station(index: Size) | contact(station: Size, row: Size)
+// Something that the user has asked to remove, and has yet to confirm. A merge removes a unit too,
+// but leaves its contacts to the one that's kept.
+pub type Removal =
+  | unit(place: Size)
+  | merge(place: Size, kept: UnitId)
+  | station(index: Size)
+  | contact(station: Size, row: Size)
 
 pub data RemovalForm { removal: Removal, answer: Word }
 
 pub type Dialog =
   | unit(UnitForm)
+  | merge(MergeForm)
   | station(StationForm)
   | contact(ContactForm)
   | kind(KindForm)
@@ -225,6 +234,48 @@ pub fn App.move_unit(edit self, direction: Direction) {
   @survey.swap_units(@unit, to)
   @unit = to
   @changed(:done("{@code(id)} is now {direction.name} than {@code(passed)}."))
+}
+
+pub fn App.begin_merge(edit self) {
+  claim if (old @survey).column.order.size < 2 {
+    was_refused(self, old self) and @dialog == old @dialog
+  } else {
+    @dialog == :merge(MergeForm { place: old @unit })
+  }
+
+  if @survey.column.order.size < 2 { return @refuse("There's nothing to merge it into.") }
+  @open(:merge(MergeForm { place: @unit }))
+}
+
+// Takes the chosen match as the unit to keep, and asks whether to go ahead.
+pub fn App.pick_kept_unit(edit self, form: MergeForm) {
+  require form.place < @survey.column.order.size
+
+  spec was = old @survey
+  spec named = was.column.order[form.place]
+  claim if form.picker.choice() is some(row)
+      and unit_search.matches(was.column, form.picker.typed).get(row) is some(chosen)
+      and chosen != named
+      and not are_in_contact(was, named, chosen) {
+    @dialog is some(dialog) and asks_about(dialog, :merge(form.place, chosen))
+  } else {
+    was_refused(self, old self) and @dialog == old @dialog
+  }
+
+  claim identical(@survey, was)
+
+  merged = @survey.column.order[form.place]
+  kept = @accept_match(form.picker) else return
+  if kept == merged {
+    return @refuse("Can't merge {@code(merged)} into itself. Pick another unit.")
+  }
+
+  if @survey.where_units_meet(merged, kept) is some(station) {
+    pair = "{@code(merged)} into {@code(kept)}"
+    return @refuse("Can't merge {pair}: a contact at station {station.name} is between them.")
+  }
+
+  @begin_removal(:merge(form.place, kept))
 }
 
 pub fn App.selected_station(self) -> read Station? { @survey.stations.get(@station) }
@@ -476,6 +527,7 @@ pub fn App.remove(edit self, removal: Removal) {
       } else {
         has_only_new_order(@survey, was, was.column.order.without(place))
       }
+    :merge(place, kept) => has_only_merged(@survey, was, place, kept) and @selected_unit() == kept
     :station(index) => index < was.stations.size
       and @survey.stations == was.stations.without(index)
       and identical(@survey.column, was.column)
@@ -497,6 +549,12 @@ pub fn App.remove(edit self, removal: Removal) {
 
       @unit = row_after_removal(place, @survey.column.order.size)
       @changed(:done("Removed unit {code}."))
+    }
+    :merge(place, kept) => {
+      code = @code(@survey.column.order[place])
+      @survey.merge_unit(place, kept)
+      @unit = @survey.column.place_of(kept)
+      @changed(:done("Merged {code} into {@code(kept)}."))
     }
     :station(index) => {
       name = @survey.stations[index].name

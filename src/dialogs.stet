@@ -3,7 +3,8 @@ import unicode
 import extra/term_ui as ui
 import extra/tui { Run, Style }
 import ./app {
-  App, ContactForm, KindForm, Notice, Picker, Removal, RemovalForm, StationForm, UnitForm,
+  App, ContactForm, KindForm, MergeForm, Notice, Picker, Removal, RemovalForm, StationForm,
+  UnitForm,
 }
 import ./column { Unit }
 import ./kind_choice { KindChoice }
@@ -22,6 +23,7 @@ const max_notice_rows = 3
 pub fn show(edit app: App) {
   match app.dialog else return {
     :unit(form) => unit_dialog(edit app, form)
+    :merge(form) => merge_dialog(edit app, form)
     :station(form) => station_dialog(edit app, form)
     :contact(form) => contact_dialog(edit app, form)
     :kind(form) => kind_dialog(edit app, form)
@@ -101,6 +103,21 @@ fn contact_dialog(edit app: App, take form: ContactForm) {
     is_picked = picker_field(edit app, title, edit form.picker)
     app.dialog = :contact(form)
     if is_picked { app.pick_unit(form) }
+    footer(edit app, "Up/Down choose  Enter pick")
+  })
+}
+
+fn merge_dialog(edit app: App, take form: MergeForm) {
+  // The question will be about the unit that the picker was opened for.
+  claim before App.pick_kept_unit(_, picked) { picked.place == (old form).place }
+  claim identical(app.survey, (old app).survey)
+
+  merged = legend_line(app.survey.column.unit(app.survey.column.order[form.place]))
+  ui.dialog("merge", "Merge two units", height: :fixed(picker_rows), () => {
+    ui.label("Merge".pad_end(label_width) + merged)
+    is_picked = picker_field(edit app, "Into", edit form.picker)
+    app.dialog = :merge(form)
+    if is_picked { app.pick_kept_unit(form) }
     footer(edit app, "Up/Down choose  Enter pick")
   })
 }
@@ -275,7 +292,7 @@ fn removal_dialog(edit app: App, take form: RemovalForm) {
   // Until then, nothing that's typed here changes the survey.
   claim if App.submit_removal never called { identical(app.survey, (old app).survey) }
 
-  ui.dialog("removal", "Remove", () => {
+  ui.dialog("removal", if form.removal is :merge(_, _) { "Merge" } else { "Remove" }, () => {
     ui.scroll(
       "question",
       takes_focus: false,
@@ -319,6 +336,11 @@ fn answer_field(edit answer: Word) -> Bool {
 fn question(app: App, removal: Removal) -> Text {
   match removal {
     :unit(place) => "Remove unit {app.code(app.survey.column.order[place])} from the column?"
+    :merge(place, kept) => {
+      merged = app.survey.column.order[place]
+      contacts = app.survey.count_contacts_naming(merged).with_noun("contact")
+      "Merge {app.code(merged)} into {app.code(kept)} and change {contacts}?"
+    }
     :station(index) => {
       station = app.survey.stations[index]
       "Remove station {station.name} and its {station.contacts.size.with_noun("contact", "contacts")}?"

@@ -169,6 +169,10 @@ pub fn Survey.remove_unit(edit self, place: Size) {
   @column.remove(place)
 }
 
+pub fn Survey.count_contacts_naming(self, unit: UnitId) -> Int {
+  @stations.sum(station => station.contacts.count(each => each.names(unit)))
+}
+
 // Returns the first station that has a contact between two different units, either way up.
 pub fn Survey.where_units_meet(self, a: UnitId, b: UnitId) -> read Station? {
   require a != b

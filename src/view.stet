@@ -33,6 +33,7 @@ pub fn show(edit app: App) {
   // These actions have no other callers, so the claims there cover them.
   claim never uses App.submit_removal except [dialogs.removal_dialog]
   claim never uses App.remove except [App.submit_removal]
+  claim never uses Survey.merge_unit except [App.remove]
   claim never uses App.move_unit except [column_page]
   claim never uses App.flip_contact except [contact_list]
   claim never uses App.submit_kind except [dialogs.kind_dialog]
@@ -248,6 +249,7 @@ fn column_page(edit app: App) {
     if ui.is_pressed(:char('o'), help: "older") { app.move_unit(:older) }
     if ui.is_pressed(:char('Y'), help: "younger") { app.move_unit(:younger) }
     if ui.is_pressed(:char('x'), help: "remove") { app.begin_removal(:unit(app.unit)) }
+    if ui.is_pressed(:char('m'), help: "merge") { app.begin_merge() }
   })
 }
 

@@ -1,0 +1,139 @@
+// Merges units at the keyboard, and reads back the screen and the survey.
+import extra/term_ui as ui
+import ./desk { Desk, clear_field, down, escape, up }
+import ./samples { codes, grey_carbonate, recorded, remarks }
+import ./survey { Survey }
+import ./survey_json { encode }
+
+const on_x = "2{down}"
+const on_od = "2{down}{down}{down}"
+const on_qa = "2\x1b[F"
+
+fn desk_after(keys: Str) -> Desk {
+  var desk = Desk(grey_carbonate())
+  _ = desk.press(keys)
+  desk
+}
+
+// The page's tab is highlighted too.
+fn selected_row(edit desk: Desk) -> Text {
+  ui.highlighted_text(desk.frame()).words().list().join(" ").trim_prefix("2 Column ")
+}
+
+fn is_unchanged(desk: Desk) -> Bool {
+  desk.app.revision == 0 and encode(desk.app.survey) == encode(grey_carbonate())
+}
+
+test "the help line lists m, and the picker names the unit that's being merged" {
+  var desk = desk_after(on_x)
+  desk.session.resize(each((80, 24), (50, 12)))
+  expect desk.press("").contains("m merge") and desk.press("").contains("q quit")
+  expect desk.press("m").contains("Merge      X    Grey carbonate")
+}
+
+test "a unit is merged into a younger one, which is then selected" {
+  var desk = desk_after(on_x)
+  expect desk.press("").contains("2 open of 3 inversions at 2 stations")
+  expect desk.press("mdur\r").contains("Merge X into Od and change 4 contacts?")
+  expect is_unchanged(desk)
+
+  screen = desk.press("yes\r")
+  expect screen.contains("Merged X into Od.")
+  expect screen.contains("1 open of 3 inversions at 2 stations")
+  expect codes(desk.app.survey) == ["M", "Cq", "Od", "Q", "Qa"]
+  expect selected_row(edit desk) == "Od Durness Limestone"
+  expect recorded(desk.app.survey) == ["A: M/Od M/Od", "B: Od/Cq Q/Od", "C: Cq/Od"]
+}
+
+test "a unit is merged into an older one, which keeps its own name" {
+  var desk = desk_after(on_od)
+  expect desk.press("mX\r").contains("Merge Od into X and change 1 contact?")
+  expect desk.press("y\r").contains("2 open of 3 inversions at 2 stations")
+  expect codes(desk.app.survey) == ["M", "X", "Cq", "Q", "Qa"]
+  expect selected_row(edit desk) == "X Grey carbonate"
+  expect recorded(desk.app.survey) == ["A: M/X M/X", "B: X/Cq Q/X", "C: Cq/X"]
+  for at in 0..3 {
+    expect remarks(desk.app.survey, at) == remarks(grey_carbonate(), at)
+  }
+}
+
+test "a unit with no contacts is merged too, and a second Enter does nothing" {
+  var desk = desk_after(on_qa)
+  expect desk.press("mQ\r").contains("Merge Qa into Q and change 0 contacts?")
+  _ = desk.press("YES\r\r")
+  expect codes(desk.app.survey) == ["M", "X", "Cq", "Od", "Q"]
+  expect selected_row(edit desk) == "Q Till" and desk.app.dialog is none
+  expect desk.app.survey.stations == grey_carbonate().stations
+}
+
+test "the arrows choose the unit to keep, from the whole column" {
+  var desk = desk_after("{on_x}m{down.repeat(5)}{up}")
+  expect desk.press("\r").contains("Merge X into Od and")
+}
+
+test "the picker stays open and says why, for no unit or the same one" {
+  for (keys, reason) in [
+    ("", "Type a few letters, or use the arrows."),
+    ("zzz", "No unit matches that."),
+    ("X", "Can't merge X into itself."),
+  ] {
+    var desk = desk_after(on_x)
+    expect desk.press("m{keys}\r").contains(reason)
+    expect desk.app.dialog is some(:merge(_)) and is_unchanged(desk)
+  }
+}
+
+test "units that have a contact with each other aren't merged, whichever is on top" {
+  for (keys, reason) in [
+    ("{on_x}mM\r", "Can't merge X into M: a contact at station A"),
+    ("2mX\r", "Can't merge M into X: a contact at station A"),
+    ("{on_x}mCq\r", "Can't merge X into Cq: a contact at station B"),
+  ] {
+    var desk = Desk(grey_carbonate())
+    expect desk.press(keys).contains(reason)
+
+    // An answer that's typed ahead stays in the picker, and doesn't reach the page.
+    _ = desk.press("yes\r")
+    expect desk.app.dialog is some(:merge(_)) and is_unchanged(desk)
+  }
+}
+
+test "after that refusal another unit can be picked, or the contact removed first" {
+  var desk = desk_after("{on_x}mQ\r")
+  expect desk.press("{clear_field}dur\r").contains("Merge X into Od and")
+  _ = desk.press(escape)
+  _ = desk.press("1{up}\t{down}xy\r")
+  expect desk.press("2mQ\r").contains("Merge X into Q and change 3 contacts?")
+  _ = desk.press("y\r")
+  expect recorded(desk.app.survey) == ["A: M/Q M/Od", "B: Q/Cq", "C: Cq/Q"]
+}
+
+test "the question stays open for any answer but a yes or a no" {
+  var desk = desk_after(on_x)
+  screen = desk.press("mdur\r{each("", "ok")}\r")
+  expect screen.contains("Merge X into Od and") and screen.contains("answer yes or no")
+  expect is_unchanged(desk)
+}
+
+test "a no, or Esc at either step, goes back to the page with nothing changed" {
+  var desk = desk_after(on_x + each("mdur\rno\r", "mdur{escape}", "mdur\ryes{escape}"))
+  expect desk.app.dialog is none and is_unchanged(desk)
+  expect selected_row(edit desk) == "X Grey carbonate"
+}
+
+test "the merged unit's code is free again, for a unit that no contact names" {
+  var desk = desk_after("{on_x}mdur\ryes\r")
+  merged = copy desk.app.survey
+  expect desk.press("nX\rDyke\r").contains("Recorded unit X.")
+  expect recorded(desk.app.survey) == recorded(merged)
+  expect desk.press("xy\r").contains("Removed unit X.")
+  expect encode(desk.app.survey) == encode(merged)
+}
+
+test "m opens nothing until there are two units" {
+  var desk = Desk(Survey.new())
+  expect not desk.press("m").contains("merge") and desk.app.dialog is none
+  expect desk.press("nM\r\rm").contains("There's nothing to merge it into.")
+  expect desk.app.dialog is none
+  expect desk.press("nOd\r\rmM\ry\r").contains("Merged Od into M.")
+}
