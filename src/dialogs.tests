@@ -417,15 +417,16 @@ test "a question that's taller than the screen scrolls, and leaves the answer in
 }
 
 // Each question, the keys that ask it, and the column and the stations after a yes.
-table Asked | keys: Str  | left: Str {
-  unit      | "2\x1b[Fx" | "M Od Q, A: M/Od, B: Od/Q"
-  used_unit | "2\x1b[Bx" | "M Od Q Qa, A: M/Od, B: Od/Q"
-  station   | "\x1b[Ax"  | "M Od Q Qa, B: Od/Q"
-  contact   | "\tx"      | "M Od Q Qa, A: M/Od, B:"
+table Asked | keys: Str           | left: Str {
+  unit      | "2\x1b[Fx"          | "M Od Q, A: M/Od, B: Od/Q"
+  used_unit | "2\x1b[Bx"          | "M Od Q Qa, A: M/Od, B: Od/Q"
+  merge     | "2\x1b[F\x1b[AmM\r" | "M Od Qa, A: M/Od, B: Od/M"
+  station   | "\x1b[Ax"           | "M Od Q Qa, B: Od/Q"
+  contact   | "\tx"               | "M Od Q Qa, A: M/Od, B:"
 }
 
 // These letters are the answers' own, the pages' keys, and some that only look like an answer's.
-const answer_letters = "yesnoYESNOckxfq123\u{e9}\u{17f}\u{443}\u{5ca9}".char_list()
+const answer_letters = "yesnoYESNOckmxfq123\u{e9}\u{17f}\u{443}\u{5ca9}".char_list()
 
 // Tab, the arrows, End, Page Down, and a click on a tab.
 const moves: List<Text> = ["\t", up, down, "\x1b[C", "\x1b[F", "\x1b[6~", "\x1b[<0;3;1M"]

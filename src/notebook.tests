@@ -17,6 +17,7 @@ type Step =
   | rename_unit(Pick, code: Pick)
   | move_unit(Pick, is_older: Bool)
   | remove_unit(Pick, is_confirmed: Bool)
+  | merge_unit(Pick, into: Pick, is_confirmed: Bool)
   | add_station(Pick)
   | amend_station(Pick, Pick)
   | remove_station(Pick, is_confirmed: Bool)
@@ -201,6 +202,33 @@ fn take_step(edit desk: Desk, edit book: Notebook, step: Step) {
         book.stops.any(stop => stop.contacts.any(seen => seen.upper == code or seen.lower == code))
       if is_confirmed and not is_used { book.rocks.remove(place) }
     }
+    :merge_unit(a, b, is_confirmed) if rocks > 1 => {
+      (merged, kept) = (copy book.rocks[a % rocks].code, copy book.rocks[b % rocks].code)
+      desk.select_unit(a % rocks)
+      screen = desk.press("m{kept}\r")
+
+      // The merge is tried on a copy, and refused if it would leave a unit lying on itself.
+      var after = copy book, changed = 0
+      after.rocks.remove(a % rocks)
+      for edit stop in after.stops {
+        for edit seen in stop.contacts {
+          if seen.upper == merged or seen.lower == merged { changed += 1 }
+          if seen.upper == merged { seen.upper = kept }
+          if seen.lower == merged { seen.lower = kept }
+        }
+      }
+
+      if merged == kept or after.stops.any(stop => stop.contacts.any(s => s.upper == s.lower)) {
+        expect screen.contains("Can't merge {merged} into ")
+        _ = desk.press("yes\r{escape}")
+        return
+      }
+
+      expect screen.contains("Merge {merged} into {kept} and change {changed} contact")
+      _ = desk.press(if is_confirmed { "yes\r" } else { "no\r" })
+      if is_confirmed { book = after }
+      expect book.place(if is_confirmed { kept } else { merged }) == desk.app.unit
+    }
     :add_station(pick) => {
       desk.fill_in("1n", ["S{pick}", "{pick}.5", "-10{pick}"])
       book.stops.push(Stop { name: "S{pick}", position: "{pick}.5, -10{pick}" })
@@ -367,8 +395,21 @@ test "they agree through a day that has every kind of step" {
     :remove_contact(1, 1, true),
     :remove_unit(1, false),
     :remove_unit(1, true),
+    :merge_unit(3, 1, true),
     :remove_station(1, false),
     :remove_station(1, true),
+    :reopen,
+  ])
+}
+
+test "they agree through a merge of any two units, and then of the kept one into the oldest" {
+  (merged, kept) = (each(0..6), each(0..6))
+  work_through([
+    :classify(1, 1, :fault, 3, true),
+    :classify(0, 0, :depositional, 6, true),
+    :merge_unit(merged, kept, false),
+    :merge_unit(merged, kept, true),
+    :merge_unit(if kept > merged { kept - 1 } else { kept }, 0, true),
     :reopen,
   ])
 }

@@ -13,6 +13,8 @@ const changes: List<Text> = [
   "2{end}o",
   "2{home}Y",
   "2{home}YYY{home}YY{home}Y",
+  "2{home}mSp\ry\r",
+  "2{end}mL\ry\r",
   "1{home}xy\r",
   "1{home}{down}xy\r",
   "1{home}xy\rxy\rxy\r",
@@ -37,6 +39,7 @@ const moves: List<Text> = [
   "\t",
   "\r",
   "xy\r",
+  "m{down}\ry\r",
   "f",
   "o",
   "Y",

@@ -71,7 +71,15 @@ test "a second answer after a removal doesn't move a unit" {
 
 // A cold or wet finger often presses a key twice, and the second press lands on the page below.
 test "a key that closes a question or a form changes nothing if it's pressed again" {
-  questions: List<Text> = ["x", "{up}x", "\tx", "2x", "2{down.repeat(4)}x", "2{down.repeat(5)}x"]
+  questions: List<Text> = [
+    "x",
+    "{up}x",
+    "\tx",
+    "2x",
+    "2{down.repeat(4)}x",
+    "2{down.repeat(5)}x",
+    "2mOd\r",
+  ]
   forms: List<Text> = [
     "n\r1\r2",
     "e\r\r",
@@ -610,7 +618,22 @@ test "no character splits a name or a note over two rows, on any page, question 
   survey.rename_unit(id_of(survey, "M"), Unit { code: "M", name })
   for row in 0..2 { survey.classify_contact(1, row, :fault, name) }
 
-  keys = each("1", "2", "3", "c", "cM\r", "e", "e\r\r\r", "k", "x", "xy\r", "\tx", "2xy\r")
+  keys = each(
+    "1",
+    "2",
+    "3",
+    "c",
+    "cM\r",
+    "e",
+    "e\r\r\r",
+    "k",
+    "x",
+    "xy\r",
+    "\tx",
+    "2xy\r",
+    "2mT\r",
+    "2{down}m",
+  )
   var desk = Desk(survey)
   rows = desk.press(keys).lines()
   expect rows.any(row => row.contains("<"))
@@ -626,7 +649,7 @@ test "Enter goes from an inversion to its station" {
 test "the warning of a failed save shows on every page, and beside every dialog" {
   var desk = Desk(knockan())
   desk.app.save_failure = SaveFailure { reason: "the disk is full", spare: none }
-  keys = each("1", "2", "3", "n", "cl\r", "k", "x", "xy\r", "2e", "2x", "2Y")
+  keys = each("1", "2", "3", "n", "cl\r", "k", "x", "xy\r", "2e", "2x", "2Y", "2m", "2mOd\r")
   expect desk.press(keys).contains("NOT SAVED: the disk is full")
 }
 
@@ -677,6 +700,7 @@ const openings: List<Text> = [
   "1", "2", "3", "x", "\tx", "\tf", "2\x1b[Fx", "2\x1b[Fxy\r", "2\x1b[Fo", "c", "c\r", "cL\r\r",
   "cvery\r", "cvery\rvery\r", "n", "n\r\r\r", "e\r\r", "2n", "2n\r\r", "2n\r", "k", "ko\r",
   "k\r\r", "\t\x1b[Fk", "3\x1b[Fk", "3\x1b[Fkf\r\r", "kthrust\r", "kthrust\t\r", "xnope\r",
+  "2m", "2m\r", "2mvery\r", "2\x1b[Fmvery\r", "2\x1b[FmCf\r", "2\x1b[FmCf\ry\r",
 ]
 
 fn expect_in_view(edit desk: Desk) {
@@ -709,8 +733,14 @@ fn expect_in_view(edit desk: Desk) {
     expect ["w%%", "answer yes or no", "NOT SAVED"].all(text => refused.contains(text))
   }
 
-  if desk.app.dialog is some(:contact(form)) and form.picker.choice() is some(row) {
-    id = unit_search.matches(desk.app.survey.column, form.picker.typed).get(row) else return
+  picker = match desk.app.dialog {
+    some(:contact(form)) => form.picker
+    some(:merge(form)) => form.picker
+    else => return
+  }
+
+  if picker.choice() is some(row) {
+    id = unit_search.matches(desk.app.survey.column, picker.typed).get(row) else return
     expect ui.highlighted_text(desk.frame()).contains(desk.app.code(id).first_bytes(4))
   }
 }
@@ -748,7 +778,7 @@ test "no keys or clicks change the survey without asking for a save" (
   choices: List<u8>,
   starts_empty: Bool,
 ) {
-  phrases = ["1\r2\r3\r", "c{down}\r{down}{down}\r", "xy\r", "\txy\r", "kf\rwet\r"]
+  phrases = ["1\r2\r3\r", "c{down}\r{down}{down}\r", "xy\r", "\txy\r", "kf\rwet\r", "2mOd\ry\r"]
   var desk = Desk(if starts_empty { Survey.new() } else { knockan() })
   _ = desk.frame()
   for choice in choices {
@@ -770,6 +800,6 @@ test "no keys or clicks change the survey without asking for a save" (
 test "every page and dialog can be drawn at any size" (columns: u8, rows: u8, screen: u8) {
   var desk = Desk(knockan())
   desk.session.resize((Int(columns), Int(rows)))
-  keys = ["1", "2", "3", "n", "cl\r", "k", "k\rwet\r", "x", "2e"]
+  keys = ["1", "2", "3", "n", "cl\r", "k", "k\rwet\r", "x", "2e", "2m", "2mOd\r"]
   _ = desk.press(keys[screen % keys.size])
 }
