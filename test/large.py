@@ -3,8 +3,8 @@
 
 It reorders the column and records and classifies contacts on a pseudo-terminal, and then checks the
 saved file, the report and the map against answers that are worked out here. Next it removes the
-station at the end of the inversions. It then works with the file changed under it, since only the
-built program has its limits on where a spare may go enforced.
+station at the end of the inversions, and merges two units. It then works with the file changed
+under it, since only the built program has its limits on where a spare may go enforced.
 """
 import fcntl
 import json
@@ -147,6 +147,20 @@ assert exit_code == 0
 *_, kept, removed = [s for s in stations if f"Station {s['name']} at 58, -5" in last]
 stations.remove(removed)
 [contact for contact in kept["contacts"] if status(contact) != "normal"][-1]["kind"] = "depositional"
+check_saved("survey.json")
+
+# The oldest unit can't be merged into one that it has a contact with, but can into any other.
+merged = codes[0]
+pairs = [(c["upper"], c["lower"]) for station in stations for c in station["contacts"]]
+met = {code for pair in pairs if merged in pair for code in pair}
+neighbor = min(met - {merged})
+target = next(code for code in reversed(codes) if code not in met)
+exit_code, _ = work(f"2m{neighbor}\ryes\r\x15{target}\ryes\r3q".encode())
+assert exit_code == 0
+codes.remove(merged)
+for station in stations:
+    for contact in station["contacts"]:
+        contact.update({side: target for side in ["upper", "lower"] if contact[side] == merged})
 check_saved("survey.json")
 
 exit_code, printed = work(b"cU8\rU80\r2YYY3q", meddles=True)
