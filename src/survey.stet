@@ -203,14 +203,17 @@ pub fn Survey.merge_unit(edit self, place: Size, kept: UnitId) {
   claim @column.find((old @column).unit((old @column).order[place]).code) is none
 
   merged = @column.order[place]
-  for edit station in @stations {
-    for edit contact in station.contacts {
-      if contact.upper == merged { contact.upper = kept }
-      if contact.lower == merged { contact.lower = kept }
-    }
-  }
-
+  for edit station in @stations { station.relink(merged, kept) }
   @column.remove(place)
+}
+
+fn Station.relink(edit self, merged: UnitId, kept: UnitId) {
+  claim is_relinked(self, old self, merged, kept)
+
+  for edit contact in @contacts {
+    if contact.upper == merged { contact.upper = kept }
+    if contact.lower == merged { contact.lower = kept }
+  }
 }
 
 pub fn Survey.add_station(edit self, take name: StationName, position: Position) {
