@@ -15,12 +15,12 @@ Press 1, 2 or 3 for a page, Up and Down for a row, and q to quit. The last line 
 | Page | Keys |
 |-|-|
 | 1 Stations | n adds a station, e edits it and x removes it. c adds a contact there, and k gives the selected contact a kind and a note. Tab moves to its contacts, where f flips one and x removes one. |
-| 2 Column | n adds a unit just younger than the selected one, e edits it and x removes it. o makes it one place older, and a capital Y one place younger. |
+| 2 Column | n adds a unit just younger than the selected one, e edits it and x removes it. o makes it one place older, and a capital Y one place younger. m merges it into another unit. |
 | 3 Inversions | Enter goes to the station. k gives the inversion a kind and a note, and then selects the next open one. |
 
 To pick a unit, type a few letters or use Up and Down, and then press Enter. Enter alone picks nothing. To choose a kind, type any start of its name, such as `f` or `fault`, or use Up and Down. A word that's no kind can't be saved.
 
-A removal asks first. Type `yes` or `no`, or any start of either, and then press Enter. Esc cancels too.
+A removal or a merge asks first. Type `yes` or `no`, or any start of either, and then press Enter. Esc cancels too.
 
 To try it on a new file, type these, with Enter for each ⏎:
 
@@ -34,6 +34,11 @@ To try it on a new file, type these, with Enter for each ⏎:
 
 ## Open and explained
 A contact's kind is unclassified, depositional, fault, intrusive or overturned. An inversion is explained if it's one of the last three. Otherwise it's open, since a depositional one may mean that the column is wrong. Stations with an open inversion are listed first, and the rest follow under "Explained stations".
+
+## Merging two units
+If a field code turns out to be a unit that's already in the column, select it, press m and pick the unit to keep. Every contact that named the field code then names that unit instead, with its kind and note, and the field code leaves the column. There's no undo.
+
+Two units can't be merged while a contact has one of them on top of the other, since that would leave a unit lying on itself. The picker says so, and names the first such station. Remove that contact, and then merge.
 
 ## The map
 `--geojson` prints a FeatureCollection with a Point for every contact, and one for each station that has none, in the order recorded. Each has the properties `station`, `upper`, `upper_name`, `lower`, `lower_name`, `kind`, `note` and `status`, which is "open", "explained" or, if it's no inversion, "normal". For a station with no contacts, all but `station` are null.
@@ -66,6 +71,8 @@ The proofs cover every survey and every input, for calls that return. They don't
 **What you do**
 - Moving a unit swaps it with its neighbor, and the selection follows it. No other unit moves, and no station, contact, code or name changes.
 - Removing a unit is refused exactly when a contact uses it, and then the survey is unchanged. Otherwise the other units keep their order.
+- m opens the picker for the selected unit, or is refused if the column has no other. Picking a unit there changes nothing in the survey, and asks about merging into that unit. It's refused, and the picker stays open, exactly when no match is highlighted, it's the same unit, or a contact is between the two.
+- A merge's question is answered as a removal's is, below, and the merge is of the two units that it was asked about. Each contact that named the merged unit then names the kept one on the same side, with the same station, place, kind and note. No other contact changes, and none is lost. The merged unit leaves the column, and its code is free. The other units keep their codes, names and order, and the kept one is selected. The question's words, and its count of contacts, are only tested.
 - While the picker's text has nothing visible in it, Enter picks nothing until you've moved to a row. That only Up or Down makes that first move, and that erasing the text undoes it, is only tested.
 - Picking two different units adds that contact at the selected station, with the first on top. It starts unclassified, with no note. Flipping reverses the selected contact, and keeps its kind and note. Either gives a warning exactly when the contact is then an inversion.
 - Adding, editing or removing a unit, a station or a contact changes that and nothing else. An edited station keeps its contacts, and a removed one takes them with it. A form that's refused leaves the survey as it was. That e opens the selected row, and that a form passes on what you typed, is only tested.
@@ -99,5 +106,6 @@ The proofs cover every survey and every input, for calls that return. They don't
 
 ## What's checked at run time
 - That what a form or a question was opened for still exists.
+- That the two units of a merge are different and have no contact between them, once more just before it changes anything. The proof that every contact names two different units rests on this.
 - That no file is touched outside your survey and `unsaved-surveys`.
 - That a code is in its one spelling, as it's made. The proof that no two codes look alike rests on this.

@@ -264,6 +264,11 @@ pub fn App.pick_kept_unit(edit self, form: MergeForm) {
 
   claim identical(@survey, was)
 
+  // Enter alone never picks a unit.
+  claim if read_code(form.picker.typed) is none and form.picker.moved_to is none {
+    was_refused(self, old self) and @dialog == old @dialog
+  }
+
   merged = @survey.column.order[form.place]
   kept = @accept_match(form.picker) else return
   if kept == merged {
