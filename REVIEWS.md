@@ -19,3 +19,22 @@ The spec didn't settle these, so the review left them as they were built. The ow
 - **How small a screen has to work?** At 50 columns the list of stations has positions but no names, and at 80 a name may be cut to 12 letters. The selected one's name is still above its contacts. On a short screen an open form can cover NOT SAVED until it's closed. The name could be given room before the position.
 - **Are grid references needed?** "NC 1880" is refused with a clear reason, so someone who maps on a grid has to convert each position.
 - **Should faults and overturned beds be told apart?** All are under one heading, and so is an older rock on top of a younger intrusion. Telling them apart would need more to be recorded at each contact.
+
+## 2027-01-07: second independent review, after merging was added
+I drove the built program on a terminal: merges and their refusals, edits to names and notes that have line breaks, searches in many alphabets, and every page and form at 50 by 12 under NOT SAVED. I sent it 144,000 random keys, pastes, clicks and resizes, on surveys full of odd characters. I gave it files that were linked, piped, cut short, moved, replaced, too large to write and edited by hand, and surveys with 2,000 units and 30,000 contacts, or 10,000 contacts at one station. Nothing panicked or was slow, and no save damaged a file. I found no bug in merging itself.
+
+### Bugs, worst first
+1. **Typing a unit's exact name picks another unit, if that one has the word after a slash.** Take a column that is, oldest first, Cs Shale, Cb Basalt and Cl Limestone/Shale. At a station, type `cShale⏎Basalt⏎`.
+   - It should record Cs over Cb, which is an inversion. SPEC.md has the geologist pick from the closest matches, NOTES.md says that the closest comes first after any whole code, and no name is closer to "Shale" than Shale. With the third unit named Limestone-Shale, that's what happens.
+   - The program listed Limestone/Shale first and highlighted it, and saved Cl over Cb. `--report` then said "no inversions". Shale was the second row, so it takes a look at the list to notice.
+   - In the same way, `gravel` put Sand/Gravel before Gravel, `mudstone` put Sandstone/Mudstone before Mudstone, and `gran` put Gneiss/Granulite before Granite.
+
+### For the owner to decide
+The keys below start from the survey in the merge ticket, where station A has M over X, a fault, and then M over Od.
+- **Should Enter on an inversion select that contact?** It selects only the station. I went to M over Od with `3`, Down, Down and Enter, and pressed Tab and f. That flipped M over X, without asking. A spare Enter leads there too: after `3`, Down and `kfault⏎⏎⏎`, the next `kintr⏎⏎` changed M over X again, and not the next open inversion.
+- **Should the program say on starting that there's a spare?** I closed the terminal under NOT SAVED. The work was safe in the spare, but the next run showed the older survey with no word of it. After a dead battery it would be easy to carry on without that work.
+- **Should a spare be as private as its survey?** The survey had mode 600, and its spare had 644, so anyone who can enter the home folder can read it.
+- **Should one first letter still replace another on the kind?** It's in NOTES.md, but it lets some words that are no kind be saved. `fo`, as for fold, saved overturned, `di` saved intrusive, and so did `fin`. Each of those kinds explains an inversion. The whole word `fold` is refused.
+- **Should the search take a plain character for a typeset one?** `J1` doesn't find the code J₁, and `hell's` doesn't find Hell’s Mouth Grit with its curly apostrophe. A legend that's pasted from a paper may have both.
+- **Is it enough to refuse a merge of two units that meet?** That's the open question in NOTES.md. The only way on is to remove each such contact, along with its note, and the refusal names one station at a time.
+- **Do two earlier decisions still hold, now that one answer can change many contacts?** There's no undo, and nothing records which contacts named the merged unit. And a file that's replaced after the last change still isn't noticed: I merged, put the older file back and quit, and the exit code was 0, with the merge gone.
