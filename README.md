@@ -61,42 +61,64 @@ If you quit before then, the program prints the spare's path, or the survey itse
 If another program replaces or removes the file after your last change, there's no warning.
 
 ## What's proved
-The proofs cover every survey and every input, for calls that return. They don't rule out a panic.
+The proofs cover every survey and every input. They don't rule out the program stopping with an error.
+
+They cover what each action does, but not the keyboard and the screen around it. So in every rule below, it's only tested that a key starts the right action, that an open form stays with its row and passes on what you typed, that the highlight is drawn on the selected row, and that a question or a notice has the right words and numbers.
 
 **The survey**
-- Every contact names two different units that are in the column. That holds for a survey that was read from an edited file too.
+- Every contact names two different units that are in the column, even in a survey that was read from an edited file.
 - No two units share a code, or have codes that differ only in the spaces around them or in how an accent was typed.
-- If you type a unit's whole code, that unit is the first match. That another spelling of it, such as one with a space after it, counts as that code is only tested.
 
-**What you do**
-- Moving a unit swaps it with its neighbor, and the selection follows it. No other unit moves, and no station, contact, code or name changes.
+**Picking a unit**
+- If you type a unit's whole code, spelled as it is in the column, that unit is the first match. Nothing is proved about which unit comes first when you type a name.
+- With nothing typed, Enter picks nothing until you've moved to a row.
+
+**Recording and editing**
+- Picking two different units adds that contact at the selected station, with the first on top. It starts unclassified, with no note.
+- Only f flips a contact. It flips the selected one, which keeps its kind and note.
+- Adding or flipping a contact warns you exactly when it's then an inversion.
+- Only o moves a unit older, and only Y moves one younger. It swaps places with its neighbor and stays selected. Nothing else in the survey changes.
+- Adding, editing or removing a unit, a station or a contact changes that and nothing else. An edited station keeps its contacts, and a removed one takes them with it.
+- A form that's refused leaves the survey as it was.
+- The selected row of each page is always in its list, unless the list is empty.
+- On the Inversions page, Enter goes to that row's station, but not to its contact.
+
+**Kinds and notes**
+- The form is for the selected contact or inversion, and starts with its kind and note.
+- The word in the Kind field marks a kind exactly when it's a start of that kind's name, in either case. With no word, the mark is on the kind that the form started with or that you last moved to. A move drops the word, and goes on from the kind that was last marked.
+- Saving gives that contact the marked kind and the note, without the spaces around it, and changes nothing else in the survey. It's refused while no kind is marked.
+- No other action changes a kind or a note.
+
+**Removing and merging**
+- A removal asks first, about the selected row. Each question starts with no answer.
+- Only Enter on a start of "yes", in either case, carries out a removal or a merge, and only the one that's being asked about. Enter on a start of "no" closes the question, and on anything else leaves it open. Neither changes the survey.
 - Removing a unit is refused exactly when a contact uses it, and then the survey is unchanged. Otherwise the other units keep their order.
-- m opens the picker for the selected unit, or is refused if the column has no other. Picking a unit there changes nothing in the survey, and asks about merging into that unit. It's refused, and the picker stays open, exactly when no match is highlighted, it's the same unit, or a contact is between the two.
-- A merge's question is answered as a removal's is, below, and the merge is of the two units that it was asked about. Each contact that named the merged unit then names the kept one on the same side, with the same station, place, kind and note. No other contact changes, and none is lost. The merged unit leaves the column, and its code is free. The other units keep their codes, names and order, and the kept one is selected. The question's words, and its count of contacts, are only tested.
-- While the picker's text has nothing visible in it, Enter picks nothing until you've moved to a row. That only Up or Down makes that first move, and that erasing the text undoes it, is only tested.
-- Picking two different units adds that contact at the selected station, with the first on top. It starts unclassified, with no note. Flipping reverses the selected contact, and keeps its kind and note. Either gives a warning exactly when the contact is then an inversion.
-- Adding, editing or removing a unit, a station or a contact changes that and nothing else. An edited station keeps its contacts, and a removed one takes them with it. A form that's refused leaves the survey as it was. That e opens the selected row, and that a form passes on what you typed, is only tested.
-- On the Stations page, the form for a kind and a note is opened for the selected contact, with that contact's own, or is refused if there's none. Saving it gives the marked kind and the note, less the spaces around it, to the contact that it was opened for, and changes nothing else in the survey. No other action changes a kind or a note. What's selected afterwards on the Inversions page, and that the form passes on what you typed, are only tested.
-- A word on the kind marks a kind exactly when it's a start of that kind's name, in either case. With no word, the mark is on the kind that the form started with or that you last moved to. While no kind is marked, saving is refused, the form stays open and the survey is unchanged. A move up or down drops the word, and goes on from the kind that was last marked. Which keys move, and how your keys make the word, including spaces, Backspace and one first letter replacing another, are only tested.
-- The selected unit, station and contact are always in their lists, unless the list is empty. So is the selected row of the Inversions page whenever that's drawn, and k and Enter there act on that row. That it's the same row as before, or else the last, is only tested.
-- A removal asks about the selected row, and starts with no answer. Only Enter on a start of "yes", in either case, carries it out, and it removes what the question named. On a start of "no", Enter closes the question and changes nothing else. On any other word, or none, it's refused, and the question and the survey stay as they were. How your keys make the answer, that Esc cancels, and that no key reaches the page behind the question, are only tested.
-- Only o moves a unit older, only Y moves one younger, and only f flips a contact. That a key does anything at all is only tested.
+- A merge is of the selected unit into the one that you pick, and picking changes nothing in the survey. It's refused exactly when the column has no other unit, you've picked none or the same one, or a contact is between the two.
+- After a merge, each contact that named the merged unit names the kept one on the same side, with the same station, place, kind and note. No other contact changes, and none is lost.
+- The merged unit leaves the column, and its code is free. The other units keep their codes, names and order, and the kept one is selected.
 
-**What you read**
-- The list of inversions has exactly the contacts whose upper unit comes earlier in the column than their lower one, each once and under its own station, whatever its kind. Stations with an open inversion come first, and each part is in the order recorded. That covers the words of each line, with its kind and note, except for how a position is written.
-- The summary counts those inversions and their stations, and the open ones if any is explained, and says "No inversions" exactly when there are none.
-- The screen's list and summary, and the list that `--report` prints, are made from the survey as it is now. Drawing and printing them is only tested.
-- The map's features are one for each contact and one for each station that has none, in the order recorded. Each has its own station's name, longitude and latitude, its own units, kind and note, and the status that the report goes by. Making it changes no file. How a coordinate is written, and turning the features into JSON, are only tested.
+**The inversions and the map**
+- The list of inversions has exactly the contacts whose upper unit comes earlier in the column than their lower one, whatever their kinds. Each is listed once, under its own station, with its own units, kind and note. Stations with an open inversion come first, and each part is in the order recorded.
+- The summary counts those inversions and their stations, and the open ones if any is explained. It says "No inversions" exactly when there are none.
+- The screen's list and summary, and the list that `--report` prints, are made from the survey as it is now.
+- The map has one feature for each contact and one for each station that has none, in the order recorded. Each has its own station's name, longitude and latitude, its own units, kind and note, and the status that the report goes by. Making it changes no file.
 
-**What's saved**
-- The JSON that's made of any survey is accepted again, with the same units in the same order, and the same stations with the same contacts, kinds and notes.
-- After every key, either the survey as it stands has been saved without an error, or NOT SAVED is set for the screen. That names a spare only if the survey as it stands has been saved there without an error. That a spare is tried at all is only tested.
-- Nothing changes the disk but saving the survey, saving the spare and removing the spare. The spare is removed only when the survey as it stands has been saved in its own file. That a save puts the survey's JSON in the file, and that the file survives a crash, is only tested.
+Writing out a position, printing the report and turning the map into JSON are only tested.
+
+**Saving**
+- The JSON that's made of any survey reads back with the same units in the same order, and the same stations with the same contacts, kinds and notes.
+- After every key, either your latest change has been saved without an error, or the NOT SAVED warning is on. The warning names a spare only if the whole survey has been saved there without an error.
+- Nothing changes the disk but saving the survey, saving the spare and removing the spare. The spare is removed only once all your work has been saved in the survey's own file.
+
+It's only tested that a save puts that JSON in the file, that the file survives a power cut, and that a spare is tried at all.
 
 ## What's only tested
-- The screens and keys, including what a form starts with, which row is highlighted, the words of questions and notices, the INVERSION mark, kind and note beside a contact, that an answer pressed twice changes nothing more, that NOT SAVED and the line that you type on stay in view, that a listed name or position is whole, and how a long inversion wraps. Generated days of work at the keyboard are compared with a plain notebook, along with their report and their map, after every step.
+- The screens and keys. That includes what a form for a unit or a station starts with, that Esc cancels, that no key reaches the page behind a question, and that an answer pressed twice changes nothing more. Generated days of work at the keyboard are compared with a plain notebook, along with their report and their map, after every step.
+- How your keys make a kind's word or an answer, including spaces, Backspace and one kind's first letter replacing another.
+- Which keys move the highlight in a picker or among the kinds, and which row of the Inversions page is selected after a change.
+- The INVERSION mark, kind and note beside a contact, that NOT SAVED and the line that you type on stay in view, that a listed name or position is whole, and how a long inversion wraps.
 - That no order of keys stops the program.
-- Which spellings are read as the same code, and that only a code with nothing visible in it is refused as blank.
+- Which spellings are read as the same code, and which text counts as blank.
 - Reading and writing a position.
 - Finding a unit by its name or by part of its code, and the order of those matches.
 - What's read from a file that was edited by hand, and why one is refused. That an unclassified kind and an empty note are left out of a file.
