@@ -38,3 +38,17 @@ The keys below start from the survey in the merge ticket, where station A has M 
 - **Should the search take a plain character for a typeset one?** `J1` doesn't find the code J₁, and `hell's` doesn't find Hell’s Mouth Grit with its curly apostrophe. A legend that's pasted from a paper may have both.
 - **Is it enough to refuse a merge of two units that meet?** That's the open question in NOTES.md. The only way on is to remove each such contact, along with its note, and the refusal names one station at a time.
 - **Do two earlier decisions still hold, now that one answer can change many contacts?** There's no undo, and nothing records which contacts named the merged unit. And a file that's replaced after the last change still isn't noticed: I merged, put the older file back and quit, and the exit code was 0, with the merge gone.
+
+## 2027-01-07: third independent review
+I drove the built program on a terminal, where the last two reviews hadn't looked. I typed whole names from legends of lettered beds and mixed rock types. I typed 200 random sessions both all at once and a key at a time, and each pair saved the same file. I tried resizing with a form open or the contacts in focus, retries behind each form, four signals under NOT SAVED, odd file names and home folders, a note of 100 KB, and files with repeated fields, exponents, a byte-order mark or another encoding. Nothing panicked or was slow, and no work was lost.
+
+### Bugs, worst first
+1. **Typing a unit's exact name picks another unit, when the name has several words.** The second review's bug needs a slash, and these have none. In each case the named unit should be first: SPEC.md has the geologist pick from the closest matches, NOTES.md puts the closest first after any whole code, and nothing is closer than the whole name. It was further down the list, so it takes a look at the list to notice.
+   - **A lettered bed.** The column is, oldest first, J1 Bed A, Sh Shale and J2 Bed B. At a station, `cShale⏎Bed B⏎` should record Sh over J2, an inversion. The program saved Sh over J1, and `--report` said "no inversions". In the same way `Coal C` put Coal A first, `Facies F` put Facies A first, and `Member M` put Member A first. The merge picker does it too: on a unit X, `mBed B⏎` asked to merge X into J1.
+   - **The same words in another order.** The column is Sm Sandstone and mudstone, Li Limestone and Ms Mudstone and sandstone. `cLimestone⏎Mudstone and sandstone⏎` should record Li over Ms, an inversion. The program saved Li over Sm, and `--report` said "no inversions". With the two answers swapped, it reported an inversion that isn't there. `Biotite hornblende granite` put Hornblende biotite granite first, and `Gravel and sand` put Sand and gravel first.
+
+### For the owner to decide
+The keys below start from the survey in the merge ticket.
+- **Should k say something on a station's heading?** The Inversions page opens on one, where k does nothing and says nothing, so what's typed next acts on the page. `3kfault⏎fault breccia⏎` went to the station and opened its form, with A's name changed to "Accia". Two more Enters saved that.
+- **Should NOT SAVED go once the file holds just what's on the screen?** Under NOT SAVED, I copied the spare over the survey while the program was still running. The warning stayed, and quitting said "can't save the survey" with exit code 1, though the file had all the work.
+- **Should the picker be wider on a wide screen?** It cuts a name at about 40 letters, even at 120 columns. "Fucoid Beds of the An t-Sron Formation, lower member" and its upper member then differ only in their codes.
