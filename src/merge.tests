@@ -1,7 +1,7 @@
 // Merges units at the keyboard, and reads back the screen and the survey.
 import extra/term_ui as ui
 import ./desk { Desk, clear_field, down, escape, up }
-import ./samples { codes, grey_carbonate, recorded, remarks }
+import ./samples { codes, grey_carbonate, recorded, remarks, shared_words }
 import ./survey { Survey }
 import ./survey_json { encode }
 
@@ -69,6 +69,11 @@ test "a unit with no contacts is merged too, and a second Enter does nothing" {
 test "the arrows choose the unit to keep, from the whole column" {
   var desk = desk_after("{on_x}m{down.repeat(5)}{up}")
   expect desk.press("\r").contains("Merge X into Od and")
+}
+
+test "the unit to keep is picked by its whole name" {
+  var desk = Desk(shared_words())
+  expect desk.press("2{down}mBed B\r").contains("Merge Cb into J2 and change 0 contacts?")
 }
 
 test "the picker stays open and says why, for no unit or the same one" {

@@ -168,3 +168,26 @@ pub fn grey_carbonate() -> Survey {
   survey.classify_contact(2, 0, :overturned, "")
   survey
 }
+
+// A legend whose names have one another's words, and one station with no contacts yet.
+pub fn shared_words() -> Survey {
+  var survey = Survey.new()
+  for place, (code, name) in [
+    ("Cs", "Shale"),
+    ("Cb", "Basalt"),
+    ("Cl", "Limestone/Shale"),
+    ("J1", "Bed A"),
+    ("J2", "Bed B"),
+    ("Sm", "Sandstone and mudstone"),
+    ("Ms", "Mudstone and sandstone"),
+    ("Gn", "Gneiss/Granulite"),
+    ("Ga", "Granite"),
+    ("K1", "Gault Unit A"),
+    ("K2", "Gault Unit U"),
+  ] {
+    _ = survey.add_unit(place, Unit { code, name })
+  }
+
+  survey.add_station("A", Position { latitude: 58.1, longitude: -5.1 })
+  survey
+}

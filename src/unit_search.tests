@@ -1,4 +1,4 @@
-import ./samples { legend }
+import ./samples { legend, shared_words }
 
 fn found(column: Column, typed: Str) -> List<Text> {
   matches(column, typed).map(id => Text(column.unit(id).code))
@@ -31,6 +31,22 @@ test "a whole code beats a closer name, and its own case beats another" {
 test "a whole code comes first however its accent is typed" {
   column = column_of([("es", ""), ("e", ""), ("\u{c9}", ""), ("\u{e9}", "")])
   expect found(column, each("\u{e9}", "e\u{301}", " e\u{301}\u{a0}"))[0] == "\u{e9}"
+}
+
+test "a whole name comes first, then a start, and then the start of a later word" {
+  column = shared_words().column
+  expect found(column, "sha") == ["Cs", "Cl"] and found(column, "gran") == ["Ga", "Gn"]
+  expect found(column, "mudstone and") == ["Ms", "Sm"]
+  expect found(column, "unit u") == ["K2", "K1"] and found(column, "BED  b ") == ["J2", "J1"]
+  expect found(column, "lsh") == ["Cl"] and found(column, "C") == ["Cs", "Cb", "Cl"]
+}
+
+test "a whole name beats a longer one, but not a whole code" {
+  var column = shared_words().column
+  _ = column.insert(0, Unit { code: "Cx", name: "Shale and coal" })
+  _ = column.insert(0, Unit { code: "Basalt", name: "Flood lava" })
+  expect found(column, "shale") == ["Cs", "Cx", "Cl"]
+  expect found(column, "basalt") == ["Basalt", "Cb"]
 }
 
 test "accents needn't be typed" {

@@ -3,7 +3,7 @@ import ./desk { Desk, backspace, clear_field, down, escape, home, up }
 import ./report
 import ./samples {
   assynt, assynt_classified, codes, contact_of, crag_north, id_of, knockan, legend, recorded,
-  remarks, thrust_and_sill, thrust_and_till,
+  remarks, shared_words, thrust_and_sill, thrust_and_till,
 }
 import ./survey { Kind, StationName, Survey }
 import ./survey_json
@@ -236,6 +236,14 @@ test "a contact is recorded from a few letters of each unit" {
   expect ui.highlighted_text(desk.frame()).contains("Durness Limestone")
   expect desk.press("\rfuc\r").contains("Recorded Od over Cf.")
   expect recorded(desk.app.survey) == ["K1: T/L Cq/T", "K2: Od/Cq M/Od Od/Cf"]
+}
+
+test "a contact is recorded from the whole names of its units" {
+  var desk = Desk(shared_words())
+  _ = desk.press("cShale\rBasalt\rcShale\rBed B\r")
+  screen = desk.press("cMudstone and sandstone\rSandstone and mudstone\r")
+  expect recorded(desk.app.survey) == ["A: Cs/Cb Cs/J2 Ms/Sm"]
+  expect screen.contains("2 inversions at 1 station")
 }
 
 test "the arrows choose among the matches, and typing goes back to the closest" {
