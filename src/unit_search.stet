@@ -19,6 +19,11 @@ pub fn matches(column: Column, typed: Str) -> List<UnitId> {
     }
   }
 
+  // So does its whole name, unless that could mean another unit.
+  claim every id in column.order {
+    if names_only(column, typed, id) { result.first() == id }
+  }
+
   lines = column.order.map(id => spelled_out(legend_line(column.unit(id))))
   var found = query(typed).best_match_indexes(lines, lines.size).map(at => column.order[at])
 
@@ -28,6 +33,20 @@ pub fn matches(column: Column, typed: Str) -> List<UnitId> {
   found.sort_by(id => unicode.name_key(column.unit(id).code) != key)
   exact = column.find(code) else return found
   [exact] + found.filter(id => id != exact)
+}
+
+// True if the text reads as this unit's name, and as no other unit's name or code.
+spec fn names_only(column: Column, typed: Str, id: UnitId) -> Bool {
+  code = read_code(typed) else return false
+  plain(typed) != ""
+    and column.units.get(id) is some(named)
+    and plain(named.name) == plain(typed)
+    and every other in column.order {
+      other == id
+        or (column.units.get(other) is some(unit)
+          and plain(unit.name) != plain(typed)
+          and unicode.name_key(unit.code) != unicode.name_key(code))
+    }
 }
 
 // False if the text has nothing to search by. That includes a lone accent, which the search
@@ -66,4 +85,27 @@ const iota_below: Char = '\u{345}'
 fn letters_of(char: Char) -> Text {
   folded = unicode.fold_full("{char}")
   if folded.char_count() > 1 or char == iota_below { folded } else { "{char}" }
+}
+
+// Returns the text without all that the search ignores, and with one space between its words.
+// `text_search.fold` would ignore more than the search does, such as a curly apostrophe.
+fn plain(text: Str) -> Text {
+  visible: Text = read_code(text) else ""
+  var letters = ""
+  for char in unicode.fold_full(unicode.nfd(visible)).chars {
+    if unicode.category(char) is not :nonspacing_mark { letters.push_char(base_letter(char)) }
+  }
+
+  unicode.words(letters).join(" ")
+}
+
+// The search takes these for accented letters too, though Unicode doesn't.
+table base_letter(char: Char) -> Char {
+  'đ'  => 'd'
+  'ħ'  => 'h'
+  'ı'  => 'i'
+  'ł'  => 'l'
+  'ø'  => 'o'
+  'ŧ'  => 't'
+  else => char
 }

@@ -116,3 +116,126 @@ test "every unit is found by its name, and only once" (name: Text) {
   column = column_of([("a", name), ("b", "Shale")])
   expect found(column, name).count(code => code == "a") == 1
 }
+
+fn finds(typed: Str, name: Str) -> Bool { query(typed).score(spelled_out(name)) is not none }
+
+test "plain text ignores just what the search does" {
+  first = each(0..8) * 0x4000
+  for char in chars_where(it => first <= Int(it) < first + 0x4000) {
+    if unicode.category(char) is :unassigned | :private_use { continue }
+    (text, letters) = ("{char}", plain("{char}"))
+    expect (char, letters.is_empty()) == (char, not is_search(text))
+    expect (char, finds(letters, text), finds(text, letters)) == (char, true, true)
+  }
+}
+
+test "every letter that a plain one finds reads as that one" {
+  letters = chars_where(it => unicode.script(it) is :latin)
+  for typed in "abcdefghijklmnopqrstuvwxyz".chars {
+    for char in letters.filter(it => finds("{typed}", "{it}")) {
+      expect (char, plain("{char}").contains("{typed}")) == (char, true)
+    }
+  }
+}
+
+// A piece of a code or a name, as it reads and in another spelling.
+table Piece | reading: Str | respelled: Str {
+  bed       | "bed"        | "B\u{e9}d"
+  b         | "b"          | "B"
+  a         | "a"          | "A\u{30a}"
+  os        | "oss"        | "\u{d8}\u{df}"
+  rock      | "\u{5ca9}"   | "\u{5ca9}\u{ad}"
+  one       | "1"          | "\u{200b}1"
+  space     | " "          | "\u{a0} "
+  slash     | "/"          | "/"
+}
+
+type Pieces = List<(Piece, Bool)> where it.size <= 5
+type Legend = List<(Pieces, Pieces)> where it.size <= 12
+
+fn spelling(pieces: [(Piece, Bool)]) -> Text {
+  pieces
+    .map(((piece, is_respelled)) => if is_respelled { piece.respelled } else { piece.reading })
+    .join("")
+}
+
+fn reading(pieces: [(Piece, Bool)]) -> Text {
+  pieces.map(((piece, _)) => piece.reading).join("").words().list().join(" ")
+}
+
+// A column, and how each unit's code and name read.
+data Model { column: Column, readings: Map<Text, (Text, Text)> }
+
+fn model_of(units: [(Pieces, Pieces)]) -> Model {
+  var column = Column.new(), readings = Map<Text, (Text, Text)>()
+  for (code_pieces, name) in units {
+    code = read_code(spelling(code_pieces)) else continue
+    if readings.has(code) { continue }
+    _ = column.insert(0, Unit { code, name: spelling(name) })
+    readings[code] = (reading(code_pieces), reading(name))
+  }
+
+  Model { column, readings }
+}
+
+// Numbers the groups in the order that README.md gives them.
+fn Model.group(self, code: Str, typed: [(Piece, Bool)]) -> Int {
+  typed_code = read_code(spelling(typed)) else return 0
+  (code_reading, name) = @readings.get(code) else panic("there's no unit {code}")
+  wanted = reading(typed)
+  if code == typed_code { return 1 }
+  if unicode.fold_full(code) == unicode.fold_full(typed_code) { return 2 }
+  if name == wanted { return 3 }
+  if code_reading.starts_with(wanted) or name.starts_with(wanted) { return 4 }
+  if name.contains(" {wanted}") or name.contains("/{wanted}") { 5 } else { 6 }
+}
+
+fn Model.expect_groups(self, typed: [(Piece, Bool)]) {
+  units = @column.order.map(id => @column.unit(id))
+  lines = units.map(unit => spelled_out(legend_line(unit)))
+  text = spelling(typed)
+  closest = query(text).best_match_indexes(lines, lines.size).map(at => Text(units[at].code))
+  var expected = List<Text>()
+  for group in 0..=6 {
+    expected.append(closest.filter(code => @group(code, typed) == group))
+  }
+
+  expect (text, found(@column, text)) == (text, expected)
+}
+
+test "the fuzzy matches are listed in their groups, with the closest first in each" (
+  units: Legend,
+  typed: Pieces,
+) {
+  model = model_of(units)
+  model.expect_groups(typed)
+
+  // Drawn text seldom fits a unit well, so this types every part of each name, spelled another way.
+  for (_, name) in units {
+    respelled = name.map(((piece, is_respelled)) => (piece, not is_respelled))
+    for end in 1..=name.size {
+      for start in 0..end { model.expect_groups(respelled[start..end]) }
+    }
+  }
+}
+
+// A quick run draws only a few short legends.
+test "that holds for any two pieces, in a legend that has every name of three" {
+  is_respelled = each(false, true)
+  var units = List<(Pieces, Pieces)>()
+  for a in Piece.all {
+    for b in Piece.all {
+      for c in Piece.all {
+        name: Pieces = [(a, is_respelled), (b, not is_respelled), (c, is_respelled)]
+        units.push(([(c, false), (a, true), (b, is_respelled)], name))
+      }
+    }
+  }
+
+  model = model_of(units)
+  for a in Piece.all {
+    for b in Piece.all {
+      model.expect_groups([(a, not is_respelled), (b, is_respelled)])
+    }
+  }
+}
