@@ -8,7 +8,7 @@
 2. A contact is reported as an inversion exactly when its upper unit comes earlier in the column than its lower one, and it's listed under its own station.
 3. I can't remove a unit from the column while any contact still uses it.
 4. Reordering the column recomputes every inversion, and no contact is lost or changed.
-5. A code means one unit, however it's spelled, and if I type a unit's whole code, that unit is the first match.
+5. A code means one unit, however it's spelled, and if I type a unit's whole code, that unit is the first match. So it is if I type its whole name, and no code or other name reads the same.
 6. What I've recorded is in my survey's file, or in the spare that the screen names, or else the screen says that it's in neither. What's in either is still there after the battery dies.
 7. A contact only ever has units that I chose, by typing or by the arrows.
 8. No spare from another run is ever overwritten or removed.
@@ -25,7 +25,7 @@
 ## Other rules
 - A unit needs a code, but not a name. Codes that differ only in case are different units, and so are look-alikes from different alphabets, such as a Latin A and a Cyrillic А.
 - A code, whether it's typed or in a file, loses its invisible characters and the spaces around it. Spaces inside it become one plain space, and an accent is joined to its letter (NFC). It's saved that way, and a file in which two codes then match is refused.
-- Searching ignores case, accents and invisible characters, and takes ß as ss and a ligature as its letters. The exact code comes first, then that code in another case, and then the closest of the rest.
+- Searching ignores case, accents and invisible characters, and takes ß as ss and a ligature as its letters. So do the groups of matches in README.md, except that accents count in a whole code. An accent or an invisible character doesn't start a new word.
 - While the picker's text has nothing visible in it, or only an accent, the whole column is listed with no highlight, and Enter picks nothing. The first Up or Down highlights the oldest unit, and erasing the text takes the highlight away. A click, the wheel or a page key can move a highlight, but can't start one.
 - The upper unit is still offered as the lower one, and is refused if it's picked. Hiding it would let its code pick some other unit.
 - A station may have the same contact twice, since a fault can repeat it. Two stations may share a name or a position.

@@ -18,7 +18,17 @@ Press 1, 2 or 3 for a page, Up and Down for a row, and q to quit. The last line 
 | 2 Column | n adds a unit just younger than the selected one, e edits it and x removes it. o makes it one place older, and a capital Y one place younger. m merges it into another unit. |
 | 3 Inversions | Enter goes to the station. k gives the inversion a kind and a note, and then selects the next open one. |
 
-To pick a unit, type a few letters or use Up and Down, and then press Enter. Enter alone picks nothing. To choose a kind, type any start of its name, such as `f` or `fault`, or use Up and Down. A word that's no kind can't be saved.
+To pick a unit, type a few letters or use Up and Down, and then press Enter. Enter alone picks nothing. The matches are in these groups, with the closest first in each:
+
+1. the unit with that whole code, and then that code in another case
+2. units whose whole name is what you typed
+3. those whose code or name starts with it
+4. those whose name has it, unbroken, right after a character that's no letter or digit
+5. the rest.
+
+The last four ignore case, accents and extra spaces. When several units fit alike, you have to look at the list.
+
+To choose a kind, type any start of its name, such as `f` or `fault`, or use Up and Down. A word that's no kind can't be saved.
 
 A removal or a merge asks first. Type `yes` or `no`, or any start of either, and then press Enter. Esc cancels too.
 
@@ -70,7 +80,8 @@ They cover what each action does, but not the keyboard and the screen around it.
 - No two units share a code, or have codes that differ only in the spaces around them or in how an accent was typed.
 
 **Picking a unit**
-- If you type a unit's whole code, spelled as it is in the column, that unit is the first match. Nothing is proved about which unit comes first when you type a name.
+- If you type a unit's whole code, spelled as it is in the column, that unit is the first match.
+- So it is if you type its whole name, and no other unit's code or name reads the same. Which texts read the same is only tested, and a name that's blank or only an accent picks nothing.
 - With nothing typed, Enter picks nothing until you've moved to a row.
 
 **Recording and editing**
@@ -120,7 +131,7 @@ It's only tested that a save puts that JSON in the file, that the file survives 
 - That no order of keys stops the program.
 - Which spellings are read as the same code, and which text counts as blank.
 - Reading and writing a position.
-- Finding a unit by its name or by part of its code, and the order of those matches.
+- Finding a unit by part of its name or code, and the order of those matches.
 - What's read from a file that was edited by hand, and why one is refused. That an unclassified kind and an empty note are left out of a file.
 - The file on the disk, including a kill, a power cut, a full disk and two copies of the program on one file, and the exit codes.
 - Which file is this run's spare, that no other is overwritten or removed, and what's printed on quitting.

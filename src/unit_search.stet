@@ -7,8 +7,8 @@ import ./unit_code { read_code }
 // The text that's searched, and that's shown for a match.
 pub fn legend_line(unit: Unit) -> Text { "{unit.code.pad_end(4)} {unit.name}" }
 
-// Returns the units whose legend lines have the typed letters in order, with the closest first. If
-// nothing is typed, that's the whole column.
+// Returns the units whose legend lines have the typed letters in order, grouped by how they fit and
+// with the closest first in each group. If nothing is typed, that's the whole column.
 pub fn matches(column: Column, typed: Str) -> List<UnitId> {
   claim every id in result { column.has(id) }
 
@@ -24,15 +24,62 @@ pub fn matches(column: Column, typed: Str) -> List<UnitId> {
     if names_only(column, typed, id) { result.first() == id }
   }
 
-  lines = column.order.map(id => spelled_out(legend_line(column.unit(id))))
-  var found = query(typed).best_match_indexes(lines, lines.size).map(at => column.order[at])
-
-  // A fuzzy score can't tell the code Jm from the start of Jms, so whole codes go first.
+  var found = closest_first(column, typed)
   code = read_code(typed) else return found
-  key = unicode.name_key(code)
-  found.sort_by(id => unicode.name_key(column.unit(id).code) != key)
+  (key, wanted) = (unicode.name_key(code), plain(typed))
+
+  // The fuzzy search can miss a whole name whose marks are stored in an unusual order.
+  if column.order.first_where(id => is_named(column.unit(id), wanted)) is some(named) {
+    found.push_unique(named)
+  }
+
+  // A fuzzy score can't tell the code Jm from the start of Jms, or the name Bed B from Bed A.
+  found.sort_by(id => Int(fit(column.unit(id), key, wanted)))
+  prove every id in column.order {
+    if names_only(column, typed, id) { found.has(id) }
+  }
+
+  prove every id in found {
+    fit(column.unit(found[0]), key, wanted) is :whole_code | :whole_name
+      or not is_named(column.unit(id), wanted)
+  }
+
   exact = column.find(code) else return found
   [exact] + found.filter(id => id != exact)
+}
+
+fn closest_first(column: Column, typed: Str) -> List<UnitId> {
+  claim every id in result { column.has(id) }
+
+  lines = column.order.map(id => spelled_out(legend_line(column.unit(id))))
+  query(typed).best_match_indexes(lines, lines.size).map(at => column.order[at])
+}
+
+// How a unit fits what's typed, from the best to the worst.
+type Fit = whole_code | whole_name | start | later_word | scattered
+
+// `key` is the typed text's `name_key`, and `wanted` is its plain text.
+fn fit(unit: Unit, key: Str, wanted: Str) -> Fit {
+  claim (result is :whole_code) == (unicode.name_key(unit.code) == key)
+  claim result is :whole_code or (result is :whole_name) == is_named(unit, wanted)
+
+  if unicode.name_key(unit.code) == key { return :whole_code }
+  if is_named(unit, wanted) { return :whole_name }
+
+  name = plain(unit.name)
+  if plain(unit.code).starts_with(wanted) or name.starts_with(wanted) { return :start }
+  if has_later_word(name, wanted) { :later_word } else { :scattered }
+}
+
+// A lone accent has no plain text, but doesn't name the units that have no name.
+fn is_named(unit: Unit, wanted: Str) -> Bool { wanted != "" and plain(unit.name) == wanted }
+
+// True if `wanted` comes right after a character that's no letter or digit.
+fn has_later_word(name: Str, wanted: Str) -> Bool {
+  unicode.char_indices(name).any(((at, char)) => {
+    not (unicode.is_letter(char) or unicode.is_digit(char))
+      and name[at + char.utf8_size()..].starts_with(wanted)
+  })
 }
 
 // True if the text reads as this unit's name, and as no other unit's name or code.

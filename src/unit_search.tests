@@ -49,6 +49,15 @@ test "a whole name beats a longer one, but not a whole code" {
   expect found(column, "basalt") == ["Basalt", "Cb"]
 }
 
+test "a whole name comes first even if its marks are out of order" {
+  name = "a\u{1d16d}\u{1d165}"
+  expect found(column_of([("1", "{unicode.nfc(name)}s"), ("2", name)]), name) == ["2", "1"]
+}
+
+test "a lone accent lists the column in order, whether or not its units have names" {
+  expect found(column_of([("a", "Shale"), ("b", "")]), "\u{301}") == ["a", "b"]
+}
+
 test "accents needn't be typed" {
   expect found(column_of([("a", "Marnes"), ("b", "Grès d'Annot")]), "gres") == ["b"]
 }
