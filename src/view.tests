@@ -2,8 +2,8 @@ import ./column { Unit }
 import ./desk { Desk, backspace, clear_field, down, escape, home, up }
 import ./report
 import ./samples {
-  assynt, assynt_classified, codes, contact_of, crag_north, id_of, knockan, legend, recorded,
-  remarks, shared_words, thrust_and_sill, thrust_and_till,
+  assynt, assynt_classified, codes, contact_of, crag_north, grey_carbonate, id_of, knockan, legend,
+  recorded, remarks, shared_words, thrust_and_sill, thrust_and_till,
 }
 import ./survey { Kind, StationName, Survey }
 import ./survey_json
@@ -652,6 +652,38 @@ test "Enter goes from an inversion to its station" {
   var desk = Desk(knockan())
   expect desk.press(up).contains("Contacts at K1")
   expect desk.press("3{down}\r").contains("Contacts at K2")
+}
+
+test "Enter selects that very contact, and the list of stations has the focus" {
+  var desk = Desk(grey_carbonate())
+  _ = desk.press("{each("", "\t")}3{down}{down}\r")
+  expect desk.session.focused_name() == "stations"
+  _ = desk.press("\tf")
+  expect recorded(desk.app.survey)[0] == "A: M/X Od/M"
+  expect remarks(desk.app.survey, 0) == [(:fault, "Moine Thrust"), (:unclassified, "")]
+}
+
+test "after a spare Enter, k is still for the next open inversion" {
+  var desk = Desk(grey_carbonate())
+  _ = desk.press("3{down}kfault\r\r\rkintr\r\r")
+  expect remarks(desk.app.survey, 0) == [(:fault, "Moine Thrust"), (:intrusive, "")]
+}
+
+test "Enter shows a contact that's far down its station's list, on the smallest screen" {
+  var survey = grey_carbonate()
+  survey.add_station("D", Position { latitude: 58.4, longitude: -5.4 })
+  for number in 1..=40 {
+    (upper, lower) = if number is 30 | 35 { ("M", "Q") } else { ("Q", "M") }
+    survey.add_contact(3, contact_of(survey, upper, lower))
+  }
+
+  var desk = Desk(survey)
+  desk.session.resize((50, 12))
+  screen = desk.press("{each("", up)}3{down.repeat(7)}\r")
+  expect desk.app.contact == 34 and screen.contains("INVERSION") and screen.contains("over Q ")
+  _ = desk.press("kfault\r\r")
+  survey.classify_contact(3, 34, :fault, "")
+  expect survey_json.encode(desk.app.survey) == survey_json.encode(survey)
 }
 
 test "the warning of a failed save shows on every page, and beside every dialog" {
