@@ -80,6 +80,24 @@ fn expect_rows_are_listed(edit desk: Desk) {
   _ = visitor.press("\r")
   expect (visitor.app.page is :stations) == (line is not :divider)
   expect visitor.app.station == (line.station() else app.station)
+  if line is :inversion(station, row) { expect_contact_is_ready(edit visitor, station, row) }
+}
+
+// The contact is in view, and it's the one that k, f and x act on.
+fn expect_contact_is_ready(edit desk: Desk, station: Size, row: Size) {
+  contact = copy desk.app.survey.stations[station].contacts[row]
+  screen = desk.press("")
+  expect desk.session.focused_name() == "stations" and screen.contains("INVERSION")
+  expect screen.contains("over {desk.app.code(contact.lower)} ")
+
+  _ = desk.press("k")
+  expect desk.app.dialog is some(:kind(form)) and (form.station, form.row) == (station, row)
+  _ = desk.press(escape)
+  _ = desk.press("\tx")
+  expect desk.app.dialog is some(:removal(asked)) and asked.removal == :contact(station, row)
+  _ = desk.press(escape)
+  _ = desk.press("f")
+  expect desk.app.survey.stations[station].contacts[row].upper == contact.lower
 }
 
 test "from any row, after any change and from any page, the row stays or else is the last" {

@@ -270,6 +270,11 @@ fn inversions_page(edit app: App, candidates: [Candidate]) {
     listed.get(now.report_line)?.station() == station
   }
 
+  // The keys of the Stations page then act on that very contact.
+  claim if app.page != (old app).page and listed.get(app.report_line) is some(:inversion(at, row)) {
+    (app.station, app.contact) == (at, row)
+  }
+
   lines = report.lines(app.survey, candidates)
   ui.panel(report.title, height: :fill, () => {
     if lines.is_empty() {
