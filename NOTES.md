@@ -21,6 +21,7 @@
 15. Only a yes and Enter removes anything, and only what the question named. Nothing that I type as an answer changes anything else.
 16. A merge loses no contact, kind or note, and changes no contact that didn't name the merged unit.
 17. A merge happens whole or not at all, only on a yes and Enter, and only for the two units that the question named.
+18. From an inversion, k and Enter lead only to that very contact.
 
 ## Other rules
 - A unit needs a code, but not a name. Codes that differ only in case are different units, and so are look-alikes from different alphabets, such as a Latin A and a Cyrillic А.
@@ -37,6 +38,7 @@
 - In the list of stations a name has its room first, so from 50 columns up one that's up to 20 columns wide is whole. A position is beside it if it fits whole, and is otherwise left out. The selected station's position is always below the list.
 - On the Inversions page, the later rows of a long inversion or a long heading start four columns in. An inversion that's taller than the whole list is cut short there, and is whole in `--report`.
 - The Inversions page keeps its selected row while I'm on another page. If the list doesn't reach that row when I come back, its last row is selected.
+- After Enter on an inversion, its contact is in view on the Stations page, and the list of stations has the focus.
 - Faults and overturned beds share one heading.
 - Any contact may have any kind. A new one is unclassified and has no note. Flipping a contact, changing the column or merging units keeps both.
 - What's typed or pasted on the kind is one word, in either case, and the spaces around it don't count. Any start of a kind's name chooses that kind. While the word is just one kind's first letter, any kind's first letter replaces it, even after a space.

@@ -302,6 +302,7 @@ fn inversions_page(edit app: App, candidates: [Candidate]) {
 
   if selected.station() is some(station) and ui.is_pressed(:enter, help: "go to the station") {
     app.select_station(station)
+    if selected is :inversion(_, row) { app.select_contact(row) }
     app.page = :stations
   }
 }
