@@ -604,14 +604,40 @@ test "after the selected inversion is put right at its station, Enter goes to th
   expect desk.press("\r").contains("Contacts at A")
 }
 
-test "k does nothing on a heading, and nor does Enter above the explained stations" {
-  var desk = Desk(assynt_classified())
-  for (row, keys) in [(0, "k"), (6, "k"), (6, "\r"), (7, "k")] {
-    screen = desk.press("3{home}{down.repeat(row)}")
-    expect desk.press(keys) == screen and desk.app.revision == 0
-  }
+test "k on a heading explains the station's first open inversion, and nothing else" {
+  var desk = Desk(grey_carbonate()), expected = grey_carbonate()
+  _ = desk.press("3kfault\rfault breccia\r")
+  expected.classify_contact(0, 1, :fault, "fault breccia")
+  expect survey_json.encode(desk.app.survey) == survey_json.encode(expected)
+  expect desk.app.dialog is none and selected_line(desk) == :inversion(1, 0)
+}
 
-  expect desk.press("\r").contains("Contacts at A")
+test "Enter on a heading goes to the station's first open inversion" {
+  var desk = Desk(grey_carbonate())
+  _ = desk.press("3\r\tf")
+  expect recorded(desk.app.survey)[0] == "A: M/X Od/M"
+}
+
+test "on Explained stations and the heading below it, k and Enter are for the first inversion" {
+  var survey = grey_carbonate()
+  survey.classify_contact(1, 0, :intrusive, "")
+  var desk = Desk(survey)
+  desk.session.resize(each((80, 24), (50, 12)))
+  screen = desk.press("3{down.repeat(each(3, 4))}")
+  expect screen.contains("k kind") and screen.contains("go to the station")
+
+  var visitor = copy desk
+  expect visitor.press("\r").contains("Contacts at B")
+
+  form = desk.press("k")
+  expect form.contains("Contact 1 at station B") and form.contains("(*) intrusive")
+  _ = desk.press(escape)
+  expect selected_line(desk) == :inversion(1, 0) and desk.app.revision == 0
+}
+
+test "k says so if there are no inversions" {
+  var desk = Desk(shared_words())
+  expect desk.press("3k").contains("There are no inversions.") and desk.app.dialog is none
 }
 
 test "a line break in a name can't forge a line of the list" {
