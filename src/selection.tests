@@ -22,6 +22,7 @@ const changes: List<Text> = [
   "1{home}{down}\t{end}xy\r",
   "1{home}{down}{down}\t{end}xy\rxy\r",
   "1{home}ku\r\r",
+  "1{home}xy\rkf\r\r\t{end}ko\r\r",
   "1{home}cL\rSp\r",
 ]
 
@@ -64,23 +65,41 @@ fn expect_rows_are_listed(edit desk: Desk) {
     expect row < max(rows, 1)
   }
 
-  if app.page is not :inversions or listed(desk).is_empty() { return }
-  line = listed(desk)[app.report_line]
-  expect highlighted.contains(report.text(app.survey, line).trim().first_bytes(30))
-
-  // Both keys act on the row that's highlighted.
+  if app.page is not :inversions { return }
   var classifier = copy desk, visitor = copy desk
-  _ = classifier.press("k")
-  if line is :inversion(station, row) {
-    expect classifier.app.dialog is some(:kind(form)) and (form.station, form.row) == (station, row)
-  } else {
-    expect classifier.app.dialog is none
+  if listed(desk).is_empty() {
+    expect classifier.press("k").contains("There are no inversions.")
+    return
   }
 
+  line = listed(desk)[app.report_line]
+  expect highlighted.contains(report.text(app.survey, line).trim().first_bytes(30))
+  expect desk.press("").contains("k kind") and desk.press("").contains("go to the station")
+
+  // Both keys act on the inversion that the highlighted row leads to, and leave it selected.
+  due = due_row(desk)
+  :inversion(station, row) = listed(desk)[due] else panic("that's no inversion")
+  _ = classifier.press("k")
+  expect classifier.app.dialog is some(:kind(form)) and (form.station, form.row) == (station, row)
+
   _ = visitor.press("\r")
-  expect (visitor.app.page is :stations) == (line is not :divider)
-  expect visitor.app.station == (line.station() else app.station)
-  if line is :inversion(station, row) { expect_contact_is_ready(edit visitor, station, row) }
+  expect visitor.app.page is :stations and visitor.app.station == station
+  expect classifier.app.report_line == due and visitor.app.report_line == due
+  expect_contact_is_ready(edit visitor, station, row)
+}
+
+// Reads down the list from the selected row, as the user would.
+fn due_row(desk: Desk) -> Int {
+  texts = listed(desk).map(line => report.text(desk.app.survey, line))
+  var first = desk.app.report_line
+  if texts[first].starts_with(" ") { return first }
+  while not texts[first].starts_with(" ") { first += 1 }
+  for row in first..texts.size {
+    if not texts[row].starts_with(" ") { break }
+    if not texts[row].contains("[explained") { return row }
+  }
+
+  first
 }
 
 // The contact is in view, and it's the one that k, f and x act on.

@@ -271,8 +271,13 @@ fn inversions_page(edit app: App, candidates: [Candidate]) {
   }
 
   // The keys of the Stations page then act on that very contact.
-  claim if app.page != (old app).page and listed.get(app.report_line) is some(:inversion(at, row)) {
-    (app.station, app.contact) == (at, row)
+  claim app.page == (old app).page
+    or listed.get(app.report_line) == :inversion(app.station, app.contact)
+
+  // From any row, k opens the form or warns, so what's typed next never acts on the page unawares.
+  claim ui.is_pressed(:char('k'), _, _) called
+  claim if ui.is_pressed(:char('k'), _, _) returned true {
+    if listed.is_empty() { app.notice is some(:warning(_)) } else { app.dialog is some(:kind(_)) }
   }
 
   lines = report.lines(app.survey, candidates)
