@@ -38,6 +38,7 @@
 - In the list of stations a name has its room first, so from 50 columns up one that's up to 20 columns wide is whole. A position is beside it if it fits whole, and is otherwise left out. The selected station's position is always below the list.
 - On the Inversions page, the later rows of a long inversion or a long heading start four columns in. An inversion that's taller than the whole list is cut short there, and is whole in `--report`.
 - The Inversions page keeps its selected row while I'm on another page. If the list doesn't reach that row when I come back, its last row is selected.
+- On a heading, or on "Explained stations", which counts as the heading below it, k and Enter first move to the inversion that they act on, so that stays selected. With no inversions, k says that there are none.
 - After Enter on an inversion, its contact is in view on the Stations page, and the list of stations has the focus.
 - Faults and overturned beds share one heading.
 - Any contact may have any kind. A new one is unclassified and has no note. Flipping a contact, changing the column or merging units keeps both.

@@ -16,7 +16,7 @@ Press 1, 2 or 3 for a page, Up and Down for a row, and q to quit. The last line 
 |-|-|
 | 1 Stations | n adds a station, e edits it and x removes it. c adds a contact there, and k gives the selected contact a kind and a note. Tab moves to its contacts, where f flips one and x removes one. |
 | 2 Column | n adds a unit just younger than the selected one, e edits it and x removes it. o makes it one place older, and a capital Y one place younger. m merges it into another unit. |
-| 3 Inversions | Enter selects the contact at its station. k gives the inversion a kind and a note, and then selects the next open one. |
+| 3 Inversions | Enter selects the contact at its station. k gives the inversion a kind and a note, and then selects the next open one. On a station's heading, both act on its first open inversion, or on its first if none is open. |
 
 To pick a unit, type a few letters or use Up and Down, and then press Enter. Enter alone picks nothing. The matches are in these groups, with the closest first in each:
 
@@ -92,7 +92,8 @@ They cover what each action does, but not the keyboard and the screen around it.
 - Adding, editing or removing a unit, a station or a contact changes that and nothing else. An edited station keeps its contacts, and a removed one takes them with it.
 - A form that's refused leaves the survey as it was.
 - The selected row of each page is always in its list, unless the list is empty.
-- On the Inversions page, Enter on an inversion selects that very contact, at its station.
+- On an inversion, k and Enter lead to that very contact, and Enter selects it at its station. From a heading they lead to that station's first open inversion, or else its first, and "Explained stations" counts as the heading below it.
+- On the Inversions page, k always opens the form, or warns you if there are no inversions.
 
 **Kinds and notes**
 - The form is for the selected contact or inversion, and starts with its kind and note.

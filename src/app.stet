@@ -129,7 +129,7 @@ fn App.changed(edit self, take notice: Notice) {
 }
 
 // Any dialog stays open, so that what was typed can be corrected.
-fn App.refuse(edit self, take reason: Text) { @notice = :warning(reason) }
+pub fn App.refuse(edit self, take reason: Text) { @notice = :warning(reason) }
 
 // True if the user was warned, and neither the survey nor the selection has changed.
 spec fn was_refused(now: App, was: App) -> Bool {

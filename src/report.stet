@@ -77,6 +77,32 @@ pub fn next_open(survey: Survey, listed: [Line], line: Line) -> Line {
   listed[at + 1..].first_where(each => is_open(survey, each)) else line
 }
 
+// Returns the place of the inversion that the line at `at` leads to. From a heading, that's its
+// station's first open one, or else its first. The divider counts as the heading below it.
+pub fn inversion_from(survey: Survey, listed: [Line], at: Size) -> Size {
+  require at < listed.size
+
+  spec named = listed.get(if listed[at] is :divider { at + 1 } else { at })?.station()
+  claim result < listed.size and is_inversion_at(listed[result], named)
+
+  // Among that station's inversions an open one wins, and then an earlier one.
+  claim if listed[at] is :inversion(_, _) {
+    result == at
+  } else {
+    every i, line in listed {
+      if is_inversion_at(line, named) {
+        (not is_due_open(survey, listed[result]), result) <= (not is_due_open(survey, line), i)
+      }
+    }
+  }
+
+  if listed[at] is :inversion(_, _) { return at }
+  station = listed[at].station() else listed[at + 1].station()
+  listed.find_where(line => line.station() == station and is_open(survey, line))
+    else listed.find_where(line => line.station() == station and line is :inversion(_, _))
+    else panic("every heading has an inversion")
+}
+
 fn is_open(survey: Survey, line: Line) -> Bool {
   claim result == is_due_open(survey, line)
 
@@ -166,6 +192,10 @@ spec fn is_in(survey: Survey, line: Line) -> Bool {
     :inversion(at, row) => at < survey.stations.size and row < survey.stations[at].contacts.size
     :divider => true
   }
+}
+
+spec fn is_inversion_at(line: Line, station: Size?) -> Bool {
+  line is :inversion(at, _) and station == at
 }
 
 spec fn is_due_open(survey: Survey, line: Line) -> Bool {

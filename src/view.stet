@@ -296,20 +296,33 @@ fn inversions_page(edit app: App, candidates: [Candidate]) {
     })
   })
 
-  if lines.is_empty() { return }
+  if lines.is_empty() {
+    if ui.is_pressed(:char('k')) { app.refuse("There are no inversions.") }
+    return
+  }
 
   // The list may have got shorter, and isn't drawn in a pass that has yet to measure its room.
   app.report_line = min(app.report_line, lines.size - 1)
-  selected = lines[app.report_line]
-  if selected is :inversion(station, row) and ui.is_pressed(:char('k'), help: "kind") {
+  if ui.is_pressed(:char('k'), help: "kind") {
+    (station, row) = select_inversion(edit app, lines)
     app.begin_kind(station, row)
-  }
-
-  if selected.station() is some(station) and ui.is_pressed(:enter, help: "go to the station") {
+  } else if ui.is_pressed(:enter, help: "go to the station") {
+    (station, row) = select_inversion(edit app, lines)
     app.select_station(station)
-    if selected is :inversion(_, row) { app.select_contact(row) }
+    app.select_contact(row)
     app.page = :stations
   }
+}
+
+// Moves to the inversion that the selected line leads to, and returns its station and its row.
+fn select_inversion(edit app: App, lines: [report.Line]) -> (Size, Size) {
+  proved require app.report_line < lines.size
+
+  claim app.report_line == report.inversion_from((old app).survey, lines, (old app).report_line)
+
+  app.report_line = report.inversion_from(app.survey, lines, app.report_line)
+  :inversion(station, row) = lines[app.report_line] else panic("it leads to an inversion")
+  (station, row)
 }
 
 // This is further in than a heading or an inversion starts, so a later row can't pass for either.
