@@ -328,11 +328,11 @@ test "whatever fails, the file stays whole and has all that was shown as saved" 
 }
 
 // Starts the program, and then adds a blank line to its file, as another program might.
-fn start_and_meddle() -> HostProcess {
-  program = start()
+fn start_and_meddle(file: Str = "survey.json") -> HostProcess {
+  program = start(file)
   press(program, "", "quit")
-  contents = read_file("survey.json") else panic("there's no survey.json")
-  write_file("survey.json", "{contents}\n")
+  contents = read_file(file) else panic("there's no {file}")
+  write_file(file, "{contents}\n")
   program
 }
 
@@ -657,5 +657,84 @@ test "whatever fails, what's shown is in a file unless the screen says it isn't"
     ours = spares().filter(path => path != earlier)
     expect read_file(earlier) == "an earlier run's" and ours.size <= 1
     expect (ours + ["survey.json"]).any(path => promised.all(code => codes(saved(path)).has(code)))
+  })
+}
+
+const unsaved_work = "An earlier run may have left unsaved work."
+
+fn file_name(path: Str) -> Text { path.trim_prefix("{spares_folder}/") }
+
+// Leaves a spare of the survey in which its second unit is the oldest, and returns the spare's
+// path.
+fn kill_under_not_saved(file: Str) -> Text {
+  program = start_and_meddle(file)
+  press(program, "2{down}o", "NOT SAVED")
+  spare = named_spare(program) else panic("no spare is named")
+  program.signal(:kill)
+  wait(1s)
+  spare
+}
+
+test "after a kill under NOT SAVED, every page names the spare until the first change"
+    with scenarios {
+  at_home(() => {
+    write_file("s.json", survey_json.encode(grey_carbonate()))
+    var left = [kill_under_not_saved("s.json")].list()
+    if each(false, true) { left.push(kill_under_not_saved("s.json")) }
+    contents = left.map(path => read_file(path))
+
+    program = start("s.json")
+    program.resize(50, 12)
+    for (keys, title) in [
+      ("1", "Contacts at C"),
+      ("2", "│M    Moine Schist"),
+      ("3", "Candidate faults"),
+      ("2xy\r", "Can't remove M"),
+    ] {
+      press(program, keys, title)
+      wait(time_between_retries + 1s)
+      visible = screen(program).lines()[..12].join("\n")
+      expect visible.contains(unsaved_work) and visible.contains(file_name(left[left.size - 1]))
+      expect visible.contains("2 spares") == (left.size == 2)
+    }
+
+    expect codes(saved("s.json"))[0] == "M"
+    press(program, "Y", "M is now younger than X.")
+    expect not screen(program).contains(unsaved_work) and quit(program) == 0
+    expect left.map(path => read_file(path)) == contents and spares().size == left.size
+  })
+}
+
+test "the spare is named even if the survey's own file is missing" with scenarios {
+  at_home(() => {
+    spare = kill_under_not_saved("survey.json")
+    scenarios.remove_file("survey.json")
+    program = start()
+    press(program, "", file_name(spare))
+    expect quit(program) == 0 and read_file("survey.json") is none
+  })
+}
+
+test "other surveys' spares bring no warning, and nor does a folder that can't be read"
+    with scenarios {
+  at_home(() => {
+    match each("others", "missing", "denied", "a file") {
+      "others" => for name in ["as.json.40feaa.json", "s.json.40feaa.json.77aa01.json"] {
+        write_file("{spares_folder}/{name}", "")
+      }
+      "denied" => {
+        write_file("{spares_folder}/s.json.40feaa.json", "")
+        main_host().edit_disk(disk => disk.denied = [spares_folder])
+      }
+      "a file" => write_file(spares_folder, "in the way")
+      else => {}
+    }
+
+    before = main_host().edit_disk(disk => (disk.files.keys(), disk.is_folder(spares_folder)))
+    program = start("s.json")
+    press(program, "", "quit")
+    expect not screen(program).contains(unsaved_work) and quit(program) == 0
+    expect main_host().edit_disk(disk => (disk.files.keys(), disk.is_folder(spares_folder)))
+      == before
   })
 }
