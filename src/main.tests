@@ -738,3 +738,89 @@ test "other surveys' spares bring no warning, and nor does a folder that can't b
       == before
   })
 }
+
+// What happens to a survey in one run, or between two.
+type Visit = work_and_save | quit_unsaved | die_unsaved | edit_oldest_spare | remove_newest_spare
+
+// The second file's name ends with the first's, and the third is named like the first's spare.
+const neighbors: List<Text> = ["s.json", "as.json", "s.json.40feaa.json"]
+
+type Neighbor = Int where 0 <= it < 3
+type Visits = List<(Neighbor, Visit)> where it.size <= 8
+
+fn all_files() -> List<(Text, List<u8>?)> {
+  paths = main_host().edit_disk(disk => disk.files.keys())
+  paths.map(path => (path, scenarios.read_file_bytes(path)))
+}
+
+// `left` has the spares that runs on this file have left, with the one that was changed last at
+// the end.
+fn expect_told_on_starting(file: Str, left: [Text]) {
+  before = all_files()
+  program = start(file)
+  press(program, "", "quit")
+  shown = screen(program)
+  expect shown.contains(unsaved_work) == not left.is_empty()
+  named = spares().filter(path => shown.contains(" {file_name(path)}"))
+  expect named == left.last_items(1)
+  expect shown.contains(" {left.size} spares") == (left.size > 1)
+  expect quit(program) == 0 and all_files() == before
+}
+
+fn visit(file: Str, edit left: List<Text>, what: Visit) {
+  match what {
+    :work_and_save => {
+      program = start(file)
+      press(program, "2Y", "is now younger")
+      expect quit(program) == 0
+    }
+    :quit_unsaved => {
+      program = start_and_meddle(file)
+      press(program, "2Y", "NOT SAVED")
+      left.push(named_spare(program) else panic("no spare is named"))
+      expect quit(program) == 1
+    }
+    :die_unsaved => left.push(kill_under_not_saved(file))
+    :edit_oldest_spare => if not left.is_empty() {
+      program = start(left[0])
+      press(program, "2Y", "is now younger")
+      expect quit(program) == 0
+      left.push(left.remove(0))
+    }
+    :remove_newest_spare => if left.pop() is some(path) { scenarios.remove_file(path) }
+  }
+
+  wait(1s)
+}
+
+fn visit_in_turn(visits: [(Neighbor, Visit)]) {
+  at_home(() => {
+    for file in neighbors { write_file(file, survey_json.encode(legend())) }
+    var left = neighbors.map(_ => List<Text>())
+    for (at, what) in visits {
+      visit(neighbors[at], edit left[at], what)
+      for index, file in neighbors { expect_told_on_starting(file, left[index]) }
+    }
+  })
+}
+
+test "however runs have ended, each start tells of its survey's spares, and changes no file" (
+  visits: Visits,
+) with scenarios {
+  visit_in_turn(visits)
+}
+
+// A quick run draws only a few short lists.
+test "that holds through every kind of visit" with scenarios {
+  visit_in_turn([
+    (0, :die_unsaved),
+    (1, :quit_unsaved),
+    (2, :die_unsaved),
+    (0, :work_and_save),
+    (0, :quit_unsaved),
+    (0, :die_unsaved),
+    (0, :edit_oldest_spare),
+    (0, :remove_newest_spare),
+    (1, :remove_newest_spare),
+  ])
+}
