@@ -22,6 +22,7 @@
 16. A merge loses no contact, kind or note, and changes no contact that didn't name the merged unit.
 17. A merge happens whole or not at all, only on a yes and Enter, and only for the two units that the question named.
 18. From an inversion, k and Enter lead only to that very contact.
+19. Looking for spares changes no file.
 
 ## Other rules
 - A unit needs a code, but not a name. Codes that differ only in case are different units, and so are look-alikes from different alphabets, such as a Latin A and a Cyrillic А.
@@ -68,7 +69,9 @@
 - If a save fails, the screen says NOT SAVED, work goes on, and the save is tried again every two seconds.
 - A change that can't be saved goes, with the whole survey, into a spare before it's shown. The warning names the spare if that holds all my work, and else says that there's no up-to-date spare. A spare that fails is tried again with the save.
 - A spare is an ordinary survey file in `unsaved-surveys` in my home folder. That folder is made when it's first needed, but a missing home folder isn't.
-- A run has one spare at a time, named as the survey's file with six random digits or letters and `.json` after it. If the spare is removed, it's made again with the next try. If something else changes it, it's left alone and the run starts another.
-- Once the survey's own file is saved, the warning goes and this run's spare is removed. If it can't be removed, that's tried again after the next save and on quitting.
+- A run has one spare at a time, named as the survey's file with six random hexadecimal digits, in lower case, and `.json` after it. If the spare is removed, it's made again with the next try. If something else changes it, it's left alone and the run starts another.
+- On starting, every file that has such a name counts as a spare of this survey, whatever it holds, and even if the survey's own file is missing. A folder doesn't count, and a file whose time can't be read counts as the oldest. A folder of spares that's missing or can't be read brings no warning.
+- The warning about those spares is on every page until my first change, which includes saving a form as it was. A form or a question may cover it, and the name may be cut short if it's wider than the screen, or while a very long notice crowds the page.
+- Once the survey's own file is saved, NOT SAVED goes and this run's spare is removed. If it can't be removed, that's tried again after the next save and on quitting.
 - If the save still fails on quitting, the exit code is 1. The spare's path is printed if it holds all my work, and otherwise the survey is printed as JSON.
 - If another program or a second copy has changed the file, it isn't overwritten, and that counts as a failed save. If the file has been removed, the next change makes it again. One that's replaced or removed after the last change isn't noticed.

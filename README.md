@@ -68,6 +68,8 @@ If the disk is full, say, or another program has changed the file, the screen sa
 
 If you quit before then, the program prints the spare's path, or the survey itself if there's no up-to-date spare, and exits with 1. A spare is an ordinary survey file, so you can open it, report on it or copy it over your own.
 
+If there are spares of your survey when the program starts, it warns that an earlier run may have left unsaved work. It names the one that was changed last, and says how many there are. The warning goes at your first change, but it returns at every start until you remove them from `~/unsaved-surveys`. Spares are matched by name alone, so one may belong to a survey of the same name in another folder.
+
 If another program replaces or removes the file after your last change, there's no warning.
 
 ## What's proved
@@ -121,6 +123,7 @@ Writing out a position, printing the report and turning the map into JSON are on
 - The JSON that's made of any survey reads back with the same units in the same order, and the same stations with the same contacts, kinds and notes.
 - After every key, either your latest change has been saved without an error, or the NOT SAVED warning is on. The warning names a spare only if the whole survey has been saved there without an error.
 - Nothing changes the disk but saving the survey, saving the spare and removing the spare. The spare is removed only once all your work has been saved in the survey's own file.
+- Looking for earlier runs' spares changes no file.
 
 It's only tested that a save puts that JSON in the file, that the file survives a power cut, and that a spare is tried at all.
 
@@ -136,6 +139,7 @@ It's only tested that a save puts that JSON in the file, that the file survives 
 - What's read from a file that was edited by hand, and why one is refused. That an unclassified kind and an empty note are left out of a file.
 - The file on the disk, including a kill, a power cut, a full disk and two copies of the program on one file, and the exit codes.
 - Which file is this run's spare, that no other is overwritten or removed, and what's printed on quitting.
+- Which spares are found on starting, and the warning about them.
 - The built program on 500 units, 10,000 stations and 30,000 contacts.
 
 ## What's checked at run time

@@ -89,6 +89,8 @@ pub type App {
   pub dialog: Dialog? = none,
   pub notice: Notice? = none,
   pub save_failure: SaveFailure? = none,
+  // The names of the spares that were there on starting, ending with the one that was changed last.
+  pub readonly earlier_spares: List<Text>,
 }
   // No change to the survey goes without a save.
   claim every method {
@@ -105,10 +107,10 @@ spec fn contacts_at(survey: Survey, station: Int) -> Int {
 }
 
 // Work resumes at the last station, but a new survey needs its column first.
-pub fn App.new(take survey: Survey) -> App {
+pub fn App.new(take survey: Survey, take earlier_spares: List<Text> = []) -> App {
   page: Page = if survey.column.order.is_empty() { :column } else { :stations }
   station = max(survey.stations.size - 1, 0)
-  App { survey, page, station }
+  App { survey, page, station, earlier_spares }
 }
 
 pub fn App.open(edit self, take dialog: Dialog) {

@@ -164,8 +164,11 @@ type Logger { app: App, saver: Saver }
   claim is_reported(@saver, @app, @app.save_failure)
 
 fn Logger.new(take file: SurveyFile, take spare: Spare?, take survey: Survey) -> Logger {
+  claim never uses files except [files.read]
+
+  earlier_spares = spare?.list_all() else []
   saver = Saver { file, kept: proof_only(survey), spare }
-  Logger { app: App.new(survey), saver }
+  Logger { app: App.new(survey, earlier_spares), saver }
 }
 
 // Draws the screen, handles any key, and saves what that changed.

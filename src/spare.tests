@@ -78,3 +78,38 @@ test "two runs that draw the same name keep apart, even with the same survey" {
   second.remove()
   expect contents() == [encode(legend())] and io.exists(path)
 }
+
+test "only files that are named as this survey's spares are listed, in the order of their changes" {
+  for seconds, tag in ["ffffff", "000000", "40feaa"] {
+    path: Path = "spares/survey.json.{tag}.json"
+    io.make_folders("spares")
+    io.save(path, "")
+    file_details.set_times(path, FileTime.from_seconds(seconds), FileTime.from_seconds(9 - seconds))
+  }
+
+  for name in [
+    "survey.json",
+    "survey.json.json",
+    "survey.json.40fea.json",
+    "survey.json.40feaa0.json",
+    "survey.json.backup.json",
+    "survey.json.40feaa.json.bak",
+    "survey.json-40feaa.json",
+    ".survey.json.40feaa.json",
+    "survey.json.111111.json/inside",
+  ] {
+    Fs.files["spares/{name}"] = []
+  }
+
+  expect new_spare().list_all()
+    == ["survey.json.ffffff.json", "survey.json.000000.json", "survey.json.40feaa.json"]
+}
+
+test "a file that can't be looked up hides no spare" {
+  for name in ["other", "survey.json.000000.json", "survey.json.ffffff.json"] {
+    Fs.files["spares/{name}"] = []
+  }
+
+  Fs.denied = ["spares/other", "spares/survey.json.ffffff.json"]
+  expect new_spare().list_all() == ["survey.json.ffffff.json", "survey.json.000000.json"]
+}

@@ -58,6 +58,7 @@ pub fn show(edit app: App) {
   }
 
   if ui.is_pressed(:char('q'), help: "quit") { ui.quit() }
+  if app.revision == 0 { earlier_spares_warning(app.earlier_spares) }
   if app.dialog is none and app.save_failure is some(failure) { save_warning(failure) }
   notice_line(edit app)
   ui.key_help()
@@ -72,6 +73,15 @@ fn page_tabs(edit app: App) {
   for page in Page.all {
     if ui.is_pressed(:char(page.key)) { app.page = page }
   }
+}
+
+fn earlier_spares_warning(names: [Text]) {
+  latest = names.last() else return
+  which = if names.size == 1 { "Its spare" } else { "Latest of {names.size.with_commas()} spares" }
+  ui.label("An earlier run may have left unsaved work.", style: alarm)
+
+  // A long name mustn't crowd out the page.
+  ui.column(height: :at_most(2), () => dialogs.paragraph("{which}: {latest}", style: alarm))
 }
 
 fn save_warning(failure: SaveFailure) {

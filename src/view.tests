@@ -719,6 +719,26 @@ test "the warning of a failed save shows on every page, and beside every dialog"
   expect desk.press(keys).contains("NOT SAVED: the disk is full")
 }
 
+test "an earlier run's spares are named on every page of the smallest screen, above what's selected" {
+  size = each(0, 20, 38, 200)
+  name = "{"s".repeat(size)}.40feaa.json"
+  var desk = Desk(grey_carbonate())
+  desk.app = App(grey_carbonate(), ["s.000000.json", name])
+  desk.session.resize((50, 12))
+  for (keys, selected) in [
+    ("3\r", "over Od"),
+    ("k{escape}", "over Od"),
+    ("2\x1b[F", "Alluvium"),
+    ("mQa\r{escape}", "Alluvium"),
+    ("3\x1b[F", "X (Grey carbonate) over"),
+  ] {
+    screen = desk.press(keys)
+    expect screen.contains("earlier run") and screen.contains("2 spares")
+    expect screen.contains(selected) and screen.contains("q quit")
+    expect screen.contains(name) == (name.size <= 50)
+  }
+}
+
 fn unsaved_desk(take survey: Survey, size: (Int, Int)) -> Desk {
   var desk = Desk(survey)
   desk.session.resize(size)

@@ -4,7 +4,8 @@
 It reorders the column and records and classifies contacts on a pseudo-terminal, and then checks the
 saved file, the report and the map against answers that are worked out here. Next it removes the
 station at the end of the inversions, and merges two units. It then works with the file changed
-under it, since only the built program has its limits on where a spare may go enforced.
+under it, since only the built program has its limits on where a spare may go enforced. Last,
+it starts again, and is told of that spare.
 """
 import fcntl
 import json
@@ -43,7 +44,7 @@ os.mkdir("home")
 home = os.path.abspath("home")
 
 
-def work(keys, meddles=False):
+def work(keys, meddles=False, spare_name=None):
     """Types the keys, and returns the exit code and all that was printed after the first screen."""
     keyboard, terminal = pty.openpty()
     fcntl.ioctl(terminal, termios.TIOCSWINSZ, struct.pack("4H", 24, 80, 0, 0))
@@ -58,8 +59,10 @@ def work(keys, meddles=False):
     os.close(terminal)
 
     screen = b""
-    while b"Stations" not in screen:
+    while b"quit" not in screen:
         screen += os.read(keyboard, 4096)
+    assert (b"unsaved" in screen) == (spare_name is not None)
+    assert spare_name is None or spare_name.encode() in screen
     if meddles:
         with open("survey.json", "a") as file:
             file.write("\n")
@@ -171,4 +174,8 @@ check_saved("survey.json")
 
 stations[-1]["contacts"].append({"upper": "U8", "lower": "U80"})
 codes.insert(3, codes.pop(0))
+check_saved(spare)
+
+exit_code, _ = work(b"3k\x03", spare_name=name)
+assert exit_code == 130 and os.listdir(f"{home}/unsaved-surveys") == [name]
 check_saved(spare)
