@@ -1,7 +1,7 @@
 # Notes
 
 ## Open questions about the spec
-- What should a merge do with a contact between the two units, such as X over Od? It would become Od over Od, which breaks rule 1, and dropping it would break rule 16. So for now that merge is refused, and names the first station that has such a contact. Once those contacts are removed, it goes ahead.
+None.
 
 ## Rules that must always hold
 1. Every contact that I record names two units that are in the column, and the two are different.

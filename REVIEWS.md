@@ -24,13 +24,14 @@ The spec didn't settle these, so the review left them as they were built. The ow
 I drove the built program on a terminal: merges and their refusals, edits to names and notes that have line breaks, searches in many alphabets, and every page and form at 50 by 12 under NOT SAVED. I sent it 144,000 random keys, pastes, clicks and resizes, on surveys full of odd characters. I gave it files that were linked, piped, cut short, moved, replaced, too large to write and edited by hand, and surveys with 2,000 units and 30,000 contacts, or 10,000 contacts at one station. Nothing panicked or was slow, and no save damaged a file. I found no bug in merging itself.
 
 ### Bugs, worst first
+This is now fixed.
 1. **Typing a unit's exact name picks another unit, if that one has the word after a slash.** Take a column that is, oldest first, Cs Shale, Cb Basalt and Cl Limestone/Shale. At a station, type `cShale⏎Basalt⏎`.
    - It should record Cs over Cb, which is an inversion. SPEC.md has the geologist pick from the closest matches, NOTES.md says that the closest comes first after any whole code, and no name is closer to "Shale" than Shale. With the third unit named Limestone-Shale, that's what happens.
    - The program listed Limestone/Shale first and highlighted it, and saved Cl over Cb. `--report` then said "no inversions". Shale was the second row, so it takes a look at the list to notice.
    - In the same way, `gravel` put Sand/Gravel before Gravel, `mudstone` put Sandstone/Mudstone before Mudstone, and `gran` put Gneiss/Granulite before Granite.
 
 ### For the owner to decide
-The keys below start from the survey in the merge ticket, where station A has M over X, a fault, and then M over Od.
+The owner has since said yes to the first two, and left the rest as they are. The keys below start from the survey in the merge ticket, where station A has M over X, a fault, and then M over Od.
 - **Should Enter on an inversion select that contact?** It selects only the station. I went to M over Od with `3`, Down, Down and Enter, and pressed Tab and f. That flipped M over X, without asking. A spare Enter leads there too: after `3`, Down and `kfault⏎⏎⏎`, the next `kintr⏎⏎` changed M over X again, and not the next open inversion.
 - **Should the program say on starting that there's a spare?** I closed the terminal under NOT SAVED. The work was safe in the spare, but the next run showed the older survey with no word of it. After a dead battery it would be easy to carry on without that work.
 - **Should a spare be as private as its survey?** The survey had mode 600, and its spare had 644, so anyone who can enter the home folder can read it.
@@ -43,12 +44,13 @@ The keys below start from the survey in the merge ticket, where station A has M 
 I drove the built program on a terminal, where the last two reviews hadn't looked. I typed whole names from legends of lettered beds and mixed rock types. I typed 200 random sessions both all at once and a key at a time, and each pair saved the same file. I tried resizing with a form open or the contacts in focus, retries behind each form, four signals under NOT SAVED, odd file names and home folders, a note of 100 KB, and files with repeated fields, exponents, a byte-order mark or another encoding. Nothing panicked or was slow, and no work was lost.
 
 ### Bugs, worst first
+This is now fixed.
 1. **Typing a unit's exact name picks another unit, when the name has several words.** The second review's bug needs a slash, and these have none. In each case the named unit should be first: SPEC.md has the geologist pick from the closest matches, NOTES.md puts the closest first after any whole code, and nothing is closer than the whole name. It was further down the list, so it takes a look at the list to notice.
    - **A lettered bed.** The column is, oldest first, J1 Bed A, Sh Shale and J2 Bed B. At a station, `cShale⏎Bed B⏎` should record Sh over J2, an inversion. The program saved Sh over J1, and `--report` said "no inversions". In the same way `Coal C` put Coal A first, `Facies F` put Facies A first, and `Member M` put Member A first. The merge picker does it too: on a unit X, `mBed B⏎` asked to merge X into J1.
    - **The same words in another order.** The column is Sm Sandstone and mudstone, Li Limestone and Ms Mudstone and sandstone. `cLimestone⏎Mudstone and sandstone⏎` should record Li over Ms, an inversion. The program saved Li over Sm, and `--report` said "no inversions". With the two answers swapped, it reported an inversion that isn't there. `Biotite hornblende granite` put Hornblende biotite granite first, and `Gravel and sand` put Sand and gravel first.
 
 ### For the owner to decide
-The keys below start from the survey in the merge ticket.
+The owner has since had k act on a heading, and left the rest as they are. The keys below start from the survey in the merge ticket.
 - **Should k say something on a station's heading?** The Inversions page opens on one, where k does nothing and says nothing, so what's typed next acts on the page. `3kfault⏎fault breccia⏎` went to the station and opened its form, with A's name changed to "Accia". Two more Enters saved that.
 - **Should NOT SAVED go once the file holds just what's on the screen?** Under NOT SAVED, I copied the spare over the survey while the program was still running. The warning stayed, and quitting said "can't save the survey" with exit code 1, though the file had all the work.
 - **Should the picker be wider on a wide screen?** It cuts a name at about 40 letters, even at 120 columns. "Fucoid Beds of the An t-Sron Formation, lower member" and its upper member then differ only in their codes.
