@@ -114,6 +114,10 @@ fn notice_line(edit app: App) {
 }
 
 fn stations_page(edit app: App) {
+  // Every change asks for a save. Without this, proving that of `show` takes a long search.
+  claim app.revision > (old app).revision
+    or (app.revision == (old app).revision and identical(app.survey, (old app).survey))
+
   claim before App.begin_kind(now, station, row) { station == now.station and row == now.contact }
 
   if ui.is_pressed(:char('n'), help: "new station") { app.begin_station() }
