@@ -83,7 +83,7 @@ They cover what each action does, but not the keyboard and the screen around it.
 
 **Picking a unit**
 - If you type a unit's whole code, spelled as it is in the column, that unit is the first match.
-- So it is if you type its whole name, and no other unit's code or name reads the same. Which texts read the same is only tested, and a name that's blank or only an accent picks nothing.
+- So it is if you type its whole name, and no other unit's code or name reads the same. That leaves out a name that's blank or only an accent, and which texts read the same is only tested.
 - With nothing typed, Enter picks nothing until you've moved to a row.
 
 **Recording and editing**
