@@ -7,6 +7,8 @@ import ./view
 
 pub const up = "\x1b[A"
 pub const down = "\x1b[B"
+pub const right = "\x1b[C"
+pub const left = "\x1b[D"
 pub const home = "\x1b[H"
 pub const escape = "\x1b"
 pub const backspace = "\x7f"

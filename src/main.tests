@@ -5,7 +5,7 @@ import server/scenarios {
   CommandResult, HostProcess, becomes_true, main_host, read_file, run_command, start_command, wait,
   write_file,
 }
-import ./desk { down, escape, up }
+import ./desk { clear_field, down, escape, up }
 import ./samples {
   assynt, assynt_classified, codes, crag_north, grey_carbonate, knockan, legend, recorded, remarks,
   thrust_and_sill, thrust_and_till,
@@ -823,4 +823,95 @@ test "that holds through every kind of visit" with scenarios {
     (0, :remove_newest_spare),
     (1, :remove_newest_spare),
   ])
+}
+
+test "the README's example goes from an empty folder to its report" with scenarios {
+  scenarios.run(main, autostart: false, () => {
+    program = start()
+    program.type_text("nM\rMoine Schist\rnOd\rDurness Limestone\r1n\r58.0341\r-5.0689\r")
+    program.type_text("cmoi\rdur\r3kfault\rMoine Thrust\r")
+    expect quit(program) == 0
+    expect run_command("survey.json --report").stdout.lines() == [
+      "Candidate faults or overturned beds: 0 open of 1 inversion at 1 station",
+      "",
+      "Explained stations",
+      "",
+      "Station 1 at 58.0341, -5.0689",
+      "  M (Moine Schist) over younger Od (Durness Limestone) [explained: fault]; note: Moine Thrust",
+    ]
+  })
+}
+
+test "--help names both options, and with no arguments it asks for FILE" with scenarios {
+  scenarios.run(main, autostart: false, () => {
+    help = run_command("--help")
+    expect help.exit_code == 0
+    expect help.stdout.contains("--report") and help.stdout.contains("--geojson")
+
+    bare = run_command("")
+    expect bare.exit_code == 2 and bare.stdout == "" and bare.stderr.contains("FILE")
+  })
+}
+
+test "a seventh decimal place is rounded if it's typed, and refused in a file" with scenarios {
+  with_legend(() => {
+    write_file("survey.json", survey_json.encode(thrust_and_till()))
+    program = start()
+    press(program, "e\r{clear_field}58.2000006\r\r", "Recorded station B.")
+    expect quit(program) == 0
+    expect run_command("survey.json --report").stdout.contains("Station B at 58.200001, -5.2\n")
+
+    contents = survey_json.encode(thrust_and_till()).replace("58.200000", "58.2000006")
+    write_file("survey.json", contents)
+    result = run_command("survey.json --report")
+    expect result.exit_code == 1 and result.stdout == ""
+    expect result.stderr.contains("stations[1].latitude") and read_file("survey.json") == contents
+  })
+}
+
+test "a Latin A and a Cyrillic one are two units, and each is picked by its own code"
+    with scenarios {
+  with_legend(() => {
+    write_file("survey.json", survey_json.encode(thrust_and_till()))
+    program = start()
+    press(program, "2{down.repeat(3)}nA\r\r", "Recorded unit A.")
+    press(program, "n\u{410}\r\r", "Recorded unit \u{410}.")
+    press(program, "1cA\r\u{410}\r", "3 inversions at 2 stations")
+    expect quit(program) == 0
+    expect run_command("survey.json --report").stdout.lines().last() == "  A over younger \u{410}"
+  })
+}
+
+test "saving a form as it was ends the warning about an earlier run, until the next start"
+    with scenarios {
+  at_home(() => {
+    write_file("s.json", survey_json.encode(thrust_and_till()))
+    write_file("{spares_folder}/s.json.40feaa.json", "an earlier run's")
+    program = start("s.json")
+    press(program, "e", "Edit station")
+    press(program, escape, "Contacts at B")
+    wait(1s)
+    expect screen(program).contains(unsaved_work) and not screen(program).contains("Edit station")
+
+    press(program, "e\r\r\r", "Recorded station B.")
+    expect not screen(program).contains(unsaved_work) and quit(program) == 0
+    expect_told_on_starting("s.json", ["{spares_folder}/s.json.40feaa.json"])
+  })
+}
+
+test "a first change that's NOT SAVED ends that warning too, and leaves a second spare"
+    with scenarios {
+  at_home(() => {
+    write_file("s.json", survey_json.encode(thrust_and_till()))
+    earlier = "{spares_folder}/s.json.40feaa.json"
+    write_file(earlier, "an earlier run's")
+    program = start_and_meddle("s.json")
+    expect screen(program).contains(unsaved_work)
+
+    press(program, "e\r\r\r", "NOT SAVED")
+    expect named_spare(program) is some(spare) and spare != earlier
+    expect not screen(program).contains(unsaved_work)
+    expect quit(program) == 1 and read_file(earlier) == "an earlier run's"
+    press(start("s.json"), "", "Latest of 2 spares")
+  })
 }

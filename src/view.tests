@@ -1,5 +1,5 @@
 import ./column { Unit }
-import ./desk { Desk, backspace, clear_field, down, escape, home, up }
+import ./desk { Desk, backspace, clear_field, down, escape, home, left, right, up }
 import ./report
 import ./samples {
   assynt, assynt_classified, codes, contact_of, crag_north, grey_carbonate, id_of, knockan, legend,
@@ -888,4 +888,23 @@ test "every page and dialog can be drawn at any size" (columns: u8, rows: u8, sc
   desk.session.resize((Int(columns), Int(rows)))
   keys = ["1", "2", "3", "n", "cl\r", "k", "k\rwet\r", "x", "2e", "2m", "2mOd\r"]
   _ = desk.press(keys[screen % keys.size])
+}
+
+test "Left and Right go through the pages and stop at the ends, but not behind a form" {
+  var desk = Desk(thrust_and_till())
+  for (key, page) in [
+    (right, Page.column),
+    (right, Page.inversions),
+    (right, Page.inversions),
+    (left, Page.column),
+    (left, Page.stations),
+    (left, Page.stations),
+  ] {
+    _ = desk.press(key)
+    expect desk.app.page == page
+  }
+
+  expect desk.press("n{left}{right}{right}").contains("New station")
+  expect desk.press(escape).contains("Contacts at B")
+  expect desk.app.dialog is none and desk.app.revision == 0
 }
