@@ -42,28 +42,25 @@ pub fn Picker.choice(self) -> Size? {
 pub data ContactForm { upper: UnitId? = none, picker: Picker = Picker {} }
 
 // The search for the unit to keep, when the one at `place` is to be merged into it.
-pub data MergeForm { place: Size, picker: Picker = Picker {} }
+pub data MergePicker { place: Size, picker: Picker = Picker {} }
 
 // The kind and the note of one of a station's contacts.
 pub data KindForm { station: Size, row: Size, kind: KindChoice, note: Text }
 
-// Something that the user has asked to remove, and has yet to confirm. A merge removes a unit too,
-// but leaves its contacts to the one that's kept.
-pub type Removal =
-  | unit(place: Size)
-  | merge(place: Size, kept: UnitId)
-  | station(index: Size)
-  | contact(station: Size, row: Size)
+pub type Removal = unit(place: Size) | station(index: Size) | contact(station: Size, row: Size)
 
-pub data RemovalForm { removal: Removal, answer: Word }
+// A change that can't be undone, and so waits for a yes.
+pub type Question = remove(Removal) | merge(place: Size, kept: UnitId)
+
+pub data QuestionForm { question: Question, answer: Word }
 
 pub type Dialog =
   | unit(UnitForm)
-  | merge(MergeForm)
+  | merge_picker(MergePicker)
   | station(StationForm)
   | contact(ContactForm)
   | kind(KindForm)
-  | removal(RemovalForm)
+  | question(QuestionForm)
 
 // What came of the user's last action.
 pub type Notice = done(Text) | warning(Text)
@@ -242,15 +239,15 @@ pub fn App.begin_merge(edit self) {
   claim if (old @survey).column.order.size < 2 {
     was_refused(self, old self) and @dialog == old @dialog
   } else {
-    @dialog == :merge(MergeForm { place: old @unit })
+    @dialog == :merge_picker(MergePicker { place: old @unit })
   }
 
   if @survey.column.order.size < 2 { return @refuse("There's nothing to merge it into.") }
-  @open(:merge(MergeForm { place: @unit }))
+  @open(:merge_picker(MergePicker { place: @unit }))
 }
 
 // Takes the chosen match as the unit to keep, and asks whether to go ahead.
-pub fn App.pick_kept_unit(edit self, form: MergeForm) {
+pub fn App.pick_kept_unit(edit self, form: MergePicker) {
   require form.place < @survey.column.order.size
 
   spec was = old @survey
@@ -259,7 +256,7 @@ pub fn App.pick_kept_unit(edit self, form: MergeForm) {
       and unit_search.matches(was.column, form.picker.typed).get(row) is some(chosen)
       and chosen != named
       and not are_in_contact(was, named, chosen) {
-    @dialog is some(dialog) and asks_about(dialog, :merge(form.place, chosen))
+    @dialog is some(dialog) and asks(dialog, :merge(form.place, chosen))
   } else {
     was_refused(self, old self) and @dialog == old @dialog
   }
@@ -282,7 +279,20 @@ pub fn App.pick_kept_unit(edit self, form: MergeForm) {
     return @refuse("Can't merge {pair}: a contact at station {station.name} is between them.")
   }
 
-  @begin_removal(:merge(form.place, kept))
+  @ask(:merge(form.place, kept))
+}
+
+// Gives the contacts of the unit at `place` to `kept`, and takes that unit out of the column.
+pub fn App.merge(edit self, place: Size, kept: UnitId) {
+  claim has_only_merged(@survey, old @survey, place, kept) and @selected_unit() == kept
+
+  // The question closes, so a second Enter can't merge the unit that filled the gap.
+  claim @dialog is none
+
+  code = @code(@survey.column.order[place])
+  @survey.merge_unit(place, kept)
+  @unit = @survey.column.place_of(kept)
+  @changed(:done("Merged {code} into {@code(kept)}."))
 }
 
 pub fn App.selected_station(self) -> read Station? { @survey.stations.get(@station) }
@@ -500,19 +510,26 @@ fn App.report_lines(self) -> List<report.Line> {
   report.lines(@survey, inversions.candidates(@survey))
 }
 
-pub fn App.begin_removal(edit self, removal: Removal) {
-  @open(:removal(RemovalForm { removal, answer: Word() }))
+pub fn App.ask(edit self, question: Question) {
+  @open(:question(QuestionForm { question, answer: Word() }))
 }
 
-// True if the dialog asks about this removal, and has no answer yet.
-pub spec fn asks_about(dialog: Dialog, removal: Removal) -> Bool {
-  dialog is :removal(form) and form.removal == removal and form.answer.text() == ""
+// True if the dialog asks this question, and has no answer yet.
+pub spec fn asks(dialog: Dialog, question: Question) -> Bool {
+  dialog is :question(form) and form.question == question and form.answer.text() == ""
 }
 
-pub fn App.submit_removal(edit self, form: RemovalForm) {
-  claim before App.remove(_, removed) { says(form.answer, :yes) and removed == form.removal }
+pub fn App.submit_answer(edit self, form: QuestionForm) {
+  claim before App.remove(_, removal) {
+    says(form.answer, :yes) and form.question == :remove(removal)
+  }
+
+  claim before App.merge(_, place, kept) {
+    says(form.answer, :yes) and form.question == :merge(place, kept)
+  }
+
   claim if says(form.answer, :yes) {
-    App.remove.calls.size == 1 and @dialog is none
+    App.remove.calls.size + App.merge.calls.size == 1 and @dialog is none
   } else if says(form.answer, :no) {
     identical(self, App { ..old self, dialog: none, notice: none })
   } else {
@@ -520,7 +537,10 @@ pub fn App.submit_removal(edit self, form: RemovalForm) {
   }
 
   match read_answer(form.answer) else return @refuse("Please answer yes or no.") {
-    :yes => @remove(form.removal)
+    :yes => match form.question {
+      :remove(removal) => @remove(removal)
+      :merge(place, kept) => @merge(place, kept)
+    }
     :no => @cancel()
   }
 }
@@ -534,7 +554,6 @@ pub fn App.remove(edit self, removal: Removal) {
       } else {
         has_only_new_order(@survey, was, was.column.order.without(place))
       }
-    :merge(place, kept) => has_only_merged(@survey, was, place, kept) and @selected_unit() == kept
     :station(index) => index < was.stations.size
       and @survey.stations == was.stations.without(index)
       and identical(@survey.column, was.column)
@@ -556,12 +575,6 @@ pub fn App.remove(edit self, removal: Removal) {
 
       @unit = row_after_removal(place, @survey.column.order.size)
       @changed(:done("Removed unit {code}."))
-    }
-    :merge(place, kept) => {
-      code = @code(@survey.column.order[place])
-      @survey.merge_unit(place, kept)
-      @unit = @survey.column.place_of(kept)
-      @changed(:done("Merged {code} into {@code(kept)}."))
     }
     :station(index) => {
       name = @survey.stations[index].name

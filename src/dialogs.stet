@@ -3,7 +3,7 @@ import unicode
 import extra/term_ui as ui
 import extra/tui { Run, Style }
 import ./app {
-  App, ContactForm, KindForm, MergeForm, Notice, Picker, Removal, RemovalForm, StationForm,
+  App, ContactForm, KindForm, MergePicker, Notice, Picker, Question, QuestionForm, StationForm,
   UnitForm,
 }
 import ./column { Unit }
@@ -23,11 +23,11 @@ const max_notice_rows = 3
 pub fn show(edit app: App) {
   match app.dialog else return {
     :unit(form) => unit_dialog(edit app, form)
-    :merge(form) => merge_dialog(edit app, form)
+    :merge_picker(form) => merge_picker_dialog(edit app, form)
     :station(form) => station_dialog(edit app, form)
     :contact(form) => contact_dialog(edit app, form)
     :kind(form) => kind_dialog(edit app, form)
-    :removal(form) => removal_dialog(edit app, form)
+    :question(form) => question_dialog(edit app, form)
   }
 }
 
@@ -107,16 +107,16 @@ fn contact_dialog(edit app: App, take form: ContactForm) {
   })
 }
 
-fn merge_dialog(edit app: App, take form: MergeForm) {
+fn merge_picker_dialog(edit app: App, take form: MergePicker) {
   // The question will be about the unit that the picker was opened for.
   claim before App.pick_kept_unit(_, picked) { picked.place == (old form).place }
   claim identical(app.survey, (old app).survey)
 
   merged = legend_line(app.survey.column.unit(app.survey.column.order[form.place]))
-  ui.dialog("merge", "Merge two units", height: :fixed(picker_rows), () => {
+  ui.dialog("merge picker", "Merge two units", height: :fixed(picker_rows), () => {
     ui.label("Merge".pad_end(label_width) + merged)
     is_picked = picker_field(edit app, "Into", edit form.picker)
-    app.dialog = :merge(form)
+    app.dialog = :merge_picker(form)
     if is_picked { app.pick_kept_unit(form) }
     footer(edit app, "Up/Down choose  Enter pick")
   })
@@ -280,30 +280,30 @@ fn kind_list(edit choice: KindChoice, has_focus: Bool) {
   }
 }
 
-fn removal_dialog(edit app: App, take form: RemovalForm) {
+fn question_dialog(edit app: App, take form: QuestionForm) {
   // Only Enter takes an answer, and it's for what the question named.
-  claim before App.submit_removal(_, answered) {
+  claim before App.submit_answer(_, answered) {
     last ui.is_pressed(key, _, _) returned true
       and key == :enter
-      and last question(_, asked) returned _
-      and asked == answered.removal
+      and last question_text(_, asked) returned _
+      and asked == answered.question
   }
 
   // Until then, nothing that's typed here changes the survey.
-  claim if App.submit_removal never called { identical(app.survey, (old app).survey) }
+  claim if App.submit_answer never called { identical(app.survey, (old app).survey) }
 
-  ui.dialog("removal", if form.removal is :merge(_, _) { "Merge" } else { "Remove" }, () => {
+  ui.dialog("question", question_title(form.question), () => {
     ui.scroll(
-      "question",
+      "text",
       takes_focus: false,
       height: :fit,
-      () => paragraph(question(app, form.removal)),
+      () => paragraph(question_text(app, form.question)),
     )
     before = copy form.answer
     is_submitted = answer_field(edit form.answer)
     if form.answer.text() != before.text() { app.notice = none }
-    app.dialog = :removal(form)
-    if is_submitted { app.submit_removal(form) }
+    app.dialog = :question(form)
+    if is_submitted { app.submit_answer(form) }
     footer(edit app, "Type yes/no, then Enter")
   })
 }
@@ -333,21 +333,27 @@ fn answer_field(edit answer: Word) -> Bool {
   is_entered
 }
 
-fn question(app: App, removal: Removal) -> Text {
-  match removal {
-    :unit(place) => "Remove unit {app.code(app.survey.column.order[place])} from the column?"
+table question_title(question: Question) -> Str {
+  :remove(_)   => "Remove"
+  :merge(_, _) => "Merge"
+}
+
+fn question_text(app: App, question: Question) -> Text {
+  match question {
+    :remove(:unit(place)) =>
+      "Remove unit {app.code(app.survey.column.order[place])} from the column?"
+    :remove(:station(index)) => {
+      station = app.survey.stations[index]
+      "Remove station {station.name} and its {station.contacts.size.with_noun("contact", "contacts")}?"
+    }
+    :remove(:contact(index, row)) => {
+      station = app.survey.stations[index]
+      "Remove {app.contact_text(station.contacts[row])} from station {station.name}?"
+    }
     :merge(place, kept) => {
       merged = app.survey.column.order[place]
       contacts = app.survey.count_contacts_naming(merged).with_noun("contact")
       "Merge {app.code(merged)} into {app.code(kept)} and change {contacts}?"
-    }
-    :station(index) => {
-      station = app.survey.stations[index]
-      "Remove station {station.name} and its {station.contacts.size.with_noun("contact", "contacts")}?"
-    }
-    :contact(index, row) => {
-      station = app.survey.stations[index]
-      "Remove {app.contact_text(station.contacts[row])} from station {station.name}?"
     }
   }
 }

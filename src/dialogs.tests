@@ -402,7 +402,7 @@ test "an Esc that runs into the next key doesn't leave a yes for Enter to carry 
 
 test "a pasted answer is read as if it were typed, and still needs Enter" {
   var desk = desk_after("{on_qa}x\x1b[200~\u{a0}Yes\r\n\x1b[201~")
-  expect desk.app.dialog is some(:removal(_)) and desk.app.revision == 0
+  expect desk.app.dialog is some(:question(_)) and desk.app.revision == 0
   expect desk.press("\r").contains("Removed unit Qa.")
 }
 

@@ -84,7 +84,7 @@ test "the picker stays open and says why, for no unit or the same one" {
   ] {
     var desk = desk_after(on_x)
     expect desk.press("m{keys}\r").contains(reason)
-    expect desk.app.dialog is some(:merge(_)) and is_unchanged(desk)
+    expect desk.app.dialog is some(:merge_picker(_)) and is_unchanged(desk)
   }
 }
 
@@ -99,7 +99,7 @@ test "units that have a contact with each other aren't merged, whichever is on t
 
     // An answer that's typed ahead stays in the picker, and doesn't reach the page.
     _ = desk.press("yes\r")
-    expect desk.app.dialog is some(:merge(_)) and is_unchanged(desk)
+    expect desk.app.dialog is some(:merge_picker(_)) and is_unchanged(desk)
   }
 }
 

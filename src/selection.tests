@@ -113,7 +113,8 @@ fn expect_contact_is_ready(edit desk: Desk, station: Size, row: Size) {
   expect desk.app.dialog is some(:kind(form)) and (form.station, form.row) == (station, row)
   _ = desk.press(escape)
   _ = desk.press("\tx")
-  expect desk.app.dialog is some(:removal(asked)) and asked.removal == :contact(station, row)
+  expect desk.app.dialog is some(:question(form))
+    and form.question == :remove(:contact(station, row))
   _ = desk.press(escape)
   _ = desk.press("f")
   expect desk.app.survey.stations[station].contacts[row].upper == contact.lower

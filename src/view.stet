@@ -3,7 +3,7 @@ must only panic explicitly
 
 import extra/term_ui as ui
 import extra/tui { Run, Style }
-import ./app { App, Page, SaveFailure, UnitForm, asks_about }
+import ./app { App, Page, SaveFailure, UnitForm, asks }
 import ./column { Column }
 import ./dialogs
 import ./inversions { Candidate, is_current, is_inversion }
@@ -31,9 +31,10 @@ pub fn show(edit app: App) {
   claim before report.summary(counted) { is_current(counted, (old app).survey) }
 
   // These actions have no other callers, so the claims there cover them.
-  claim never uses App.submit_removal except [dialogs.removal_dialog]
-  claim never uses App.remove except [App.submit_removal]
-  claim never uses Survey.merge_unit except [App.remove]
+  claim never uses App.submit_answer except [dialogs.question_dialog]
+  claim never uses App.remove except [App.submit_answer]
+  claim never uses App.merge except [App.submit_answer]
+  claim never uses Survey.merge_unit except [App.merge]
   claim never uses App.move_unit except [column_page]
   claim never uses App.flip_contact except [contact_list]
   claim never uses App.submit_kind except [dialogs.kind_dialog]
@@ -146,7 +147,7 @@ fn position_if_room(position: Position, align: ui.Align) {
 
 fn station_list(edit app: App) {
   claim before App.open(now, dialog) {
-    dialog is not :removal(_) or asks_about(dialog, :station(now.station))
+    dialog is not :question(_) or asks(dialog, :remove(:station(now.station)))
   }
 
   ui.panel("Stations", width: :fill, height: :fill, () => {
@@ -165,14 +166,14 @@ fn station_list(edit app: App) {
 
     app.select_station(selected)
     if ui.is_pressed(:char('e'), help: "edit") { app.begin_amending_station() }
-    if ui.is_pressed(:char('x'), help: "remove") { app.begin_removal(:station(app.station)) }
+    if ui.is_pressed(:char('x'), help: "remove") { app.ask(:remove(:station(app.station))) }
     has_contacts = not app.survey.stations[app.station].contacts.is_empty()
     if has_contacts and ui.is_pressed(:tab, help: "contacts") { ui.focus("contacts") }
   })
 }
 
 fn contact_list(edit app: App) {
-  claim before App.open(now, dialog) { asks_about(dialog, :contact(now.station, now.contact)) }
+  claim before App.open(now, dialog) { asks(dialog, :remove(:contact(now.station, now.contact))) }
   claim before App.flip_contact(_) {
     last ui.is_pressed(key, _, _) returned true and key == :char('f')
   }
@@ -195,7 +196,7 @@ fn contact_list(edit app: App) {
     if ui.is_pressed(:tab, help: "stations") { ui.focus("stations") }
     if ui.is_pressed(:char('f'), help: "flip") { app.flip_contact() }
     if ui.is_pressed(:char('x'), help: "remove") {
-      app.begin_removal(:contact(app.station, app.contact))
+      app.ask(:remove(:contact(app.station, app.contact)))
     }
   })
 }
@@ -232,7 +233,7 @@ const unit_columns = [
 
 fn column_page(edit app: App) {
   claim before App.open(now, dialog) {
-    dialog is not :removal(_) or asks_about(dialog, :unit(now.unit))
+    dialog is not :question(_) or asks(dialog, :remove(:unit(now.unit)))
   }
 
   claim before App.move_unit(_, direction) {
@@ -262,7 +263,7 @@ fn column_page(edit app: App) {
     if ui.is_pressed(:char('e'), help: "edit") { app.begin_amending_unit() }
     if ui.is_pressed(:char('o'), help: "older") { app.move_unit(:older) }
     if ui.is_pressed(:char('Y'), help: "younger") { app.move_unit(:younger) }
-    if ui.is_pressed(:char('x'), help: "remove") { app.begin_removal(:unit(app.unit)) }
+    if ui.is_pressed(:char('x'), help: "remove") { app.ask(:remove(:unit(app.unit))) }
     if ui.is_pressed(:char('m'), help: "merge") { app.begin_merge() }
   })
 }

@@ -814,14 +814,14 @@ fn expect_in_view(edit desk: Desk) {
 
   screen = typist.press("{clear_field}@@")
   expect screen.contains("@@") and screen.contains("NOT SAVED")
-  if desk.app.dialog is some(:removal(_)) {
+  if desk.app.dialog is some(:question(_)) {
     refused = typist.press("{"w".repeat(60)}%%\r")
     expect ["w%%", "answer yes or no", "NOT SAVED"].all(text => refused.contains(text))
   }
 
   picker = match desk.app.dialog {
     some(:contact(form)) => form.picker
-    some(:merge(form)) => form.picker
+    some(:merge_picker(form)) => form.picker
     else => return
   }
 
