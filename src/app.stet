@@ -1,12 +1,14 @@
 // The state of the interface, and what the user can do to it. This module knows nothing about the
 // screen or the disk.
+part inversion_selection
+
 import unicode
 import ./answer { read_answer, says }
 import ./column { Unit, UnitId }
-import ./inversions { comes_earlier, is_inversion }
+import ./inversions { comes_earlier, due_status, is_inversion }
 import ./kind_choice { KindChoice }
 import ./position { Position, degrees_text, read_latitude, read_longitude }
-import ./report
+import ./report { Line }
 import ./survey {
   Contact, Kind, Station, StationName, Survey, are_in_contact, classified, flipped, has_only_merged,
   has_only_new_contacts, has_only_new_order, is_used, swapped,
@@ -44,8 +46,9 @@ pub data ContactForm { upper: UnitId? = none, picker: Picker = Picker {} }
 // The search for the unit to keep, when the one at `place` is to be merged into it.
 pub data MergePicker { place: Size, picker: Picker = Picker {} }
 
-// The kind and the note of one of a station's contacts.
-pub data KindForm { station: Size, row: Size, kind: KindChoice, note: Text }
+// The kind and the note of one of a station's contacts. If `goes_on` is true, saving them selects
+// the next open inversion.
+pub data KindForm { station: Size, row: Size, kind: KindChoice, note: Text, goes_on: Bool }
 
 pub type Removal = unit(place: Size) | station(index: Size) | contact(station: Size, row: Size)
 
@@ -81,8 +84,8 @@ pub type App {
   pub readonly unit: Size = 0,
   pub readonly station: Size,
   pub readonly contact: Size = 0,
-  // This list isn't stored, so its row is brought back into it when the page is shown.
-  pub report_line: Size = 0,
+  // The selected line of the Inversions page. All that moves it is in inversion_selection.stet.
+  pub readonly inversion_line: Size = 0,
   pub dialog: Dialog? = none,
   pub notice: Notice? = none,
   pub save_failure: SaveFailure? = none,
@@ -456,16 +459,22 @@ fn App.contact_changed(edit self, contact: Contact) {
   )
 }
 
-pub fn App.begin_kind(edit self, station: Size, row: Size) {
+pub fn App.begin_kind(edit self, station: Size, row: Size, goes_on: Bool = false) {
   claim if (old @survey).stations.get(station)?.contacts.get(row) is some(was) {
-    @dialog == :kind(KindForm { station, row, kind: KindChoice(was.kind), note: was.note })
+    @dialog == :kind(KindForm { station, row, kind: KindChoice(was.kind), note: was.note, goes_on })
   } else {
     was_refused(self, old self) and @dialog == old @dialog
   }
 
   contact = @survey.stations.get(station)?.contacts.get(row)
     else return @refuse("There's no contact here. Press c to add one.")
-  @open(:kind(KindForm { station, row, kind: KindChoice(contact.kind), note: contact.note }))
+  @open(:kind(KindForm {
+    station,
+    row,
+    kind: KindChoice(contact.kind),
+    note: contact.note,
+    goes_on,
+  }))
 }
 
 // Returns the kind that's marked, or else says that the word is no kind.
@@ -491,23 +500,12 @@ pub fn App.submit_kind(edit self, form: KindForm) {
   kind = @accept_kind(form.kind) else return
 
   // A station that's been explained moves down the list, so what's next is settled beforehand.
-  next = if @page is :inversions {
-    some(report.next_open(@survey, @report_lines(), :inversion(form.station, form.row)))
-  } else {
-    none
-  }
-
+  next = if form.goes_on { some(@next_open_line(form.station, form.row)) } else { none }
   @survey.classify_contact(form.station, form.row, kind, unicode.trim(form.note))
-  if next is some(line) {
-    @report_line = @report_lines().find(line) else panic("no kind hides an inversion")
-  }
+  if next is some(line) { @follow_line(line) }
 
   contact = @contact_text(@survey.stations[form.station].contacts[form.row])
   @changed(:done("Recorded {contact} as {kind.name}."))
-}
-
-fn App.report_lines(self) -> List<report.Line> {
-  report.lines(@survey, inversions.candidates(@survey))
 }
 
 pub fn App.ask(edit self, question: Question) {

@@ -290,7 +290,7 @@ fn take_step(edit desk: Desk, edit book: Notebook, step: Step) {
       edit seen = book.stops[listed[at].stop].contacts[listed[at].row]
       seen = Seen { ..seen, kind: kind.name, note: notes[note] }
       moved = book.entries().first_where(entry => (entry.stop, entry.row) == (next.stop, next.row))
-      expect moved?.line == desk.app.report_line
+      expect moved?.line == desk.app.inversion_line
     }
     :reopen => desk = tall_desk(survey_json.decode(survey_json.encode(desk.app.survey)))
     else => {}  // The step names a row that isn't there.

@@ -67,49 +67,6 @@ fn station_lines(survey: Survey, candidate: Candidate) -> List<Line> {
     + candidate.rows.map(row => Line.inversion(candidate.station, row))
 }
 
-// Returns the first open inversion below this line, or else the line itself.
-pub fn next_open(survey: Survey, listed: [Line], line: Line) -> Line {
-  claim if listed.find(line) is some(at) {
-    result == (listed[at + 1..].first_where(each => is_due_open(survey, each)) else line)
-  }
-
-  at = listed.find(line) else panic("the line is in the list")
-  listed[at + 1..].first_where(each => is_open(survey, each)) else line
-}
-
-// Returns the place of the inversion that the line at `at` leads to. From a heading, that's its
-// station's first open one, or else its first. The divider counts as the heading below it.
-pub fn inversion_from(survey: Survey, listed: [Line], at: Size) -> Size {
-  require at < listed.size
-
-  spec named = listed.get(if listed[at] is :divider { at + 1 } else { at })?.station()
-  claim result < listed.size and is_inversion_at(listed[result], named)
-
-  // Among that station's inversions an open one wins, and then an earlier one.
-  claim if listed[at] is :inversion(_, _) {
-    result == at
-  } else {
-    every i, line in listed {
-      if is_inversion_at(line, named) {
-        (not is_due_open(survey, listed[result]), result) <= (not is_due_open(survey, line), i)
-      }
-    }
-  }
-
-  if listed[at] is :inversion(_, _) { return at }
-  station = listed[at].station() else listed[at + 1].station()
-  listed.find_where(line => line.station() == station and is_open(survey, line))
-    else listed.find_where(line => line.station() == station and line is :inversion(_, _))
-    else panic("every heading has an inversion")
-}
-
-fn is_open(survey: Survey, line: Line) -> Bool {
-  claim result == is_due_open(survey, line)
-
-  line is :inversion(station, row)
-    and inversions.status(survey.column, survey.stations[station].contacts[row]) is :open
-}
-
 pub fn text(survey: Survey, line: Line) -> Text {
   claim result == words_for(survey, line)
 
@@ -186,22 +143,12 @@ spec fn is_grouped(listed: [Line]) -> Bool {
   }
 }
 
-spec fn is_in(survey: Survey, line: Line) -> Bool {
+pub spec fn is_in(survey: Survey, line: Line) -> Bool {
   match line {
     :heading(at) => at < survey.stations.size
     :inversion(at, row) => at < survey.stations.size and row < survey.stations[at].contacts.size
     :divider => true
   }
-}
-
-spec fn is_inversion_at(line: Line, station: Size?) -> Bool {
-  line is :inversion(at, _) and station == at
-}
-
-spec fn is_due_open(survey: Survey, line: Line) -> Bool {
-  line is :inversion(at, row)
-    and survey.stations.get(at)?.contacts.get(row) is some(contact)
-    and due_status(survey.column.order, contact) is :open
 }
 
 spec fn words_for(survey: Survey, line: Line) -> [u8] {

@@ -72,7 +72,7 @@ fn expect_rows_are_listed(edit desk: Desk) {
     return
   }
 
-  line = listed(desk)[app.report_line]
+  line = listed(desk)[app.inversion_line]
   expect highlighted.contains(report.text(app.survey, line).trim().first_bytes(30))
   expect desk.press("").contains("k kind") and desk.press("").contains("go to the station")
 
@@ -84,14 +84,14 @@ fn expect_rows_are_listed(edit desk: Desk) {
 
   _ = visitor.press("\r")
   expect visitor.app.page is :stations and visitor.app.station == station
-  expect classifier.app.report_line == due and visitor.app.report_line == due
+  expect classifier.app.inversion_line == due and visitor.app.inversion_line == due
   expect_contact_is_ready(edit visitor, station, row)
 }
 
 // Reads down the list from the selected row, as the user would.
 fn due_row(desk: Desk) -> Int {
   texts = listed(desk).map(line => report.text(desk.app.survey, line))
-  var first = desk.app.report_line
+  var first = desk.app.inversion_line
   if texts[first].starts_with(" ") { return first }
   while not texts[first].starts_with(" ") { first += 1 }
   for row in first..texts.size {
@@ -131,7 +131,7 @@ test "from any row, after any change and from any page, the row stays or else is
       expect desk.app.revision > 0
       expect_rows_are_listed(edit desk)
       if not listed(desk).is_empty() {
-        expect desk.app.report_line == min(row, listed(desk).size - 1)
+        expect desk.app.inversion_line == min(row, listed(desk).size - 1)
       }
     }
 
@@ -143,7 +143,7 @@ test "a change that's undone before going back leaves the same row selected" {
   var desk = Desk(assynt_classified())
   screen = desk.press("3{end}").lines()[..20].join("\n")
   expect desk.press("2{down}Yo3").starts_with(screen)
-  expect desk.app.report_line == listed(desk).size - 1
+  expect desk.app.inversion_line == listed(desk).size - 1
 }
 
 type Choices = List<u8> where it.size <= 40

@@ -119,7 +119,9 @@ fn stations_page(edit app: App) {
   claim app.revision > (old app).revision
     or (app.revision == (old app).revision and identical(app.survey, (old app).survey))
 
-  claim before App.begin_kind(now, station, row) { station == now.station and row == now.contact }
+  claim before App.begin_kind(now, station, row, _) {
+    station == now.station and row == now.contact
+  }
 
   if ui.is_pressed(:char('n'), help: "new station") { app.begin_station() }
   if ui.is_pressed(:char('c'), help: "new contact") { app.begin_contact() }
@@ -276,18 +278,18 @@ fn inversions_page(edit app: App, candidates: [Candidate]) {
 
   // The selected row is in the list as it is now, and the keys act on that row.
   spec listed = report.lines((old app).survey, candidates)
-  claim listed.is_empty() or app.report_line < listed.size
-  claim before App.begin_kind(now, station, row) {
-    listed.get(now.report_line) == :inversion(station, row)
+  claim listed.is_empty() or app.inversion_line < listed.size
+  claim before App.begin_kind(now, station, row, _) {
+    listed.get(now.inversion_line) == :inversion(station, row)
   }
 
   claim before App.select_station(now, station) {
-    listed.get(now.report_line)?.station() == station
+    listed.get(now.inversion_line)?.station() == station
   }
 
   // The keys of the Stations page then act on that very contact.
   claim app.page == (old app).page
-    or listed.get(app.report_line) == :inversion(app.station, app.contact)
+    or listed.get(app.inversion_line) == :inversion(app.station, app.contact)
 
   // From any row, k opens the form or warns, so what's typed next never acts on the page unawares.
   claim ui.is_pressed(:char('k'), _, _) called
@@ -304,10 +306,12 @@ fn inversions_page(edit app: App, candidates: [Candidate]) {
     // Measuring each line would take another pass over the survey whenever the list scrolls.
     ui.with_size((columns, _) => {
       room = max(columns - scrollbar_width, 0)
-      app.report_line = ui.list("inversions", lines.size, app.report_line, row => {
+      selected = ui.list("inversions", lines.size, app.inversion_line, row => {
         style = Style { bold: lines[row] is not :inversion(_, _) }
         show_report_line(report.text(app.survey, lines[row]), room, style)
       })
+
+      app.select_line(lines, selected)
     })
   })
 
@@ -317,27 +321,12 @@ fn inversions_page(edit app: App, candidates: [Candidate]) {
   }
 
   // The list may have got shorter, and isn't drawn in a pass that has yet to measure its room.
-  app.report_line = min(app.report_line, lines.size - 1)
+  app.keep_line_in(lines)
   if ui.is_pressed(:char('k'), help: "kind") {
-    (station, row) = select_inversion(edit app, lines)
-    app.begin_kind(station, row)
+    app.begin_inversion_kind(lines)
   } else if ui.is_pressed(:enter, help: "go to the station") {
-    (station, row) = select_inversion(edit app, lines)
-    app.select_station(station)
-    app.select_contact(row)
-    app.page = :stations
+    app.go_to_contact(lines)
   }
-}
-
-// Moves to the inversion that the selected line leads to, and returns its station and its row.
-fn select_inversion(edit app: App, lines: [report.Line]) -> (Size, Size) {
-  proved require app.report_line < lines.size
-
-  claim app.report_line == report.inversion_from((old app).survey, lines, (old app).report_line)
-
-  app.report_line = report.inversion_from(app.survey, lines, app.report_line)
-  :inversion(station, row) = lines[app.report_line] else panic("it leads to an inversion")
-  (station, row)
 }
 
 // This is further in than a heading or an inversion starts, so a later row can't pass for either.

@@ -510,7 +510,7 @@ test "a contact that's recorded again is open, and inherits nothing from the fir
 
 // Returns the line that's selected on the inversions page.
 fn selected_line(desk: Desk) -> report.Line {
-  report.lines(desk.app.survey, inversions.candidates(desk.app.survey))[desk.app.report_line]
+  report.lines(desk.app.survey, inversions.candidates(desk.app.survey))[desk.app.inversion_line]
 }
 
 test "saving the form on the inversions page goes on to the next open one, or else stays" {
@@ -539,7 +539,7 @@ test "what's next is below in the list as it stood, wherever the station then mo
 
   // A goes back to the top when it's opened again, but nothing was below it.
   _ = desk.press("{down.repeat(9)}kd\r\r")
-  expect selected_line(desk) == :inversion(0, 0) and desk.app.report_line == 1
+  expect selected_line(desk) == :inversion(0, 0) and desk.app.inversion_line == 1
 }
 
 test "the selection stays in view when its station moves to the end of a long list" {
