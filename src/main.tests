@@ -10,6 +10,7 @@ import ./samples {
   assynt, assynt_classified, codes, crag_north, grey_carbonate, knockan, legend, recorded, remarks,
   thrust_and_sill, thrust_and_till,
 }
+import ./saver { time_between_retries }
 
 fn with_legend(scene: fn()) {
   scenarios.run(
