@@ -1,14 +1,35 @@
 // Finds units from a few letters of their codes or names.
+//
+// The fuzzy search says which units match and how closely, and each match's Group then says where
+// it's listed. Text is simplified in three ways for that:
+// - `spelled_out` is for the fuzzy search, which ignores case and accents by itself. Legend lines
+//   go through it, and so does what's typed, in `query`.
+// - `unicode.name_key` is for a whole code in another case. Accents still count.
+// - `plain` is for the groups after that. It drops just what the fuzzy search ignores, so that
+//   texts can be compared directly.
 import unicode
 import extra/fuzzy
 import ./column { Column, Unit, UnitId }
-import ./unit_code { read_code }
+import ./unit_code { Code, read_code }
+
+// How a unit fits what's typed. Matches are listed in this order, which README.md gives too.
+type Group =
+  | exact_code
+  | code_in_another_case
+  | whole_name
+  | start       // of the code or the name
+  | later_word  // of the name
+  | rest
+
+// What's typed, as a code, as that code's `name_key`, and as plain text.
+data Wanted { code: Code, key: Text, plain: Text }
 
 // The text that's searched, and that's shown for a match.
 pub fn legend_line(unit: Unit) -> Text { "{unit.code.pad_end(4)} {unit.name}" }
 
-// Returns the units whose legend lines have the typed letters in order, grouped by how they fit and
-// with the closest first in each group. If nothing is typed, that's the whole column.
+// Returns the units whose legend lines have the typed letters in order, along with a unit whose
+// whole code or name was typed. They're listed by group, with the closest first in each. If nothing
+// is typed, that's the whole column in its own order.
 pub fn matches(column: Column, typed: Str) -> List<UnitId> {
   claim every id in result { column.has(id) }
 
@@ -24,28 +45,65 @@ pub fn matches(column: Column, typed: Str) -> List<UnitId> {
     if names_only(column, typed, id) { result.first() == id }
   }
 
-  var found = closest_first(column, typed)
+  found = closest_first(column, typed)
   code = read_code(typed) else return found
-  (key, wanted) = (unicode.name_key(code), plain(typed))
+  wanted = Wanted { code, key: unicode.name_key(code), plain: plain(typed) }
+  by_group(column, wanted, with_whole_matches(column, wanted, found))
+}
 
-  // The fuzzy search can miss a whole name whose marks are stored in an unusual order.
-  if column.order.first_where(id => is_named(column.unit(id), wanted)) is some(named) {
-    found.push_unique(named)
+// Adds the unit that has the exact code, and the oldest that has the whole name, if they're
+// missing. The fuzzy search can miss text whose marks are stored in an unusual order.
+fn with_whole_matches(column: Column, wanted: Wanted, take found: List<UnitId>) -> List<UnitId> {
+  proved require every id in found { column.has(id) }
+
+  claim every id in result { column.has(id) }
+  claim every id in column.order {
+    if column.unit(id).code == wanted.code { result.has(id) }
   }
 
-  // A fuzzy score can't tell the code Jm from the start of Jms, or the name Bed B from Bed A.
-  found.sort_by(id => Int(fit(column.unit(id), key, wanted)))
-  prove every id in column.order {
-    if names_only(column, typed, id) { found.has(id) }
+  claim every id in column.order {
+    if is_named(column.unit(id), wanted.plain) {
+      any other in result { is_named(column.unit(other), wanted.plain) }
+    }
   }
 
-  prove every id in found {
-    fit(column.unit(found[0]), key, wanted) is :whole_code | :whole_name
-      or not is_named(column.unit(id), wanted)
+  if column.find(wanted.code) is some(id) { found.push_unique(id) }
+  if column.order.first_where(id => is_named(column.unit(id), wanted.plain)) is some(id) {
+    found.push_unique(id)
   }
 
-  exact = column.find(code) else return found
-  [exact] + found.filter(id => id != exact)
+  found
+}
+
+// A fuzzy score can't tell the code Jm from the start of Jms, or the name Bed B from Bed A. The
+// sort is stable, so the closest stays first in each group.
+fn by_group(column: Column, wanted: Wanted, take found: List<UnitId>) -> List<UnitId> {
+  proved require every id in found { column.has(id) }
+
+  claim every id in result { column.has(id) }
+  claim every id in old found {
+    result.first() is some(first)
+      and Int(group(column.unit(first), wanted)) <= Int(group(column.unit(id), wanted))
+  }
+
+  found.sort_by(id => Int(group(column.unit(id), wanted)))
+  found
+}
+
+fn group(unit: Unit, wanted: Wanted) -> Group {
+  claim (result is :exact_code) == (unit.code == wanted.code)
+  claim result is :exact_code
+    or (result is :code_in_another_case) == (unicode.name_key(unit.code) == wanted.key)
+  claim result is :exact_code | :code_in_another_case
+    or (result is :whole_name) == is_named(unit, wanted.plain)
+
+  if unit.code == wanted.code { return :exact_code }
+  if unicode.name_key(unit.code) == wanted.key { return :code_in_another_case }
+  if is_named(unit, wanted.plain) { return :whole_name }
+
+  name = plain(unit.name)
+  if plain(unit.code).starts_with(wanted.plain) or name.starts_with(wanted.plain) { return :start }
+  if has_later_word(name, wanted.plain) { :later_word } else { :rest }
 }
 
 fn closest_first(column: Column, typed: Str) -> List<UnitId> {
@@ -53,22 +111,6 @@ fn closest_first(column: Column, typed: Str) -> List<UnitId> {
 
   lines = column.order.map(id => spelled_out(legend_line(column.unit(id))))
   query(typed).best_match_indexes(lines, lines.size).map(at => column.order[at])
-}
-
-// How a unit fits what's typed, from the best to the worst.
-type Fit = whole_code | whole_name | start | later_word | scattered
-
-// `key` is the typed text's `name_key`, and `wanted` is its plain text.
-fn fit(unit: Unit, key: Str, wanted: Str) -> Fit {
-  claim (result is :whole_code) == (unicode.name_key(unit.code) == key)
-  claim result is :whole_code or (result is :whole_name) == is_named(unit, wanted)
-
-  if unicode.name_key(unit.code) == key { return :whole_code }
-  if is_named(unit, wanted) { return :whole_name }
-
-  name = plain(unit.name)
-  if plain(unit.code).starts_with(wanted) or name.starts_with(wanted) { return :start }
-  if has_later_word(name, wanted) { :later_word } else { :scattered }
 }
 
 // A lone accent has no plain text, but doesn't name the units that have no name.
