@@ -1,5 +1,5 @@
 import ./desk { Desk, backspace, clear_field, down, escape, home, up }
-import ./samples { codes, crag_north, recorded, remarks, thrust_and_sill, thrust_and_till }
+import ./samples { codes, crag_north, open_and_explained, recorded, remarks, two_inversions }
 import ./survey { Kind }
 
 type PickerKey = letter(Letter) | unseen(Unseen) | erase | clear | up | down | enter | tab
@@ -112,7 +112,7 @@ test "an accent with no letter picks nothing, since it matches every unit" {
 }
 
 test "a kind's name chooses that kind, in either case and with spaces around it" {
-  var desk = Desk(thrust_and_sill())
+  var desk = Desk(open_and_explained())
   screen = desk.press("{up}k{each("fault", "Fault", "F", "fault ", " FAULT")}\rMoine Thrust\r")
   expect remarks(desk.app.survey, 0) == [(:fault, "Moine Thrust")]
   expect screen.contains("0 open of 2 inversions at 2 stations")
@@ -121,14 +121,14 @@ test "a kind's name chooses that kind, in either case and with spaces around it"
 test "each start of each name saves its own kind, and keeps the note" {
   kind = each(Kind.all)
   for size in 1..=kind.name.size {
-    var desk = Desk(thrust_and_sill())
+    var desk = Desk(open_and_explained())
     _ = desk.press("k{kind.name[..size]}\r\r")
     expect desk.app.dialog is none and remarks(desk.app.survey, 1) == [(kind, "sill")]
   }
 }
 
 test "a word that's no kind marks none, and is refused from either field" {
-  var desk = Desk(thrust_and_sill())
+  var desk = Desk(open_and_explained())
   keys = each("thrust\r\r", "fualt\r\r", "dike\r\r", "fMoine Thrust\r\r", "thrust\t\r")
   screen = desk.press("k{keys}")
   expect desk.app.dialog is some(:kind(_)) and screen.contains("no kind")
@@ -139,7 +139,7 @@ test "a word that's no kind marks none, and is refused from either field" {
 
 // Returns the kind that's saved if these keys are pressed on an intrusive contact's kind.
 fn kind_saved_by(keys: Str) -> Kind? {
-  var desk = Desk(thrust_and_sill())
+  var desk = Desk(open_and_explained())
   _ = desk.press("k{keys}\r\r")
   if desk.app.revision == 0 { none } else { desk.app.survey.stations[1].contacts[0].kind }
 }
@@ -152,7 +152,7 @@ test "one first letter replaces another, and the arrows still choose" {
     (" f I", :intrusive),
     ("{down}{down}", :fault),
   ] {
-    var desk = Desk(thrust_and_sill())
+    var desk = Desk(open_and_explained())
     _ = desk.press("{up}k{keys}\r\r")
     expect remarks(desk.app.survey, 0) == [(kind, "")]
   }
@@ -188,7 +188,7 @@ test "a paste is read as if it were typed" {
 }
 
 test "a refusal goes when the word is corrected, and the note is kept" {
-  var desk = Desk(thrust_and_sill())
+  var desk = Desk(open_and_explained())
   expect desk.press("kfaulr\t 2\r").contains("no kind")
   expect not desk.press("\t{backspace}").contains("no kind")
   _ = desk.press("\r\r")
@@ -281,7 +281,7 @@ fn Classifier.press(edit self, key: KindKey) -> Text {
 }
 
 fn classify_by(start: Kind, keys: [KindKey]) {
-  var survey = thrust_and_sill(), classifier = Classifier(start)
+  var survey = open_and_explained(), classifier = Classifier(start)
   survey.classify_contact(1, 0, start, "sill")
   var desk = Desk(survey)
   desk.session.resize((50, 12))
@@ -345,7 +345,7 @@ const refusal = "answer yes or no"
 
 // Presses the keys on the survey that has the till, starting at station B.
 fn desk_after(keys: Str) -> Desk {
-  var desk = Desk(thrust_and_till())
+  var desk = Desk(two_inversions())
   _ = desk.press(keys)
   desk
 }
@@ -392,7 +392,7 @@ test "Backspace erases the answer's last letter, and the refusal goes" {
   expect not desk.press(each(backspace, "\x08")).contains(refusal) and desk.app.revision == 0
   _ = desk.press("\r")
   expect recorded(desk.app.survey) == ["A: M/Od", "B:"]
-  expect codes(desk.app.survey) == codes(thrust_and_till())
+  expect codes(desk.app.survey) == codes(two_inversions())
 }
 
 test "an Esc that runs into the next key doesn't leave a yes for Enter to carry out" {
@@ -407,7 +407,7 @@ test "a pasted answer is read as if it were typed, and still needs Enter" {
 }
 
 test "a question that's taller than the screen scrolls, and leaves the answer in view" {
-  var survey = thrust_and_till()
+  var survey = two_inversions()
   survey.amend_station(1, "very ".repeat(120) + "long", survey.stations[1].position)
   var desk = Desk(survey)
   desk.session.resize((50, 12))

@@ -57,7 +57,7 @@ type Step =
 
 data Model { codes: List<Text>, stations: List<List<(Text, Text)>> }
 
-const spare_codes: List<Text> = ["L", "M", "T", "X", "Y", "Z"]
+const codes_to_try: List<Text> = ["L", "M", "T", "X", "Y", "Z"]
 
 fn Model.recorded(self) -> List<Text> {
   List.filled_by(@stations.size, at => {
@@ -79,7 +79,7 @@ fn take_step(edit survey: Survey, edit model: Model, step: Step) {
   units = model.codes.size
   match step {
     :add_unit(place, pick) => {
-      code = spare_codes[pick]
+      code = codes_to_try[pick]
       if model.codes.has(code) {
         expect survey.add_unit(min(place, units), Unit { code }) fails _
       } else {
@@ -87,13 +87,13 @@ fn take_step(edit survey: Survey, edit model: Model, step: Step) {
         model.codes.insert(min(place, units), code)
       }
     }
-    :rename_unit(place, pick) if place < units and not model.codes.has(spare_codes[pick]) => {
-      was = replace(edit model.codes[place], spare_codes[pick])
-      survey.rename_unit(id_of(survey, was), Unit { code: spare_codes[pick] })
+    :rename_unit(place, pick) if place < units and not model.codes.has(codes_to_try[pick]) => {
+      was = replace(edit model.codes[place], codes_to_try[pick])
+      survey.rename_unit(id_of(survey, was), Unit { code: codes_to_try[pick] })
       for edit pairs in model.stations {
         for edit pair in pairs {
-          if pair.0 == was { pair.0 = spare_codes[pick] }
-          if pair.1 == was { pair.1 = spare_codes[pick] }
+          if pair.0 == was { pair.0 = codes_to_try[pick] }
+          if pair.1 == was { pair.1 = codes_to_try[pick] }
         }
       }
     }

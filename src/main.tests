@@ -7,8 +7,8 @@ import server/scenarios {
 }
 import ./desk { clear_field, down, escape, up }
 import ./samples {
-  assynt, assynt_classified, codes, crag_north, grey_carbonate, knockan, legend, recorded, remarks,
-  thrust_and_sill, thrust_and_till,
+  assynt, assynt_classified, codes, crag_north, grey_carbonate, knockan, legend, open_and_explained,
+  recorded, remarks, two_inversions,
 }
 import ./saver { time_between_retries }
 
@@ -150,7 +150,7 @@ test "--report puts the stations that are all explained last" with scenarios {
 
 test "an inversion that's typed as depo stays open in the report" with scenarios {
   with_legend(() => {
-    write_file("survey.json", survey_json.encode(thrust_and_sill()))
+    write_file("survey.json", survey_json.encode(open_and_explained()))
     program = start()
     press(program, "3{down}kdepo\rcheck way-up\r", "1 open of 2 inversions at 2 stations")
     expect quit(program) == 0
@@ -396,7 +396,7 @@ test "a spare holds kinds and notes too" with scenarios {
 test "the smallest screen shows a refused word beside NOT SAVED, and a name reaches the spare"
     with scenarios {
   at_home(() => {
-    write_file("survey.json", survey_json.encode(thrust_and_sill()))
+    write_file("survey.json", survey_json.encode(open_and_explained()))
     program = start_and_meddle()
     program.resize(50, 12)
     press(program, "cM\rOd\r", "NOT SAVED")
@@ -413,7 +413,7 @@ test "the smallest screen shows a refused word beside NOT SAVED, and a name reac
 
 test "the inversions follow a corrected column that's only in the spare" with scenarios {
   at_home(() => {
-    write_file("survey.json", survey_json.encode(thrust_and_till()))
+    write_file("survey.json", survey_json.encode(two_inversions()))
     program = start_and_meddle()
     press(program, "3{down.repeat(3)}2{down}{down}o3", "Station A at 58.1, -5.1")
     shown = screen(program)
@@ -424,7 +424,7 @@ test "the inversions follow a corrected column that's only in the spare" with sc
 
 test "the smallest screen shows a refused answer beside NOT SAVED" with scenarios {
   at_home(() => {
-    write_file("survey.json", survey_json.encode(thrust_and_till()))
+    write_file("survey.json", survey_json.encode(two_inversions()))
     program = start_and_meddle()
     program.resize(50, 12)
     press(program, "cM\rOd\r", "NOT SAVED")
@@ -856,13 +856,13 @@ test "--help names both options, and with no arguments it asks for FILE" with sc
 
 test "a seventh decimal place is rounded if it's typed, and refused in a file" with scenarios {
   with_legend(() => {
-    write_file("survey.json", survey_json.encode(thrust_and_till()))
+    write_file("survey.json", survey_json.encode(two_inversions()))
     program = start()
     press(program, "e\r{clear_field}58.2000006\r\r", "Recorded station B.")
     expect quit(program) == 0
     expect run_command("survey.json --report").stdout.contains("Station B at 58.200001, -5.2\n")
 
-    contents = survey_json.encode(thrust_and_till()).replace("58.200000", "58.2000006")
+    contents = survey_json.encode(two_inversions()).replace("58.200000", "58.2000006")
     write_file("survey.json", contents)
     result = run_command("survey.json --report")
     expect result.exit_code == 1 and result.stdout == ""
@@ -873,7 +873,7 @@ test "a seventh decimal place is rounded if it's typed, and refused in a file" w
 test "a Latin A and a Cyrillic one are two units, and each is picked by its own code"
     with scenarios {
   with_legend(() => {
-    write_file("survey.json", survey_json.encode(thrust_and_till()))
+    write_file("survey.json", survey_json.encode(two_inversions()))
     program = start()
     press(program, "2{down.repeat(3)}nA\r\r", "Recorded unit A.")
     press(program, "n\u{410}\r\r", "Recorded unit \u{410}.")
@@ -886,7 +886,7 @@ test "a Latin A and a Cyrillic one are two units, and each is picked by its own 
 test "saving a form as it was ends the warning about an earlier run, until the next start"
     with scenarios {
   at_home(() => {
-    write_file("s.json", survey_json.encode(thrust_and_till()))
+    write_file("s.json", survey_json.encode(two_inversions()))
     write_file("{spares_folder}/s.json.40feaa.json", "an earlier run's")
     program = start("s.json")
     press(program, "e", "Edit station")
@@ -903,7 +903,7 @@ test "saving a form as it was ends the warning about an earlier run, until the n
 test "a first change that's NOT SAVED ends that warning too, and leaves a second spare"
     with scenarios {
   at_home(() => {
-    write_file("s.json", survey_json.encode(thrust_and_till()))
+    write_file("s.json", survey_json.encode(two_inversions()))
     earlier = "{spares_folder}/s.json.40feaa.json"
     write_file(earlier, "an earlier run's")
     program = start_and_meddle("s.json")

@@ -1,7 +1,7 @@
 // Merges units at the keyboard, and reads back the screen and the survey.
 import extra/term_ui as ui
 import ./desk { Desk, clear_field, down, escape, up }
-import ./samples { codes, grey_carbonate, recorded, remarks, shared_words, thrust_and_till }
+import ./samples { codes, grey_carbonate, recorded, remarks, shared_words, two_inversions }
 import ./survey { Survey }
 import ./survey_json { encode }
 
@@ -144,7 +144,7 @@ test "m opens nothing until there are two units" {
 }
 
 test "a removal's question, a merge's picker and its question each have their own title" {
-  var desk = Desk(thrust_and_till())
+  var desk = Desk(two_inversions())
   removal = desk.press("{on_qa}x")
   expect removal.contains("╭ Remove ─") and removal.contains("Remove unit Qa from the column?")
   _ = desk.press(escape)
@@ -153,5 +153,5 @@ test "a removal's question, a merge's picker and its question each have their ow
   merge = desk.press("till\r")
   expect merge.contains("╭ Merge ─") and merge.contains("Merge Qa into Q and change 0 contacts?")
   _ = desk.press("no\r")
-  expect desk.app.dialog is none and encode(desk.app.survey) == encode(thrust_and_till())
+  expect desk.app.dialog is none and encode(desk.app.survey) == encode(two_inversions())
 }

@@ -9,7 +9,7 @@ import ./samples { knockan }
 import ./survey { Kind, Survey }
 import ./survey_json
 
-// A row of a list, or a spare code. There are few, so steps often meet.
+// A row of a list, or one of the codes to try. There are few, so steps often meet.
 type Pick = Int where 0 <= it < 7
 
 type Step =
@@ -31,7 +31,7 @@ type Step =
 type Steps = List<Step> where it.size <= 24
 
 // How each is typed, and the code that it is.
-const spare_codes: List<(Text, Text)> = [
+const codes_to_try: List<(Text, Text)> = [
   ("L", "L"),
   ("l", "l"),
   ("M ", "M"),
@@ -167,7 +167,7 @@ fn take_step(edit desk: Desk, edit book: Notebook, step: Step) {
   (rocks, stops) = (book.rocks.size, book.stops.size)
   match step {
     :add_unit(after, pick) => {
-      (typed, code) = spare_codes[pick]
+      (typed, code) = codes_to_try[pick]
       desk.select_unit(after)
       desk.fill_in("n", [typed, "New"])
       if book.place(code) is none {
@@ -175,7 +175,7 @@ fn take_step(edit desk: Desk, edit book: Notebook, step: Step) {
       }
     }
     :rename_unit(place, pick) if place < rocks => {
-      (typed, code) = spare_codes[pick]
+      (typed, code) = codes_to_try[pick]
       desk.select_unit(place)
       desk.fill_in("e", [typed, "Renamed"])
       if book.place(code) is some(holder) and holder != place { return }

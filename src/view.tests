@@ -3,7 +3,7 @@ import ./desk { Desk, backspace, clear_field, down, escape, home, left, right, u
 import ./report
 import ./samples {
   assynt, assynt_classified, codes, contact_of, crag_north, grey_carbonate, id_of, knockan, legend,
-  recorded, remarks, shared_words, thrust_and_sill, thrust_and_till,
+  open_and_explained, recorded, remarks, shared_words, two_inversions,
 }
 import ./survey { Kind, StationName, Survey }
 import ./survey_json
@@ -200,7 +200,7 @@ test "a name has its room first, and its position is beside it if that fits too"
 
 test "on a narrow screen the summary is whole, and the tabs keep their numbers" {
   (survey, summary) = each(
-    (thrust_and_till(), "2 inversions at 2 stations"),
+    (two_inversions(), "2 inversions at 2 stations"),
     (assynt_classified(), "3 open of 5 inversions at 3 stations"),
   )
 
@@ -404,7 +404,7 @@ fn listed_inversions(screen: Str) -> List<Text> {
 }
 
 test "the rest of a long inversion is indented further than its start" {
-  var desk = Desk(thrust_and_sill())
+  var desk = Desk(open_and_explained())
   expect listed_inversions(desk.press("{up}kf\rMoine Thrust\r3")) == [
     "Explained stations",
     "Station A at 58.1, -5.1",
@@ -445,7 +445,7 @@ fn indent_of(row: Str) -> Int { row.size - row.trim_start().size }
 
 // Draws a list whose station, unit and note all have this text in them, and reads it back.
 fn expect_readable_list(columns: Columns, text: Str) {
-  var survey = thrust_and_sill()
+  var survey = open_and_explained()
   survey.amend_station(0, "A{text}", survey.stations[0].position)
   survey.rename_unit(id_of(survey, "M"), Unit {
     code: unit_code.read_code("{text}M") else "M",
@@ -557,7 +557,7 @@ test "the selection stays in view when its station moves to the end of a long li
 }
 
 test "a selected inversion that wraps is whole, however it's reached" {
-  var survey = thrust_and_sill()
+  var survey = open_and_explained()
   for row in 1..30 {
     survey.add_contact(1, contact_of(survey, "M", "Od"))
     survey.classify_contact(1, row, :fault, "gouge ".repeat(row % 9) + "{row}")
@@ -582,7 +582,7 @@ fn expect_only_a_is_listed(edit desk: Desk) {
 }
 
 test "after the column is corrected, the last inversion is selected, and k acts on it" {
-  var desk = Desk(thrust_and_till())
+  var desk = Desk(two_inversions())
   desk.session.resize(each((80, 24), (50, 12)))
   _ = desk.press("3{down.repeat(3)}2{down}{down}o")
   if each(false, true) {
@@ -598,7 +598,7 @@ test "after the column is corrected, the last inversion is selected, and k acts 
 }
 
 test "after the selected inversion is put right at its station, Enter goes to the last one's" {
-  var desk = Desk(thrust_and_till())
+  var desk = Desk(two_inversions())
   _ = desk.press("3{down.repeat(3)}\r{each("\txy\r", "\tf", "xy\r")}{each("3", "23")}")
   expect_only_a_is_listed(edit desk)
   expect desk.press("\r").contains("Contacts at A")
@@ -891,7 +891,7 @@ test "every page and dialog can be drawn at any size" (columns: u8, rows: u8, sc
 }
 
 test "Left and Right go through the pages and stop at the ends, but not behind a form" {
-  var desk = Desk(thrust_and_till())
+  var desk = Desk(two_inversions())
   for (key, page) in [
     (right, Page.column),
     (right, Page.inversions),
