@@ -1,63 +1,21 @@
 // These tests run the real main on a simulated machine, so waiting takes no time.
 import json
-import extra/tui
 import server/scenarios {
   CommandResult, HostProcess, becomes_true, main_host, read_file, run_command, start_command, wait,
   write_file,
 }
 import ./desk { clear_field, down, escape, up }
+import ./machine {
+  at_home, in_empty_folder, named_spare, on_machine, press, quit, saved, screen, small_screen,
+  spares, spares_folder, start, start_and_meddle, wait_for_retry, with_file, with_survey,
+}
 import ./samples {
   assynt, assynt_classified, codes, crag_north, grey_carbonate, knockan, legend, open_and_explained,
   recorded, remarks, two_inversions,
 }
-import ./saver { time_between_retries }
-
-fn with_legend(scene: fn()) {
-  scenarios.run(
-    main,
-    autostart: false,
-    files: [("survey.json", survey_json.encode(legend()))],
-    scene,
-  )
-}
-
-const spares_folder = "/home/ann/unsaved-surveys"
-
-fn at_home(scene: fn()) {
-  scenarios.run(
-    main,
-    autostart: false,
-    settings: ["HOME=/home/ann"],
-    files: [("survey.json", survey_json.encode(crag_north())), ("/home/ann/.profile", "")],
-    scene,
-  )
-}
-
-fn start(file: Str = "survey.json") -> HostProcess { start_command(file, has_terminal: true) }
-
-fn screen(program: HostProcess) -> Text {
-  var pane = tui.Pane.new(80, 24, 0)
-  _ = pane.push(program.terminal_output().bytes)
-  pane.frame(0).text()
-}
-
-// Types the keys, and waits for the screen to show the text.
-fn press(program: HostProcess, keys: Str, expected: Str) {
-  program.type_text(keys)
-  expect becomes_true(1s, () => screen(program).contains(expected))
-}
-
-fn quit(program: HostProcess) -> Int? {
-  program.type_text("q")
-  program.wait_for_exit(10s)
-}
-
-fn saved(file: Str = "survey.json") -> Survey {
-  survey_json.decode(read_file(file) else panic("there's no {file}"))
-}
 
 test "a new file is made at the first change, and the next run carries on from it" with scenarios {
-  with_legend(() => {
+  in_empty_folder(() => {
     expect quit(start("new.json")) == 0 and read_file("new.json") is none
     first = start("new.json")
     press(first, "nL\r\r", "Recorded unit L.")
@@ -70,7 +28,7 @@ test "a new file is made at the first change, and the next run carries on from i
 }
 
 test "Ctrl-C and SIGTERM aren't a success, and give the terminal back" with scenarios {
-  with_legend(() => {
+  with_survey(legend(), () => {
     program = start()
     press(program, "", "quit")
     by_signal = each(false, true)
@@ -81,23 +39,22 @@ test "Ctrl-C and SIGTERM aren't a success, and give the terminal back" with scen
 }
 
 test "it says so if there's no terminal" with scenarios {
-  with_legend(() => {
+  with_survey(legend(), () => {
     result = run_command("survey.json")
     expect result.exit_code == 1 and result.stderr.contains("can't use the terminal")
   })
 }
 
 test "a file that isn't a survey is left alone" with scenarios {
-  with_legend(() => {
-    write_file("list", "shopping")
-    result = run_command("list")
+  with_file("shopping", () => {
+    result = run_command("survey.json")
     expect result.exit_code == 1 and result.stderr.contains("isn't a valid survey")
-    expect read_file("list") == "shopping"
+    expect read_file("survey.json") == "shopping"
   })
 }
 
 test "--report prints the inversions, and needs no terminal" with scenarios {
-  with_legend(() => {
+  with_survey(legend(), () => {
     expect run_command("survey.json --report")
       == CommandResult { stdout: "Candidate faults or overturned beds: no inversions\n" }
     expect run_command("missing.json --report")
@@ -114,16 +71,14 @@ test "--report prints the inversions, and needs no terminal" with scenarios {
 }
 
 test "a name can't forge a line of the report, or control the terminal" with scenarios {
-  with_legend(() => {
-    write_file("survey.json", survey_json.encode(knockan()).replace("K2", `K2\n\u001b[2J`))
+  with_file(survey_json.encode(knockan()).replace("K2", `K2\n\u001b[2J`), () => {
     printed = run_command("survey.json --report").stdout
     expect printed.lines().size == 4 and not printed.contains("\x1b")
   })
 }
 
 test "--report puts the stations that are all explained last" with scenarios {
-  with_legend(() => {
-    write_file("survey.json", survey_json.encode(assynt()))
+  with_survey(assynt(), () => {
     program = start()
     press(program, "", " 5 inversions at 3 stations")
     press(program, "{up}{up}{up}kf\r Moine Thrust \r", "4 open of 5")
@@ -149,8 +104,7 @@ test "--report puts the stations that are all explained last" with scenarios {
 }
 
 test "an inversion that's typed as depo stays open in the report" with scenarios {
-  with_legend(() => {
-    write_file("survey.json", survey_json.encode(open_and_explained()))
+  with_survey(open_and_explained(), () => {
     program = start()
     press(program, "3{down}kdepo\rcheck way-up\r", "1 open of 2 inversions at 2 stations")
     expect quit(program) == 0
@@ -164,16 +118,16 @@ test "an inversion that's typed as depo stays open in the report" with scenarios
 }
 
 test "a note can't forge a line of the report, or control the terminal" with scenarios {
-  with_legend(() => {
-    contents = survey_json.encode(assynt_classified())
-    write_file("survey.json", contents.replace("Moine Thrust", `Moine\nThrust\u001b[2J`))
+  contents = survey_json.encode(assynt_classified())
+  with_file(contents.replace("Moine Thrust", `Moine\nThrust\u001b[2J`), () => {
     printed = run_command("survey.json --report").stdout.lines()
     expect printed.size == 14 and printed[13].ends_with("; note: Moine\u{fffd}Thrust\u{fffd}[2J")
   })
 }
 
 test "--geojson prints the map, needs no terminal and changes no file" with scenarios {
-  at_home(() => {
+  at_home(assynt_classified(), () => {
+    // A save would drop the blank line.
     contents = survey_json.encode(assynt_classified()) + "\n"
     write_file("survey.json", contents)
     before = main_host().edit_disk(disk => disk.files.keys())
@@ -190,9 +144,8 @@ test "--geojson prints the map, needs no terminal and changes no file" with scen
 }
 
 test "a file with an unknown kind is refused and left alone, however it's opened" with scenarios {
-  with_legend(() => {
-    contents = survey_json.encode(assynt_classified()).replace(`"fault"`, `"thrust"`)
-    write_file("survey.json", contents)
+  contents = survey_json.encode(assynt_classified()).replace(`"fault"`, `"thrust"`)
+  with_file(contents, () => {
     expect start().wait_for_exit(10s) == 1
     result = run_command("survey.json {each("--report", "--geojson")}")
     expect result.exit_code == 1 and result.stdout == ""
@@ -208,9 +161,8 @@ fn expect_x_is_merged(survey: Survey) {
 }
 
 test "a merge is saved only on a yes, and the list, the report and the map follow" with scenarios {
-  with_legend(() => {
-    contents = survey_json.encode(grey_carbonate())
-    write_file("survey.json", contents)
+  contents = survey_json.encode(grey_carbonate())
+  with_file(contents, () => {
     program = start()
     press(program, "2{down}mdur\r", "Merge X into Od and change 4 contacts?")
     press(program, "yes", "Answer     yes")
@@ -247,9 +199,8 @@ test "a merge is saved only on a yes, and the list, the report and the map follo
 }
 
 test "whatever fails, the file has the whole merge or none of it" with scenarios {
-  with_legend(() => {
-    contents = survey_json.encode(grey_carbonate())
-    write_file("survey.json", contents)
+  contents = survey_json.encode(grey_carbonate())
+  with_file(contents, () => {
     var is_confirmed = false
     simulate(() => {
       program = start()
@@ -268,19 +219,19 @@ test "whatever fails, the file has the whole merge or none of it" with scenarios
 }
 
 test "a full disk gets a warning, until the save works" with scenarios {
-  with_legend(() => {
+  with_survey(legend(), () => {
     program = start()
     main_host().edit_disk(disk => disk.free_bytes = 0)
     press(program, "2nX\r\r", "NOT SAVED")
     press(program, "n", "New unit")
     main_host().edit_disk(disk => disk.free_bytes = 1 << 20)
-    wait(time_between_retries + 1s)
+    wait_for_retry()
     expect not screen(program).contains("NOT SAVED") and codes(saved()).has("X")
   })
 }
 
 test "of two copies at once, one saves, and the other warns and prints its survey" with scenarios {
-  with_legend(() => {
+  with_survey(legend(), () => {
     copies = [(start(), "X"), (start(), "Y")]
     for (program, _) in copies { press(program, "", "quit") }
     for (program, code) in copies { program.type_text("2n{code}\r\r") }
@@ -297,7 +248,7 @@ test "of two copies at once, one saves, and the other warns and prints its surve
 }
 
 test "a copy doesn't write over another copy's reversal of its change" with scenarios {
-  with_legend(() => {
+  with_survey(legend(), () => {
     first = start()
     press(first, "2Y", "L is now younger than M.")
     second = start()
@@ -308,7 +259,7 @@ test "a copy doesn't write over another copy's reversal of its change" with scen
 }
 
 test "whatever fails, the file stays whole and has all that was shown as saved" with scenarios {
-  with_legend(() => {
+  with_survey(legend(), () => {
     var confirmed = List<Text>()
     simulate(() => {
       program = start()
@@ -328,33 +279,12 @@ test "whatever fails, the file stays whole and has all that was shown as saved" 
   })
 }
 
-// Starts the program, and then adds a blank line to its file, as another program might.
-fn start_and_meddle(file: Str = "survey.json") -> HostProcess {
-  program = start(file)
-  press(program, "", "quit")
-  contents = read_file(file) else panic("there's no {file}")
-  write_file(file, "{contents}\n")
-  program
-}
-
-// Returns the path of each spare. A save that's cut short may also leave a hidden file.
-fn spares() -> List<Text> {
-  paths = main_host().edit_disk(disk => disk.files.keys())
-  paths.filter(path => path.starts_with("{spares_folder}/") and not path.contains("/."))
-}
-
-// Returns the path of the spare that the screen names.
-fn named_spare(program: HostProcess) -> Text? {
-  name = (try screen(program).cut_text("Spare: ").1).words().first()
-  "{spares_folder}/{try name}"
-}
-
 fn last_station(file: Str) -> Text {
   recorded(saved(file))[2].trim_prefix("Knockan Crag north 3:")
 }
 
 test "no folder of spares is made while the saves work" with scenarios {
-  at_home(() => {
+  at_home(crag_north(), () => {
     program = start()
     press(program, "cmoi\r\r\rdur\r", "Recorded M over Od")
     expect quit(program) == 0 and last_station("survey.json") == " M/Od"
@@ -363,7 +293,7 @@ test "no folder of spares is made while the saves work" with scenarios {
 }
 
 test "work that's NOT SAVED survives a kill, and the next run has its own spare" with scenarios {
-  at_home(() => {
+  at_home(crag_north(), () => {
     first = start_and_meddle()
     theirs = read_file("survey.json")
     press(first, "cL\rM\r", "NOT SAVED")
@@ -385,7 +315,7 @@ test "work that's NOT SAVED survives a kill, and the next run has its own spare"
 }
 
 test "a spare holds kinds and notes too" with scenarios {
-  at_home(() => {
+  at_home(crag_north(), () => {
     program = start_and_meddle()
     press(program, "cL\rM\rkf\rgouge\r", "Recorded L over M as fault.")
     program.signal(:kill)
@@ -395,13 +325,12 @@ test "a spare holds kinds and notes too" with scenarios {
 
 test "the smallest screen shows a refused word beside NOT SAVED, and a name reaches the spare"
     with scenarios {
-  at_home(() => {
-    write_file("survey.json", survey_json.encode(open_and_explained()))
+  at_home(open_and_explained(), () => {
     program = start_and_meddle()
     program.resize(50, 12)
     press(program, "cM\rOd\r", "NOT SAVED")
     press(program, "kthrust\r", "no kind")
-    visible = screen(program).lines()[..12].join("\n")
+    visible = small_screen(program)
     expect ["NOT SAVED", "thrust", "no kind"].all(text => visible.contains(text))
 
     press(program, escape, "Contacts at B")
@@ -412,8 +341,7 @@ test "the smallest screen shows a refused word beside NOT SAVED, and a name reac
 }
 
 test "the inversions follow a corrected column that's only in the spare" with scenarios {
-  at_home(() => {
-    write_file("survey.json", survey_json.encode(two_inversions()))
+  at_home(two_inversions(), () => {
     program = start_and_meddle()
     press(program, "3{down.repeat(3)}2{down}{down}o3", "Station A at 58.1, -5.1")
     shown = screen(program)
@@ -423,13 +351,12 @@ test "the inversions follow a corrected column that's only in the spare" with sc
 }
 
 test "the smallest screen shows a refused answer beside NOT SAVED" with scenarios {
-  at_home(() => {
-    write_file("survey.json", survey_json.encode(two_inversions()))
+  at_home(two_inversions(), () => {
     program = start_and_meddle()
     program.resize(50, 12)
     press(program, "cM\rOd\r", "NOT SAVED")
     press(program, "xnope\r", "answer yes or no")
-    visible = screen(program).lines()[..12].join("\n")
+    visible = small_screen(program)
     expect ["NOT SAVED", "Remove station B and its 2 contacts?", "nope", "answer yes or no"].all(
       text => visible.contains(text)
     )
@@ -438,8 +365,7 @@ test "the smallest screen shows a refused answer beside NOT SAVED" with scenario
 
 test "a merge on the smallest screen stays in view beside NOT SAVED, and reaches the spare"
     with scenarios {
-  at_home(() => {
-    write_file("survey.json", survey_json.encode(grey_carbonate()))
+  at_home(grey_carbonate(), () => {
     program = start_and_meddle()
     theirs = read_file("survey.json")
     program.resize(50, 12)
@@ -457,7 +383,7 @@ test "a merge on the smallest screen stays in view beside NOT SAVED, and reaches
       ("\r", "Merged X into Od."),
     ] {
       press(program, key, line)
-      visible = screen(program).lines()[..12].join("\n")
+      visible = small_screen(program)
       expect visible.contains(line) and visible.contains("NOT SAVED")
     }
 
@@ -468,8 +394,7 @@ test "a merge on the smallest screen stays in view beside NOT SAVED, and reaches
 }
 
 test "a long note that's typed on the smallest screen reaches the spare's map" with scenarios {
-  at_home(() => {
-    write_file("survey.json", survey_json.encode(assynt_classified()))
+  at_home(assynt_classified(), () => {
     program = start_and_meddle()
     program.resize(50, 12)
     press(program, "cL\rM\r", "NOT SAVED")
@@ -491,18 +416,18 @@ test "a long note that's typed on the smallest screen reaches the spare's map" w
 }
 
 test "the warning and the spare go once the survey's own file is saved" with scenarios {
-  at_home(() => {
+  at_home(crag_north(), () => {
     program = start_and_meddle()
     press(program, "cL\rM\r", "Spare: ")
     write_file("survey.json", survey_json.encode(crag_north()))
-    wait(time_between_retries + 1s)
+    wait_for_retry()
     expect not screen(program).contains("NOT SAVED") and spares().is_empty()
     expect last_station("survey.json") == " L/M" and quit(program) == 0
   })
 }
 
 test "if no spare can be made, the screen says so and the survey is printed" with scenarios {
-  at_home(() => {
+  at_home(crag_north(), () => {
     write_file(spares_folder, "in the way")
     program = start_and_meddle()
     press(program, "cL\rM\r", "no up-to-date spare")
@@ -514,8 +439,7 @@ test "if no spare can be made, the screen says so and the survey is printed" wit
 
 test "with no home folder, nothing is made and the survey is printed" with scenarios {
   settings = each<List<Str>>([], ["HOME="], ["HOME=/nowhere"])
-  scenarios.run(main, autostart: false, settings: settings, () => {
-    write_file("survey.json", survey_json.encode(crag_north()))
+  on_machine([("survey.json", survey_json.encode(crag_north()))], settings, () => {
     program = start_and_meddle()
     before = main_host().edit_disk(disk => (disk.files.keys(), disk.folders.keys()))
     press(program, "cL\rM\r", "no up-to-date spare")
@@ -525,18 +449,18 @@ test "with no home folder, nothing is made and the survey is printed" with scena
 }
 
 test "a spare that's behind isn't named, until a later try brings it up to date" with scenarios {
-  at_home(() => {
+  at_home(crag_north(), () => {
     program = start_and_meddle()
     press(program, "cL\rM\r", "Spare: ")
     spare = named_spare(program) else panic("no spare is named")
 
     // A spare that has all the work needs no more room.
     main_host().edit_disk(disk => disk.free_bytes = 0)
-    wait(time_between_retries + 1s)
+    wait_for_retry()
     expect named_spare(program) == spare
 
     press(program, "cM\rOd\r", "no up-to-date spare")
-    wait(time_between_retries + 1s)
+    wait_for_retry()
     expect named_spare(program) is none and last_station(spare) == " L/M"
     if each(false, true) {
       expect quit(program) == 1 and program.terminal_output().contains(`"lower": "Od"`)
@@ -544,14 +468,14 @@ test "a spare that's behind isn't named, until a later try brings it up to date"
     }
 
     main_host().edit_disk(disk => disk.free_bytes = 1 << 20)
-    wait(time_between_retries + 1s)
+    wait_for_retry()
     expect named_spare(program) == spare and spares() == [spare]
     expect last_station(spare) == " L/M M/Od"
   })
 }
 
 test "a spare that's removed or changed under the run is made again" with scenarios {
-  at_home(() => {
+  at_home(crag_north(), () => {
     program = start_and_meddle()
     press(program, "cL\rM\r", "Spare: ")
     first = named_spare(program) else panic("no spare is named")
@@ -559,7 +483,7 @@ test "a spare that's removed or changed under the run is made again" with scenar
     if is_changed { write_file(first, "mine") } else { scenarios.remove_file(first) }
 
     spare = if each(false, true) {
-      wait(time_between_retries + 1s)
+      wait_for_retry()
       named_spare(program)
     } else {
       expect quit(program) == 1
@@ -572,13 +496,13 @@ test "a spare that's removed or changed under the run is made again" with scenar
 }
 
 test "a spare that can't be removed is used again, and removed on quitting" with scenarios {
-  at_home(() => {
+  at_home(crag_north(), () => {
     program = start_and_meddle()
     press(program, "cL\rM\r", "Spare: ")
     spare = spares()[0]
     main_host().edit_disk(disk => disk.denied = [spare])
     write_file("survey.json", survey_json.encode(crag_north()))
-    wait(time_between_retries + 1s)
+    wait_for_retry()
     expect not screen(program).contains("NOT SAVED") and spares() == [spare]
 
     main_host().edit_disk(disk => disk.denied = [])
@@ -593,7 +517,7 @@ test "a spare that can't be removed is used again, and removed on quitting" with
 }
 
 test "a signal prints the spare's path too" with scenarios {
-  at_home(() => {
+  at_home(crag_north(), () => {
     program = start_and_meddle()
     press(program, "cL\rM\r", "Spare: ")
     program.signal(:term)
@@ -603,7 +527,7 @@ test "a signal prints the spare's path too" with scenarios {
 }
 
 test "copies that make the same change at once each keep to their own spare" with scenarios {
-  at_home(() => {
+  at_home(crag_north(), () => {
     copies = [start(), start(), start()]
     for program in copies { press(program, "", "quit") }
     write_file("survey.json", "theirs")
@@ -613,14 +537,14 @@ test "copies that make the same change at once each keep to their own spare" wit
 
     // One of them gets the file, and removes its spare alone.
     write_file("survey.json", survey_json.encode(crag_north()))
-    wait(time_between_retries + 1s)
+    wait_for_retry()
     expect copies.filter_map(named_spare).sorted() == spares().sorted() and spares().size == 2
     expect (spares() + ["survey.json"]).all(path => last_station(path) == " L/M")
   })
 }
 
 test "a spare can be opened and worked on, and isn't removed when it's saved" with scenarios {
-  at_home(() => {
+  at_home(crag_north(), () => {
     first = start_and_meddle()
     press(first, "cL\rM\r", "Spare: ")
     first.signal(:kill)
@@ -632,7 +556,7 @@ test "a spare can be opened and worked on, and isn't removed when it's saved" wi
 }
 
 test "whatever fails, what's shown is in a file unless the screen says it isn't" with scenarios {
-  at_home(() => {
+  at_home(crag_north(), () => {
     earlier = "{spares_folder}/survey.json.000000.json"
     write_file(earlier, "an earlier run's")
     var promised = List<Text>()
@@ -678,8 +602,7 @@ fn kill_under_not_saved(file: Str) -> Text {
 
 test "after a kill under NOT SAVED, every page names the spare until the first change"
     with scenarios {
-  at_home(() => {
-    write_file("s.json", survey_json.encode(grey_carbonate()))
+  at_home(grey_carbonate(), file: "s.json", () => {
     var left = [kill_under_not_saved("s.json")].list()
     if each(false, true) { left.push(kill_under_not_saved("s.json")) }
     contents = left.map(path => read_file(path))
@@ -693,8 +616,8 @@ test "after a kill under NOT SAVED, every page names the spare until the first c
       ("2xy\r", "Can't remove M"),
     ] {
       press(program, keys, title)
-      wait(time_between_retries + 1s)
-      visible = screen(program).lines()[..12].join("\n")
+      wait_for_retry()
+      visible = small_screen(program)
       expect visible.contains(unsaved_work) and visible.contains(file_name(left[left.size - 1]))
       expect visible.contains("2 spares") == (left.size == 2)
     }
@@ -707,7 +630,7 @@ test "after a kill under NOT SAVED, every page names the spare until the first c
 }
 
 test "the spare is named even if the survey's own file is missing" with scenarios {
-  at_home(() => {
+  at_home(crag_north(), () => {
     spare = kill_under_not_saved("survey.json")
     scenarios.remove_file("survey.json")
     program = start()
@@ -718,7 +641,7 @@ test "the spare is named even if the survey's own file is missing" with scenario
 
 test "other surveys' spares bring no warning, and nor does a folder that can't be read"
     with scenarios {
-  at_home(() => {
+  at_home(crag_north(), () => {
     match each("others", "missing", "denied", "a file") {
       "others" => for name in ["as.json.40feaa.json", "s.json.40feaa.json.77aa01.json"] {
         write_file("{spares_folder}/{name}", "")
@@ -795,7 +718,7 @@ fn visit(file: Str, edit left: List<Text>, what: Visit) {
 }
 
 fn visit_in_turn(visits: [(Neighbor, Visit)]) {
-  at_home(() => {
+  at_home(legend(), () => {
     for file in neighbors { write_file(file, survey_json.encode(legend())) }
     var left = neighbors.map(_ => List<Text>())
     for (at, what) in visits {
@@ -827,7 +750,7 @@ test "that holds through every kind of visit" with scenarios {
 }
 
 test "the README's example goes from an empty folder to its report" with scenarios {
-  scenarios.run(main, autostart: false, () => {
+  in_empty_folder(() => {
     program = start()
     program.type_text("nM\rMoine Schist\rnOd\rDurness Limestone\r1n\r58.0341\r-5.0689\r")
     program.type_text("cmoi\rdur\r3kfault\rMoine Thrust\r")
@@ -844,7 +767,7 @@ test "the README's example goes from an empty folder to its report" with scenari
 }
 
 test "--help names both options, and with no arguments it asks for FILE" with scenarios {
-  scenarios.run(main, autostart: false, () => {
+  in_empty_folder(() => {
     help = run_command("--help")
     expect help.exit_code == 0
     expect help.stdout.contains("--report") and help.stdout.contains("--geojson")
@@ -855,8 +778,7 @@ test "--help names both options, and with no arguments it asks for FILE" with sc
 }
 
 test "a seventh decimal place is rounded if it's typed, and refused in a file" with scenarios {
-  with_legend(() => {
-    write_file("survey.json", survey_json.encode(two_inversions()))
+  with_survey(two_inversions(), () => {
     program = start()
     press(program, "e\r{clear_field}58.2000006\r\r", "Recorded station B.")
     expect quit(program) == 0
@@ -872,8 +794,7 @@ test "a seventh decimal place is rounded if it's typed, and refused in a file" w
 
 test "a Latin A and a Cyrillic one are two units, and each is picked by its own code"
     with scenarios {
-  with_legend(() => {
-    write_file("survey.json", survey_json.encode(two_inversions()))
+  with_survey(two_inversions(), () => {
     program = start()
     press(program, "2{down.repeat(3)}nA\r\r", "Recorded unit A.")
     press(program, "n\u{410}\r\r", "Recorded unit \u{410}.")
@@ -885,8 +806,7 @@ test "a Latin A and a Cyrillic one are two units, and each is picked by its own 
 
 test "saving a form as it was ends the warning about an earlier run, until the next start"
     with scenarios {
-  at_home(() => {
-    write_file("s.json", survey_json.encode(two_inversions()))
+  at_home(two_inversions(), file: "s.json", () => {
     write_file("{spares_folder}/s.json.40feaa.json", "an earlier run's")
     program = start("s.json")
     press(program, "e", "Edit station")
@@ -902,8 +822,7 @@ test "saving a form as it was ends the warning about an earlier run, until the n
 
 test "a first change that's NOT SAVED ends that warning too, and leaves a second spare"
     with scenarios {
-  at_home(() => {
-    write_file("s.json", survey_json.encode(two_inversions()))
+  at_home(two_inversions(), file: "s.json", () => {
     earlier = "{spares_folder}/s.json.40feaa.json"
     write_file(earlier, "an earlier run's")
     program = start_and_meddle("s.json")
