@@ -1,6 +1,8 @@
-import ./desk { Desk, backspace, clear_field, down, escape, home, up }
+import ./desk {
+  Desk, backspace, clear_field, ctrl_h, down, end, escape, home, page_down, page_up, pasted, right,
+  up,
+}
 import ./samples { codes, crag_north, open_and_explained, recorded, remarks, two_inversions }
-import ./survey { Kind }
 
 type PickerKey = letter(Letter) | unseen(Unseen) | erase | clear | up | down | enter | tab
 
@@ -159,7 +161,7 @@ test "one first letter replaces another, and the arrows still choose" {
 }
 
 test "Backspace erases the word's last letter, and with none left the kind is as it was" {
-  expect kind_saved_by("faulr{each(backspace, "\x08", " {backspace}")}") == :fault
+  expect kind_saved_by("faulr{each(backspace, ctrl_h, " {backspace}")}") == :fault
   expect kind_saved_by("fe\u{301}{backspace}") == :fault
   expect kind_saved_by("dy{backspace}{backspace}") == :intrusive
   expect kind_saved_by("{down}fd{backspace}{backspace}") == :overturned
@@ -172,7 +174,6 @@ test "Up or Down drops the word, and moves on from the kind that was last marked
 }
 
 test "the page keys, the wheel and a click drop the word too" {
-  (page_up, page_down) = ("\x1b[5~", "\x1b[6~")
   expect kind_saved_by("thrust{page_up}") == :unclassified
   expect kind_saved_by("thrust{page_down}") == :overturned
 
@@ -183,8 +184,8 @@ test "the page keys, the wheel and a click drop the word too" {
 }
 
 test "a paste is read as if it were typed" {
-  expect kind_saved_by("\x1b[200~\u{a0}Fault\r\n\x1b[201~") == :fault
-  expect kind_saved_by("\x1b[200~{each("thrust", "fa\rult")}\x1b[201~") is none
+  expect kind_saved_by(pasted("\u{a0}Fault\r\n")) == :fault
+  expect kind_saved_by(pasted(each("thrust", "fa\rult"))) is none
 }
 
 test "a refusal goes when the word is corrected, and the note is kept" {
@@ -260,7 +261,7 @@ fn Classifier.press(edit self, key: KindKey) -> Text {
     :up => up
     :down => down
     :home => home
-    :end => "\x1b[F"
+    :end => end
 
     // Each ends on the kind, in this form if it's refused and otherwise in a new one.
     :save(is_from_note) => (if is_from_note { "\t\r" } else { "\r\r" })
@@ -389,7 +390,7 @@ test "any other word, or none, is refused and stays to be corrected" {
 
 test "Backspace erases the answer's last letter, and the refusal goes" {
   var desk = desk_after("\tx{each("yn", "yn\r", "yn \r")}")
-  expect not desk.press(each(backspace, "\x08")).contains(refusal) and desk.app.revision == 0
+  expect not desk.press(each(backspace, ctrl_h)).contains(refusal) and desk.app.revision == 0
   _ = desk.press("\r")
   expect recorded(desk.app.survey) == ["A: M/Od", "B:"]
   expect codes(desk.app.survey) == codes(two_inversions())
@@ -401,7 +402,7 @@ test "an Esc that runs into the next key doesn't leave a yes for Enter to carry 
 }
 
 test "a pasted answer is read as if it were typed, and still needs Enter" {
-  var desk = desk_after("{on_qa}x\x1b[200~\u{a0}Yes\r\n\x1b[201~")
+  var desk = desk_after("{on_qa}x{pasted("\u{a0}Yes\r\n")}")
   expect desk.app.dialog is some(:question(_)) and desk.app.revision == 0
   expect desk.press("\r").contains("Removed unit Qa.")
 }
@@ -412,24 +413,24 @@ test "a question that's taller than the screen scrolls, and leaves the answer in
   var desk = Desk(survey)
   desk.session.resize((50, 12))
   expect desk.press("xnope").contains("Remove station very")
-  screen = desk.press("\x1b[6~\x1b[6~")  // Page Down
+  screen = desk.press("{page_down}{page_down}")
   expect screen.contains("contact?") and screen.contains("Answer     nope")
 }
 
 // Each question, the keys that ask it, and the column and the stations after a yes.
-table Asked | keys: Str           | left: Str {
-  unit      | "2\x1b[Fx"          | "M Od Q, A: M/Od, B: Od/Q"
-  used_unit | "2\x1b[Bx"          | "M Od Q Qa, A: M/Od, B: Od/Q"
-  merge     | "2\x1b[F\x1b[AmM\r" | "M Od Qa, A: M/Od, B: Od/M"
-  station   | "\x1b[Ax"           | "M Od Q Qa, B: Od/Q"
-  contact   | "\tx"               | "M Od Q Qa, A: M/Od, B:"
+table Asked | keys: Text       | left: Str {
+  unit      | "2{end}x"        | "M Od Q, A: M/Od, B: Od/Q"
+  used_unit | "2{down}x"       | "M Od Q Qa, A: M/Od, B: Od/Q"
+  merge     | "2{end}{up}mM\r" | "M Od Qa, A: M/Od, B: Od/M"
+  station   | "{up}x"          | "M Od Q Qa, B: Od/Q"
+  contact   | "\tx"            | "M Od Q Qa, A: M/Od, B:"
 }
 
 // These letters are the answers' own, the pages' keys, and some that only look like an answer's.
 const answer_letters = "yesnoYESNOckmxfq123\u{e9}\u{17f}\u{443}\u{5ca9}".char_list()
 
-// Tab, the arrows, End, Page Down, and a click on a tab.
-const moves: List<Text> = ["\t", up, down, "\x1b[C", "\x1b[F", "\x1b[6~", "\x1b[<0;3;1M"]
+// The last of these is a click on a tab.
+const moves: List<Text> = ["\t", up, down, right, end, page_down, "\x1b[<0;3;1M"]
 
 type AnswerKey = start(is_yes: Bool, u8) | letter(u8) | space | move(u8) | erase | enter | escape
 type AnswerKeys = List<AnswerKey> where it.size <= 12

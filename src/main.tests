@@ -1,10 +1,7 @@
 // These tests run the real main on a simulated machine, so waiting takes no time.
 import json
-import server/scenarios {
-  CommandResult, HostProcess, becomes_true, main_host, read_file, run_command, start_command, wait,
-  write_file,
-}
-import ./desk { clear_field, down, escape, up }
+import server/scenarios { CommandResult, main_host, read_file, run_command, wait, write_file }
+import ./desk { clear_field, ctrl_c, down, escape, up }
 import ./machine {
   at_home, in_empty_folder, named_spare, on_machine, press, quit, saved, screen, small_screen,
   spares, spares_folder, start, start_and_meddle, wait_for_retry, with_file, with_survey,
@@ -32,7 +29,7 @@ test "Ctrl-C and SIGTERM aren't a success, and give the terminal back" with scen
     program = start()
     press(program, "", "quit")
     by_signal = each(false, true)
-    if by_signal { program.signal(:term) } else { program.type_text("\x03") }
+    if by_signal { program.signal(:term) } else { program.type_text(ctrl_c) }
     expect program.wait_for_exit(10s) == if by_signal { 143 } else { 130 }
     expect program.terminal_output().contains("\x1b[?1049l")
   })

@@ -1,13 +1,13 @@
 // Merges units at the keyboard, and reads back the screen and the survey.
 import extra/term_ui as ui
-import ./desk { Desk, clear_field, down, escape, up }
+import ./desk { Desk, clear_field, down, end, escape, up }
 import ./samples { codes, grey_carbonate, recorded, remarks, shared_words, two_inversions }
 import ./survey { Survey }
 import ./survey_json { encode }
 
 const on_x = "2{down}"
 const on_od = "2{down}{down}{down}"
-const on_qa = "2\x1b[F"
+const on_qa = "2{end}"
 
 fn desk_after(keys: Str) -> Desk {
   var desk = Desk(grey_carbonate())

@@ -1,11 +1,9 @@
 // Changes the survey under each list's selection, and reads back what's selected.
 import extra/term_ui as ui
-import ./desk { Desk, down, escape, home, up }
+import ./desk { Desk, down, end, escape, home, left, right, up }
 import ./inversions
 import ./report
 import ./samples { assynt_classified }
-
-const end = "\x1b[F"
 
 // Each leaves the Inversions page, and changes what belongs on it.
 const changes: List<Text> = [
@@ -31,8 +29,8 @@ const moves: List<Text> = [
   "2",
   "3",
   "3{end}",
-  "\x1b[C",
-  "\x1b[D",
+  right,
+  left,
   up,
   down,
   home,

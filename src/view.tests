@@ -1,14 +1,14 @@
 import ./column { Unit }
-import ./desk { Desk, backspace, clear_field, down, escape, home, left, right, up }
-import ./report
+import ./desk {
+  Desk, backspace, clear_field, down, end, escape, home, left, page_down, page_up, right, up,
+}
 import ./samples {
   assynt, assynt_classified, codes, contact_of, crag_north, grey_carbonate, id_of, knockan, legend,
   open_and_explained, recorded, remarks, shared_words, two_inversions,
 }
-import ./survey { Kind, StationName, Survey }
+import ./survey { Kind, StationName }
 import ./survey_json
 import ./unit_code
-import ./unit_search
 
 test "a legend is typed in from oldest to youngest" {
   var desk = Desk(Survey.new())
@@ -565,7 +565,6 @@ test "a selected inversion that wraps is whole, however it's reached" {
 
   var desk = Desk(survey)
   desk.session.resize((each(50, 80), each(12, 24)))
-  (page_up, page_down, end) = ("\x1b[5~", "\x1b[6~", "\x1b[F")
   for keys in ["3", end, up, page_up, page_up, home, page_down, page_down, down, down, "1\t3"] {
     _ = desk.press(keys)
     highlighted = ui.highlighted_text(desk.frame()).words().list().join(" ")
@@ -728,9 +727,9 @@ test "an earlier run's spares are named on every page of the smallest screen, ab
   for (keys, selected) in [
     ("3\r", "over Od"),
     ("k{escape}", "over Od"),
-    ("2\x1b[F", "Alluvium"),
+    ("2{end}", "Alluvium"),
     ("mQa\r{escape}", "Alluvium"),
-    ("3\x1b[F", "X (Grey carbonate) over"),
+    ("3{end}", "X (Grey carbonate) over"),
   ] {
     screen = desk.press(keys)
     expect screen.contains("earlier run") and screen.contains("2 spares")
@@ -783,10 +782,41 @@ fn wordy_desk(size: (Int, Int), repeats: Repeats) -> Desk {
 
 // Each opens a page or a dialog, and some bring up a refusal or a notice too.
 const openings: List<Text> = [
-  "1", "2", "3", "x", "\tx", "\tf", "2\x1b[Fx", "2\x1b[Fxy\r", "2\x1b[Fo", "c", "c\r", "cL\r\r",
-  "cvery\r", "cvery\rvery\r", "n", "n\r\r\r", "e\r\r", "2n", "2n\r\r", "2n\r", "k", "ko\r",
-  "k\r\r", "\t\x1b[Fk", "3\x1b[Fk", "3\x1b[Fkf\r\r", "kthrust\r", "kthrust\t\r", "xnope\r",
-  "2m", "2m\r", "2mvery\r", "2\x1b[Fmvery\r", "2\x1b[FmCf\r", "2\x1b[FmCf\ry\r",
+  "1",
+  "2",
+  "3",
+  "x",
+  "\tx",
+  "\tf",
+  "2{end}x",
+  "2{end}xy\r",
+  "2{end}o",
+  "c",
+  "c\r",
+  "cL\r\r",
+  "cvery\r",
+  "cvery\rvery\r",
+  "n",
+  "n\r\r\r",
+  "e\r\r",
+  "2n",
+  "2n\r\r",
+  "2n\r",
+  "k",
+  "ko\r",
+  "k\r\r",
+  "\t{end}k",
+  "3{end}k",
+  "3{end}kf\r\r",
+  "kthrust\r",
+  "kthrust\t\r",
+  "xnope\r",
+  "2m",
+  "2m\r",
+  "2mvery\r",
+  "2{end}mvery\r",
+  "2{end}mCf\r",
+  "2{end}mCf\ry\r",
 ]
 
 fn expect_in_view(edit desk: Desk) {
@@ -855,7 +885,7 @@ test "on the smallest screen they stay in view, in every dialog and however it's
   var desk = wordy_desk((50, 12), each(1, 10, 120))
   _ = desk.press(openings[each(0..openings.size)])
   expect_in_view(edit desk)
-  _ = desk.press("\x1b[6~")  // Page Down
+  _ = desk.press(page_down)
   expect_in_view(edit desk)
 }
 
