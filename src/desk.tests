@@ -1,7 +1,8 @@
 // Runs the view with no terminal, for the tests that press keys.
 import extra/term_ui as ui
 import extra/tui
-import ./app { App }
+import ./app { App, SaveFailure }
+import ./samples { id_of }
 import ./survey { Survey }
 import ./view
 
@@ -36,4 +37,46 @@ pub fn Desk.frame(edit self) -> tui.Frame {
 pub fn Desk.press(edit self, keys: Str) -> Text {
   @session.send_keys(keys)
   @frame().text()
+}
+
+pub fn desk_after(take survey: Survey, keys: Str) -> Desk {
+  var desk = Desk(survey)
+  _ = desk.press(keys)
+  desk
+}
+
+// Selects the unit on the Column page, and then types the keys.
+pub fn desk_on_unit(take survey: Survey, code: Str, keys: Str = "") -> Desk {
+  place = survey.column.place_of(id_of(survey, code))
+  desk_after(survey, "2{down.repeat(place)}{keys}")
+}
+
+// Sizes of screen, from the smallest that has to work.
+pub type Columns = Int where 50 <= it <= 130
+pub type Rows = Int where 12 <= it <= 30
+
+// Starts with NOT SAVED on the screen.
+pub fn unsaved_desk(take survey: Survey, size: (Int, Int)) -> Desk {
+  var desk = Desk(survey)
+  desk.session.resize(size)
+  desk.app.save_failure = SaveFailure {
+    reason: "another program has changed the file",
+    spare: "/home/ann/unsaved-surveys/survey.json.3f9a1c.json",
+  }
+
+  desk
+}
+
+// Returns the rows inside the leftmost panel, down to the last that isn't blank. Each keeps its
+// indent, but not the scrollbar.
+pub fn panel_rows(screen: Str) -> List<Text> {
+  var rows = List<Text>()
+  for line in screen.lines() {
+    rest = line.strip_prefix("│") else continue
+    (inside, some(_)) = rest.cut_text("│") else panic("the panel has no right edge")
+    rows.push(inside.trim_suffix("┃").trim_end())
+  }
+
+  while rows.last() == "" { _ = rows.pop() }
+  rows
 }

@@ -1,6 +1,6 @@
 import ./desk {
-  Desk, backspace, clear_field, ctrl_h, down, end, escape, home, page_down, page_up, pasted, right,
-  up,
+  Desk, backspace, clear_field, ctrl_h, desk_after, desk_on_unit, down, end, escape, home,
+  page_down, page_up, pasted, right, up,
 }
 import ./samples { codes, crag_north, open_and_explained, recorded, remarks, two_inversions }
 
@@ -340,46 +340,38 @@ test "that holds for any two keys after a word, whether or not it's a kind" {
   }
 }
 
-const on_od = "2{down}"
-const on_qa = "2{down}{down}{down}"
 const refusal = "answer yes or no"
 
-// Presses the keys on the survey that has the till, starting at station B.
-fn desk_after(keys: Str) -> Desk {
-  var desk = Desk(two_inversions())
-  _ = desk.press(keys)
-  desk
-}
-
 test "no, or Esc after any answer, closes the question and changes nothing" {
-  desk = desk_after(each(on_od, on_qa) + each("xno\r", "xn\r", "xNo\r\r", "xyes{escape}"))
+  keys = each("xno\r", "xn\r", "xNo\r\r", "xyes{escape}")
+  desk = desk_on_unit(two_inversions(), each("Od", "Qa"), keys)
   expect desk.app.dialog is none and desk.app.revision == 0
 }
 
 test "each question starts with no answer, and says how to give one" {
-  var desk = desk_after("{on_qa}xyes{escape}")
+  var desk = desk_on_unit(two_inversions(), "Qa", "xyes{escape}")
   screen = desk.press("x")
   expect screen.contains("Type yes/no, then Enter") and not screen.contains(refusal)
   expect desk.press("\r").contains("Remove unit Qa from the column?") and desk.app.revision == 0
 }
 
 test "yes and Enter removes what was named, and changes nothing else" {
-  unit = desk_after(on_qa + each("xyes\r\r", "xy\r", "xYES\r", "xye \r"))
+  unit = desk_on_unit(two_inversions(), "Qa", each("xyes\r\r", "xy\r", "xYES\r", "xye \r"))
   expect codes(unit.app.survey) == ["M", "Od", "Q"] and unit.app.dialog is none
 
-  station = desk_after("xyes\r\r\r")
+  station = desk_after(two_inversions(), "xyes\r\r\r")
   expect recorded(station.app.survey) == ["A: M/Od"] and station.app.dialog is none
 }
 
 test "yes doesn't remove a unit that's in use" {
-  var desk = desk_after(on_od)
+  var desk = desk_on_unit(two_inversions(), "Od")
   expect desk.press("xy\r").contains("Can't remove Od: a contact at station A uses it.")
   expect desk.app.dialog is none and desk.app.revision == 0
 }
 
 test "any other word, or none, is refused and stays to be corrected" {
   word = each("", "ok", "yn", "yy", "q", "3", "y es", "yess", "nope")
-  var desk = desk_after("\tx{word}\r")
+  var desk = desk_after(two_inversions(), "\tx{word}\r")
   screen = desk.press("")
   expect ["Remove Od over Q from station B?", "Answer     {word}", refusal].all(
     text => screen.contains(text)
@@ -389,7 +381,7 @@ test "any other word, or none, is refused and stays to be corrected" {
 }
 
 test "Backspace erases the answer's last letter, and the refusal goes" {
-  var desk = desk_after("\tx{each("yn", "yn\r", "yn \r")}")
+  var desk = desk_after(two_inversions(), "\tx{each("yn", "yn\r", "yn \r")}")
   expect not desk.press(each(backspace, ctrl_h)).contains(refusal) and desk.app.revision == 0
   _ = desk.press("\r")
   expect recorded(desk.app.survey) == ["A: M/Od", "B:"]
@@ -398,11 +390,11 @@ test "Backspace erases the answer's last letter, and the refusal goes" {
 
 test "an Esc that runs into the next key doesn't leave a yes for Enter to carry out" {
   key = each("x", "3", "Y", "\r", "\t", down, backspace, escape)
-  expect desk_after("{on_qa}xyes{escape}{key}\r").app.revision == 0
+  expect desk_on_unit(two_inversions(), "Qa", "xyes{escape}{key}\r").app.revision == 0
 }
 
 test "a pasted answer is read as if it were typed, and still needs Enter" {
-  var desk = desk_after("{on_qa}x{pasted("\u{a0}Yes\r\n")}")
+  var desk = desk_on_unit(two_inversions(), "Qa", "x{pasted("\u{a0}Yes\r\n")}")
   expect desk.app.dialog is some(:question(_)) and desk.app.revision == 0
   expect desk.press("\r").contains("Removed unit Qa.")
 }
@@ -453,7 +445,7 @@ fn outline(app: App) -> Text {
 
 // Presses the keys until a plain reading of them closes the question.
 fn answer_by(asked: Asked, keys: [AnswerKey]) {
-  var desk = desk_after(asked.keys), typed = List<Char>()
+  var desk = desk_after(two_inversions(), asked.keys), typed = List<Char>()
   desk.session.resize((50, 12))
   was = copy desk.app
   for key in keys {

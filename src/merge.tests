@@ -1,19 +1,9 @@
 // Merges units at the keyboard, and reads back the screen and the survey.
 import extra/term_ui as ui
-import ./desk { Desk, clear_field, down, end, escape, up }
+import ./desk { Desk, clear_field, desk_on_unit, down, escape, up }
 import ./samples { codes, grey_carbonate, recorded, remarks, shared_words, two_inversions }
 import ./survey { Survey }
 import ./survey_json { encode }
-
-const on_x = "2{down}"
-const on_od = "2{down}{down}{down}"
-const on_qa = "2{end}"
-
-fn desk_after(keys: Str) -> Desk {
-  var desk = Desk(grey_carbonate())
-  _ = desk.press(keys)
-  desk
-}
 
 // The page's tab is highlighted too.
 fn selected_row(edit desk: Desk) -> Text {
@@ -25,14 +15,14 @@ fn is_unchanged(desk: Desk) -> Bool {
 }
 
 test "the help line lists m, and the picker names the unit that's being merged" {
-  var desk = desk_after(on_x)
+  var desk = desk_on_unit(grey_carbonate(), "X")
   desk.session.resize(each((80, 24), (50, 12)))
   expect desk.press("").contains("m merge") and desk.press("").contains("q quit")
   expect desk.press("m").contains("Merge      X    Grey carbonate")
 }
 
 test "a unit is merged into a younger one, which is then selected" {
-  var desk = desk_after(on_x)
+  var desk = desk_on_unit(grey_carbonate(), "X")
   expect desk.press("").contains("2 open of 3 inversions at 2 stations")
   expect desk.press("mdur\r").contains("Merge X into Od and change 4 contacts?")
   expect is_unchanged(desk)
@@ -46,7 +36,7 @@ test "a unit is merged into a younger one, which is then selected" {
 }
 
 test "a unit is merged into an older one, which keeps its own name" {
-  var desk = desk_after(on_od)
+  var desk = desk_on_unit(grey_carbonate(), "Od")
   expect desk.press("mX\r").contains("Merge Od into X and change 1 contact?")
   expect desk.press("y\r").contains("2 open of 3 inversions at 2 stations")
   expect codes(desk.app.survey) == ["M", "X", "Cq", "Q", "Qa"]
@@ -58,7 +48,7 @@ test "a unit is merged into an older one, which keeps its own name" {
 }
 
 test "a unit with no contacts is merged too, and a second Enter does nothing" {
-  var desk = desk_after(on_qa)
+  var desk = desk_on_unit(grey_carbonate(), "Qa")
   expect desk.press("mQ\r").contains("Merge Qa into Q and change 0 contacts?")
   _ = desk.press("YES\r\r")
   expect codes(desk.app.survey) == ["M", "X", "Cq", "Od", "Q"]
@@ -67,7 +57,7 @@ test "a unit with no contacts is merged too, and a second Enter does nothing" {
 }
 
 test "the arrows choose the unit to keep, from the whole column" {
-  var desk = desk_after("{on_x}m{down.repeat(5)}{up}")
+  var desk = desk_on_unit(grey_carbonate(), "X", "m{down.repeat(5)}{up}")
   expect desk.press("\r").contains("Merge X into Od and")
 }
 
@@ -82,20 +72,20 @@ test "the picker stays open and says why, for no unit or the same one" {
     ("zzz", "No unit matches that."),
     ("X", "Can't merge X into itself."),
   ] {
-    var desk = desk_after(on_x)
+    var desk = desk_on_unit(grey_carbonate(), "X")
     expect desk.press("m{keys}\r").contains(reason)
     expect desk.app.dialog is some(:merge_picker(_)) and is_unchanged(desk)
   }
 }
 
 test "units that have a contact with each other aren't merged, whichever is on top" {
-  for (keys, reason) in [
-    ("{on_x}mM\r", "Can't merge X into M: a contact at station A"),
-    ("2mX\r", "Can't merge M into X: a contact at station A"),
-    ("{on_x}mCq\r", "Can't merge X into Cq: a contact at station B"),
+  for (merged, kept, reason) in [
+    ("X", "M", "Can't merge X into M: a contact at station A"),
+    ("M", "X", "Can't merge M into X: a contact at station A"),
+    ("X", "Cq", "Can't merge X into Cq: a contact at station B"),
   ] {
-    var desk = Desk(grey_carbonate())
-    expect desk.press(keys).contains(reason)
+    var desk = desk_on_unit(grey_carbonate(), merged)
+    expect desk.press("m{kept}\r").contains(reason)
 
     // An answer that's typed ahead stays in the picker, and doesn't reach the page.
     _ = desk.press("yes\r")
@@ -104,7 +94,7 @@ test "units that have a contact with each other aren't merged, whichever is on t
 }
 
 test "after that refusal another unit can be picked, or the contact removed first" {
-  var desk = desk_after("{on_x}mQ\r")
+  var desk = desk_on_unit(grey_carbonate(), "X", "mQ\r")
   expect desk.press("{clear_field}dur\r").contains("Merge X into Od and")
   _ = desk.press(escape)
   _ = desk.press("1{up}\t{down}xy\r")
@@ -114,20 +104,21 @@ test "after that refusal another unit can be picked, or the contact removed firs
 }
 
 test "the question stays open for any answer but a yes or a no" {
-  var desk = desk_after(on_x)
+  var desk = desk_on_unit(grey_carbonate(), "X")
   screen = desk.press("mdur\r{each("", "ok")}\r")
   expect screen.contains("Merge X into Od and") and screen.contains("answer yes or no")
   expect is_unchanged(desk)
 }
 
 test "a no, or Esc at either step, goes back to the page with nothing changed" {
-  var desk = desk_after(on_x + each("mdur\rno\r", "mdur{escape}", "mdur\ryes{escape}"))
+  keys = each("mdur\rno\r", "mdur{escape}", "mdur\ryes{escape}")
+  var desk = desk_on_unit(grey_carbonate(), "X", keys)
   expect desk.app.dialog is none and is_unchanged(desk)
   expect selected_row(edit desk) == "X Grey carbonate"
 }
 
 test "the merged unit's code is free again, for a unit that no contact names" {
-  var desk = desk_after("{on_x}mdur\ryes\r")
+  var desk = desk_on_unit(grey_carbonate(), "X", "mdur\ryes\r")
   merged = copy desk.app.survey
   expect desk.press("nX\rDyke\r").contains("Recorded unit X.")
   expect recorded(desk.app.survey) == recorded(merged)
@@ -144,8 +135,8 @@ test "m opens nothing until there are two units" {
 }
 
 test "a removal's question, a merge's picker and its question each have their own title" {
-  var desk = Desk(two_inversions())
-  removal = desk.press("{on_qa}x")
+  var desk = desk_on_unit(two_inversions(), "Qa")
+  removal = desk.press("x")
   expect removal.contains("╭ Remove ─") and removal.contains("Remove unit Qa from the column?")
   _ = desk.press(escape)
   expect desk.press("m").contains("╭ Merge two units ─")

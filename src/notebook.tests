@@ -3,7 +3,7 @@
 // The proofs say what each action does. This covers the way from a key to that action, and from the
 // survey back to the screen.
 import json
-import ./desk { Desk, clear_field, down, escape, home }
+import ./desk { Desk, clear_field, down, escape, home, panel_rows }
 import ./geojson
 import ./samples { knockan }
 import ./survey { Kind, Survey }
@@ -305,12 +305,12 @@ fn tall_desk(take survey: Survey) -> Desk {
 }
 
 fn expect_report(edit desk: Desk, expected: [Text]) {
-  screen = desk.press("3{home}").lines()
-  rows = screen.filter_map(line => line.strip_prefix("│")?.strip_suffix("│")?.trim_end())
-  shown = rows.filter(row => not row.is_empty()).map(row => Text(row))
+  screen = desk.press("3{home}")
+  (top, shown) = (screen.lines()[0], panel_rows(screen))
+  expect not screen.contains("┃")  // There's no scrollbar, so the whole list is in view.
   if expected.is_empty() {
     expect shown == ["No contact has an older unit on top of a younger one."]
-    expect screen[0].ends_with(" No inversions")
+    expect top.ends_with(" No inversions")
   } else {
     expect shown == expected
     stations = expected.count(line => line.starts_with("Station"))
@@ -318,7 +318,7 @@ fn expect_report(edit desk: Desk, expected: [Text]) {
     explained = expected.count(line => line.contains("[explained"))
     open = if explained > 0 { "{inversions - explained} open of " } else { "" }
     summary = "{open}{inversions.with_noun("inversion")} at {stations.with_noun("station")}"
-    expect screen[0].ends_with("  {summary}")
+    expect top.ends_with("  {summary}")
   }
 }
 

@@ -1,6 +1,7 @@
 import ./column { Unit }
 import ./desk {
-  Desk, backspace, clear_field, down, end, escape, home, left, page_down, page_up, right, up,
+  Columns, Desk, Rows, backspace, clear_field, down, end, escape, home, left, page_down, page_up,
+  panel_rows, right, unsaved_desk, up,
 }
 import ./samples {
   assynt, assynt_classified, codes, contact_of, crag_north, grey_carbonate, id_of, knockan, legend,
@@ -132,23 +133,16 @@ test "stations are added with their positions, and each suggests the next name" 
   expect "{desk.app.survey.stations[0].position}" == "58.0335, -5.0712"
 }
 
-// Returns what's inside the panel of stations, a row at a time.
-fn listed_stations(screen: Str) -> List<Text> {
-  screen.lines().filter_map(line => {
-    Text((try line.strip_prefix("│")).cut_text("│").0.replace("┃", "").trim())
-  })
-}
-
 test "stations can be told apart on a narrow screen" {
   var desk = Desk(crag_north())
   desk.session.resize((each(50, 60, 80), 12))
   screen = desk.press(up)
   for name in ["JS-009", "Knockan Crag north 2", "Knockan Crag north 3"] {
-    expect listed_stations(screen).any(row => row.starts_with(name))
+    expect panel_rows(screen).any(row => row.starts_with(name))
   }
 
   expect screen.contains("-33.123456, -118.123456")
-  expect listed_stations(screen).all(row => not row.contains("…"))
+  expect panel_rows(screen).all(row => not row.contains("…"))
 }
 
 type NameWidth = Int where 2 <= it <= 20
@@ -177,7 +171,7 @@ test "from 50 columns up, a listed name is whole, and a position is whole or lef
     for keys in ["", "cL\rM\r"] {
       screen = desk.press(keys)
       expect screen.contains("{station.position}")
-      listed = listed_stations(screen).filter(row => not row.is_empty())
+      listed = panel_rows(screen)
       expect listed.any(row => row.starts_with(station.name))
       for row in listed {
         words = row.words().list().join(" ")
@@ -193,7 +187,7 @@ test "from 50 columns up, a listed name is whole, and a position is whole or lef
 
 test "a name has its room first, and its position is beside it if that fits too" {
   var desk = Desk(crag_north())
-  rows = listed_stations(desk.press("")).map(row => row.words().list().join(" "))
+  rows = panel_rows(desk.press("")).map(row => row.words().list().join(" "))
   expect rows[..3]
     == ["JS-009 58.034112, -5.068934", "Knockan Crag north 2", "Knockan Crag north 3 58.1, -5.1"]
 }
@@ -391,21 +385,14 @@ test "the inversions follow the column as it's reordered" {
 
 // Returns the inversions page's headings, such as "Station A".
 fn headings(edit desk: Desk) -> List<Text> {
-  rows = desk.press("3").lines().filter_map(line => line.strip_prefix("│"))
-  rows
-    .filter(row => not row.starts_with(" ") and row.contains("tation"))
+  panel_rows(desk.press("3"))
+    .filter(row => not row.starts_with(" "))
     .map(row => row.words().list()[..2].join(" "))
-}
-
-// Returns what's inside the panel of inversions, a row at a time, with its indent.
-fn listed_inversions(screen: Str) -> List<Text> {
-  rows = screen.lines().filter_map(line => line.strip_prefix("│")?.strip_suffix("│"))
-  rows.map(row => Text(row.trim_suffix("┃").trim_end())).filter(row => not row.is_empty())
 }
 
 test "the rest of a long inversion is indented further than its start" {
   var desk = Desk(open_and_explained())
-  expect listed_inversions(desk.press("{up}kf\rMoine Thrust\r3")) == [
+  expect panel_rows(desk.press("{up}kf\rMoine Thrust\r3")) == [
     "Explained stations",
     "Station A at 58.1, -5.1",
     "  M (Moine Schist) over younger Od (Durness Limestone) [explained: fault];",
@@ -416,7 +403,7 @@ test "the rest of a long inversion is indented further than its start" {
   ]
 
   desk.session.resize((50, 24))
-  expect listed_inversions(desk.press("")) == [
+  expect panel_rows(desk.press("")) == [
     "Explained stations",
     "Station A at 58.1, -5.1",
     "  M (Moine Schist) over younger Od (Durness",
@@ -455,7 +442,7 @@ fn expect_readable_list(columns: Columns, text: Str) {
   survey.classify_contact(1, 0, :fault, text)
   var desk = Desk(survey)
   desk.session.resize((columns, 60))
-  var rows = listed_inversions(desk.press("3"))
+  var rows = panel_rows(desk.press("3"))
   for line in report.lines(survey, inversions.candidates(survey)) {
     first = rows.remove(0)
     expect indent_of(first) == if line is :inversion(_, _) { 2 } else { 0 }
@@ -575,7 +562,7 @@ test "a selected inversion that wraps is whole, however it's reached" {
 fn expect_only_a_is_listed(edit desk: Desk) {
   screen = desk.press("")
   expect screen.contains("1 inversion at 1 station")
-  expect listed_inversions(screen)[0] == "Station A at 58.1, -5.1"
+  expect panel_rows(screen)[0] == "Station A at 58.1, -5.1"
   expect not screen.contains("Station B")
   expect ui.highlighted_text(desk.frame()).contains("M (Moine Schist) over younger Od")
 }
@@ -738,17 +725,6 @@ test "an earlier run's spares are named on every page of the smallest screen, ab
   }
 }
 
-fn unsaved_desk(take survey: Survey, size: (Int, Int)) -> Desk {
-  var desk = Desk(survey)
-  desk.session.resize(size)
-  desk.app.save_failure = SaveFailure {
-    reason: "another program has changed the file",
-    spare: "/home/ann/unsaved-surveys/survey.json.3f9a1c.json",
-  }
-
-  desk
-}
-
 test "NOT SAVED can be read on a small screen, whatever is open" {
   var desk = unsaved_desk(crag_north(), each((50, 12), (50, 16), (60, 12)))
   screen = desk.press(each("", "c", "cmoi\r\r", "n", "n\r\r\r", "2n", "x", "2x", "cL\rM\rk"))
@@ -761,8 +737,6 @@ test "the smallest screen has room for the warning, what's typed and its match" 
   expect screen.contains("NOT SAVED") and screen.contains("moi") and screen.contains("Moine Schist")
 }
 
-type Columns = Int where 50 <= it <= 130
-type Rows = Int where 12 <= it <= 30
 type Repeats = Int where 1 <= it <= 120
 type Choices = List<u8> where it.size <= 8
 
