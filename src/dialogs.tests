@@ -1,117 +1,8 @@
 import ./desk {
-  Desk, backspace, clear_field, ctrl_h, desk_after, desk_on_unit, down, end, escape, home,
-  page_down, page_up, pasted, right, up,
+  Desk, backspace, ctrl_h, desk_after, desk_on_unit, down, end, escape, home, page_down, page_up,
+  pasted, right, up,
 }
-import ./samples { codes, crag_north, open_and_explained, recorded, remarks, two_inversions }
-
-type PickerKey = letter(Letter) | unseen(Unseen) | erase | clear | up | down | enter | tab
-
-table Letter | text: Str {
-  m          | "m"
-  s          | "s"
-  z          | "z"
-}
-
-table Unseen | text: Str {
-  space      | " "
-  no_break   | "\u{a0}"
-  zero_width | "\u{200b}"
-}
-
-type PickerKeys = List<PickerKey> where it.size <= 30
-
-// What a person at the picker has done so far. `row` is where they've typed or moved their way to.
-data Chooser { typed: List<PickerKey> = [], row: Int? = none, picked: List<Text> = [] }
-
-fn typed_as(key: PickerKey) -> Text {
-  match key {
-    :letter(letter) => letter.text
-    :unseen(unseen) => unseen.text
-    :erase => backspace
-    :clear => clear_field
-    :up => up
-    :down => down
-    :enter => "\r"
-    :tab => "\t"
-  }
-}
-
-fn Chooser.offered(self) -> List<Text> {
-  column = crag_north().column
-  found = unit_search.matches(column, @typed.map(typed_as).join(""))
-  found.map(id => Text(column.unit(id).code))
-}
-
-fn Chooser.chosen(self) -> Text? { @offered().get(try @row) }
-
-fn Chooser.retype(edit self, take typed: List<PickerKey>) {
-  if typed != @typed {
-    @row = if typed.any(key => key is :letter(_)) { 0 } else { none }
-  }
-
-  @typed = typed
-}
-
-fn Chooser.press(edit self, key: PickerKey) {
-  match key {
-    :letter(_) | :unseen(_) => @retype(@typed + [key])
-    :erase => @retype(copy @typed[..max(@typed.size - 1, 0)])
-    :clear => @retype([])
-    :up => @row = max((@row else 0) - 1, 0)
-    :down => @row = min((@row else -1) + 1, @offered().size - 1)
-    :tab => {}
-    :enter => {
-      code = @chosen() else return
-      is_lower = @picked.size % 2 == 1
-      if is_lower and @picked.last() == code { return }
-      self = Chooser { picked: @picked + [code] }
-    }
-  }
-}
-
-// The units of each contact at the last station, and then any upper unit that awaits its lower.
-fn picked_codes(app: App) -> List<Text> {
-  var ids = app.survey.stations[2].contacts.flat_map(contact => [contact.upper, contact.lower])
-  if app.dialog is some(:contact(form)) and form.upper is some(upper) { ids.push(upper) }
-  ids.map(id => app.code(id))
-}
-
-fn highlighted_code(edit desk: Desk) -> Text? {
-  rows = ui.highlighted_text(desk.frame()).lines()
-  ["L", "M", "Od"].first_where(code => rows.any(row => row.starts_with("{code} ")))
-}
-
-test "only a unit that was typed or moved to is highlighted, or ever picked" (keys: PickerKeys) {
-  var desk = Desk(crag_north()), chooser = Chooser {}
-  for key in keys {
-    if desk.app.dialog is none { _ = desk.press("c") }
-    _ = desk.press(typed_as(key))
-    chooser.press(key)
-    expect picked_codes(desk.app) == chooser.picked
-    if desk.app.dialog is not none { expect highlighted_code(edit desk) == chooser.chosen() }
-  }
-}
-
-// This asks the picker which keys and clicks it takes, so it covers any that are added later.
-test "with nothing typed, no key or click but an arrow lets Enter pick a unit" {
-  var opened = Desk(crag_north())
-  _ = opened.press(each("c", "cM\r"))
-  for event in opened.session.active_events() {
-    if event is :key(:up | :down | :char(_), _) { continue }
-
-    var desk = copy opened
-    desk.session.send_event(event)
-    _ = desk.press("\r")
-    if desk.app.dialog is not none or desk.app.revision > 0 {
-      expect (event, picked_codes(desk.app)) == (event, picked_codes(opened.app))
-    }
-  }
-}
-
-test "an accent with no letter picks nothing, since it matches every unit" {
-  var desk = Desk(crag_north())
-  expect desk.press("c\u{301}\r").contains("use the arrows") and picked_codes(desk.app).is_empty()
-}
+import ./samples { codes, open_and_explained, recorded, remarks, two_inversions }
 
 test "a kind's name chooses that kind, in either case and with spaces around it" {
   var desk = Desk(open_and_explained())

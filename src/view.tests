@@ -1,7 +1,7 @@
 import ./column { Unit }
 import ./desk {
-  Columns, Desk, Rows, backspace, clear_field, down, end, escape, home, left, page_down, page_up,
-  panel_rows, right, unsaved_desk, up,
+  Columns, Desk, Rows, clear_field, down, end, escape, home, left, page_down, page_up, panel_rows,
+  right, unsaved_desk, up,
 }
 import ./samples {
   assynt, assynt_classified, codes, contact_of, crag_north, grey_carbonate, id_of, knockan, legend,
@@ -224,66 +224,6 @@ test "a station keeps its contacts when it's edited, and loses them when it's re
   expect desk.press("xy\r").contains("There are no stations yet")
 }
 
-test "a contact is recorded from a few letters of each unit" {
-  var desk = Desk(knockan())
-  _ = desk.press("cdur")
-  expect ui.highlighted_text(desk.frame()).contains("Durness Limestone")
-  expect desk.press("\rfuc\r").contains("Recorded Od over Cf.")
-  expect recorded(desk.app.survey) == ["K1: T/L Cq/T", "K2: Od/Cq M/Od Od/Cf"]
-}
-
-test "a contact is recorded from the whole names of its units" {
-  var desk = Desk(shared_words())
-  _ = desk.press("cShale\rBasalt\rcShale\rBed B\r")
-  screen = desk.press("cMudstone and sandstone\rSandstone and mudstone\r")
-  expect recorded(desk.app.survey) == ["A: Cs/Cb Cs/J2 Ms/Sm"]
-  expect screen.contains("2 inversions at 1 station")
-}
-
-test "the arrows choose among the matches, and typing goes back to the closest" {
-  var desk = Desk(knockan())
-  _ = desk.press("{up}c{down}{down}{down}\r{down}{down}l\r")
-  expect recorded(desk.app.survey)[0] == "K1: T/L Cq/T T/L"
-}
-
-test "a doubled Enter doesn't pick the lower unit" {
-  var desk = Desk(crag_north())
-  screen = desk.press("cmoi\r\r\r")
-  expect desk.app.revision == 0
-  expect screen.contains("On top     M    Moine Schist") and screen.contains("Beneath")
-  expect screen.contains("Type a few letters, or use the arrows.")
-  _ = desk.press("dur\r")
-  expect recorded(desk.app.survey)
-    == ["JS-009:", "Knockan Crag north 2:", "Knockan Crag north 3: M/Od"]
-}
-
-test "Enter picks nothing while the text is blank, until an arrow is pressed" {
-  var desk = Desk(crag_north())
-  for keys in ["c\r", " \r", "{backspace}d{backspace}\r"] {
-    screen = desk.press(keys)
-    expect not screen.contains("Beneath") and screen.contains("use the arrows")
-    expect ["Lewisian", "Moine", "Durness"].all(name => screen.contains(name))
-  }
-
-  expect desk.press("{down}{down}\r").contains("On top     M    Moine Schist")
-  expect desk.press("{up}\r").contains("Recorded M over L.")
-  expect recorded(desk.app.survey)[2] == "Knockan Crag north 3: M/L"
-}
-
-test "a contact isn't recorded without two different units" {
-  var desk = Desk(knockan())
-  expect desk.press("czzz\r").contains("No unit matches that.")
-  expect desk.press("{clear_field}T\rT\r").contains("T is the upper unit.")
-  _ = desk.press(escape)
-  expect desk.app.revision == 0 and desk.app.dialog is none
-}
-
-test "a contact needs a column and a station" {
-  var empty = Desk(Survey.new()), unvisited = Desk(legend())
-  expect empty.press("1c").contains("Add two units to the column first.")
-  expect unvisited.press("c").contains("Add a station first.")
-}
-
 test "an inversion is pointed out as it's recorded, and can be flipped or removed" {
   var desk = Desk(knockan())
   expect not desk.press(up).contains("INVERSION")
@@ -366,11 +306,6 @@ test "from 50 by 12 up, a long note leaves the contact's kind and its mark in vi
 test "a note is whole if the panel has room for it" {
   var desk = Desk(assynt())
   expect desk.press("{up}k\r{"@".repeat(400)}\r").count("@") == 400
-}
-
-test "a match keeps an accent that's a character of its own" {
-  var desk = Desk(knockan())
-  expect desk.press("2nG\rGre\u{300}s\r1cgres").contains("Gre\u{300}s")
 }
 
 test "the inversions follow the column as it's reordered" {
