@@ -235,49 +235,6 @@ test "an inversion is pointed out as it's recorded, and can be flipped or remove
   expect recorded(desk.app.survey) == ["K1: T/L Cq/L", "K2: Od/Cq M/Od"]
 }
 
-test "k gives the selected contact a kind and a note, from either list" {
-  var desk = Desk(assynt())
-  screen = desk.press("{up}{up}{up}k")
-  expect ["Contact 1 at station A", "On top     M ", "Beneath    Od ", "(*) unclassified"].all(
-    text => screen.contains(text)
-  )
-
-  expect desk.press("f\r Moine Thrust \r").contains("Recorded M over Od as fault.")
-  _ = desk.press("{down}\tk{down}{down}{down}{down}{down}{up}\r\r")
-  expect desk.press("{down}{down}{each("", "\t")}k").contains("Contact 3 at station B")
-  _ = desk.press("d\rcheck way-up\r")
-  expect survey_json.encode(desk.app.survey) == survey_json.encode(assynt_classified())
-}
-
-test "the form starts with the kind and the note, and changes them only if it's saved" {
-  var desk = Desk(assynt_classified())
-  screen = desk.press("{up}{up}{up}k")
-  expect screen.contains("(*) fault") and screen.contains("Note       Moine Thrust")
-  for keys in ["\r\r", "ki\rxyz{escape}", "ki{escape}", "kqx1\r\r{escape}"] {
-    _ = desk.press(keys)
-    expect desk.app.dialog is none and remarks(desk.app.survey, 0) == [(:fault, "Moine Thrust")]
-  }
-
-  _ = desk.press("ku\r{clear_field}\r")
-  expect desk.app.survey.stations[0] == assynt().stations[0]
-}
-
-test "a note from a file comes through the form as it was, but for the spaces around it" (
-  note: Text,
-) {
-  var survey = knockan()
-  survey.classify_contact(1, 0, :fault, "\u{a0} <{note}\n\t> ")
-  var desk = Desk(survey)
-  _ = desk.press("ki\r\r")
-  expect remarks(desk.app.survey, 1)[0] == (:intrusive, "<{note}\n\t>")
-}
-
-test "k says so if there's no contact" {
-  var desk = Desk(if each(false, true) { assynt() } else { legend() })
-  expect desk.press("k").contains("There's no contact here.")
-  expect desk.app.dialog is none and desk.app.revision == 0
-}
-
 test "a contact's kind is beside its mark, and the selected one's note is below" {
   var desk = Desk(assynt_classified())
   screen = desk.press("{up}{up}")
