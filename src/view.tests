@@ -53,70 +53,6 @@ test "a unit moves along the column, and stops at its ends" {
   expect codes(desk.app.survey) == ["M", "T", "Cq", "Cf", "L", "Od"]
 }
 
-test "a unit is removed only after yes, and only if no contact uses it" {
-  var desk = Desk(knockan())
-  expect desk.press("2xy\r").contains("Can't remove L: a contact at station K1 uses it.")
-  expect desk.press("{down.repeat(4)}x").contains("Remove unit Cf from the column?")
-  _ = desk.press("n\r")
-  expect desk.app.revision == 0
-  _ = desk.press("xy\r")
-  expect codes(desk.app.survey) == ["L", "M", "T", "Cq", "Od"]
-}
-
-test "a second answer after a removal doesn't move a unit" {
-  var desk = Desk(knockan())
-  expect desk.press("2xy\ry\r").contains("Can't remove L")
-  _ = desk.press("{down.repeat(2)}nX\r\rxy\ry\r")
-  expect codes(desk.app.survey) == codes(knockan())
-}
-
-// A cold or wet finger often presses a key twice, and the second press lands on the page below.
-test "a key that closes a question or a form changes nothing if it's pressed again" {
-  questions: List<Text> = [
-    "x",
-    "{up}x",
-    "\tx",
-    "2x",
-    "2{down.repeat(4)}x",
-    "2{down.repeat(5)}x",
-    "2mOd\r",
-  ]
-  forms: List<Text> = [
-    "n\r1\r2",
-    "e\r\r",
-    "cL\rT",
-    "\tcL\rT",
-    "2nX\r",
-    "2e\r",
-    "kf\r",
-    "\tki\rsill",
-    "3{down}kf\r",
-  ]
-  for keys in questions.flat_map(keys => [keys + "y", keys + "n"]) + forms {
-    var opened = Desk(knockan())
-    _ = opened.press(keys)
-    expect opened.app.dialog is not none
-
-    var ways_out = 0
-    for event in opened.session.active_events() {
-      var desk = copy opened
-      desk.session.send_event(event)
-      _ = desk.frame()
-      if desk.app.dialog is not none { continue }
-
-      ways_out += 1
-      answered = survey_json.encode(desk.app.survey)
-      for _ in 0..3 {
-        desk.session.send_event(event)
-        _ = desk.frame()
-        expect survey_json.encode(desk.app.survey) == answered
-      }
-    }
-
-    expect ways_out >= 2  // Esc, and the key that goes ahead
-  }
-}
-
 test "a notice goes after a few seconds" {
   var desk = Desk(legend())
   expect desk.press("2Y").contains("is now younger")

@@ -1,10 +1,23 @@
+// Answers the question that comes before a removal or a merge.
+import ./app { App }
 import ./desk {
   Desk, backspace, ctrl_h, desk_after, desk_on_unit, down, end, escape, page_down, pasted, right,
   up,
 }
-import ./samples { codes, recorded, two_inversions }
+import ./samples { codes, knockan, recorded, two_inversions }
+import ./survey_json
 
 const refusal = "answer yes or no"
+
+test "a unit is removed only after yes, and only if no contact uses it" {
+  var desk = Desk(knockan())
+  expect desk.press("2xy\r").contains("Can't remove L: a contact at station K1 uses it.")
+  expect desk.press("{down.repeat(4)}x").contains("Remove unit Cf from the column?")
+  _ = desk.press("n\r")
+  expect desk.app.revision == 0
+  _ = desk.press("xy\r")
+  expect codes(desk.app.survey) == ["L", "M", "T", "Cq", "Od"]
+}
 
 test "no, or Esc after any answer, closes the question and changes nothing" {
   keys = each("xno\r", "xn\r", "xNo\r\r", "xyes{escape}")
@@ -71,6 +84,60 @@ test "a question that's taller than the screen scrolls, and leaves the answer in
   expect desk.press("xnope").contains("Remove station very")
   screen = desk.press("{page_down}{page_down}")
   expect screen.contains("contact?") and screen.contains("Answer     nope")
+}
+
+test "a second answer after a removal doesn't move a unit" {
+  var desk = Desk(knockan())
+  expect desk.press("2xy\ry\r").contains("Can't remove L")
+  _ = desk.press("{down.repeat(2)}nX\r\rxy\ry\r")
+  expect codes(desk.app.survey) == codes(knockan())
+}
+
+// A cold or wet finger often presses a key twice, and the second press lands on the page below.
+test "a key that closes a question or a form changes nothing if it's pressed again" {
+  questions: List<Text> = [
+    "x",
+    "{up}x",
+    "\tx",
+    "2x",
+    "2{down.repeat(4)}x",
+    "2{down.repeat(5)}x",
+    "2mOd\r",
+  ]
+  forms: List<Text> = [
+    "n\r1\r2",
+    "e\r\r",
+    "cL\rT",
+    "\tcL\rT",
+    "2nX\r",
+    "2e\r",
+    "kf\r",
+    "\tki\rsill",
+    "3{down}kf\r",
+  ]
+  for keys in questions.flat_map(keys => [keys + "y", keys + "n"]) + forms {
+    var opened = Desk(knockan())
+    _ = opened.press(keys)
+    expect opened.app.dialog is not none
+
+    var ways_out = 0
+    for event in opened.session.active_events() {
+      var desk = copy opened
+      desk.session.send_event(event)
+      _ = desk.frame()
+      if desk.app.dialog is not none { continue }
+
+      ways_out += 1
+      answered = survey_json.encode(desk.app.survey)
+      for _ in 0..3 {
+        desk.session.send_event(event)
+        _ = desk.frame()
+        expect survey_json.encode(desk.app.survey) == answered
+      }
+    }
+
+    expect ways_out >= 2  // Esc, and the key that goes ahead
+  }
 }
 
 // Each question, the keys that ask it, and the column and the stations after a yes.
@@ -148,7 +215,7 @@ test "only a yes and Enter removes anything, and no other key changes anything" 
 }
 
 // A quick run draws only a few short lists.
-test "that holds for every key, on its own and after either answer" {
+test "no key removes anything without a yes and Enter, on its own or after either answer" {
   asked = each(Asked.all)
   keys = List.filled_by(answer_letters.size, at => AnswerKey.letter(u8(at)))
     + List.filled_by(moves.size, at => AnswerKey.move(u8(at)))
