@@ -55,6 +55,9 @@ pub fn desk_on_unit(take survey: Survey, code: Str, keys: Str = "") -> Desk {
 pub type Columns = Int where 50 <= it <= 130
 pub type Rows = Int where 12 <= it <= 30
 
+// How often a word is repeated, to make a text that may overflow the screen.
+pub type Repeats = Int where 1 <= it <= 120
+
 // Starts with NOT SAVED on the screen.
 pub fn unsaved_desk(take survey: Survey, size: (Int, Int)) -> Desk {
   var desk = Desk(survey)

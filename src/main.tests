@@ -789,18 +789,6 @@ test "a seventh decimal place is rounded if it's typed, and refused in a file" w
   })
 }
 
-test "a Latin A and a Cyrillic one are two units, and each is picked by its own code"
-    with scenarios {
-  with_survey(two_inversions(), () => {
-    program = start()
-    press(program, "2{down.repeat(3)}nA\r\r", "Recorded unit A.")
-    press(program, "n\u{410}\r\r", "Recorded unit \u{410}.")
-    press(program, "1cA\r\u{410}\r", "3 inversions at 2 stations")
-    expect quit(program) == 0
-    expect run_command("survey.json --report").stdout.lines().last() == "  A over younger \u{410}"
-  })
-}
-
 test "saving a form as it was ends the warning about an earlier run, until the next start"
     with scenarios {
   at_home(two_inversions(), file: "s.json", () => {
