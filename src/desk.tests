@@ -83,3 +83,10 @@ pub fn panel_rows(screen: Str) -> List<Text> {
   while rows.last() == "" { _ = rows.pop() }
   rows
 }
+
+// Goes to the Inversions page, and returns its headings, such as "Station A".
+pub fn headings(edit desk: Desk) -> List<Text> {
+  panel_rows(desk.press("3"))
+    .filter(row => not row.starts_with(" "))
+    .map(row => row.words().list()[..2].join(" "))
+}
