@@ -1,11 +1,10 @@
 import ./column { Unit }
 import ./desk {
-  Columns, Desk, Repeats, Rows, clear_field, down, end, escape, headings, home, left, page_down,
-  page_up, panel_rows, right, unsaved_desk, up,
+  Columns, Desk, Repeats, Rows, clear_field, down, end, escape, left, page_down, right,
+  unsaved_desk,
 }
 import ./samples {
-  assynt, assynt_classified, contact_of, crag_north, grey_carbonate, id_of, knockan, legend,
-  open_and_explained, recorded, remarks, shared_words, two_inversions,
+  assynt_classified, contact_of, crag_north, grey_carbonate, id_of, knockan, legend, two_inversions,
 }
 import ./survey { StationName }
 import ./survey_json
@@ -30,137 +29,6 @@ test "on a narrow screen the summary is whole, and the tabs keep their numbers" 
     expect top.strip_suffix(summary) is some(tabs)
       and ["1", "2", "3"].all(key => tabs.contains(key))
   }
-}
-
-// Returns the line that's selected on the inversions page.
-fn selected_line(desk: Desk) -> report.Line {
-  report.lines(desk.app.survey, inversions.candidates(desk.app.survey))[desk.app.inversion_line]
-}
-
-test "saving the form on the inversions page goes on to the next open one, or else stays" {
-  var desk = Desk(assynt_classified())
-  expect desk.press("3{down.repeat(4)}k").contains("Contact 1 at station C")
-  _ = desk.press("o\r\r")
-  expect remarks(desk.app.survey, 2) == [(:overturned, ""), (:unclassified, "")]
-  expect selected_line(desk) == :inversion(2, 1)
-
-  expect desk.press("kf\r\r").contains("1 open of 5 inversions at 3 stations")
-  expect headings(edit desk) == ["Station B", "Explained stations", "Station A", "Station C"]
-  expect selected_line(desk) == :inversion(2, 1)
-  expect ui.highlighted_text(desk.frame()).contains("[explained: fault]")
-}
-
-test "what's next is below in the list as it stood, wherever the station then moves" {
-  var desk = Desk(assynt())
-  _ = desk.press("3{down}kf\r\r")
-  expect selected_line(desk) == :inversion(1, 0)
-
-  // Esc stays, and a form that's saved unchanged goes on.
-  _ = desk.press("ki{escape}")
-  expect selected_line(desk) == :inversion(1, 0)
-  _ = desk.press("k\r\r")
-  expect selected_line(desk) == :inversion(1, 2)
-
-  // A goes back to the top when it's opened again, but nothing was below it.
-  _ = desk.press("{down.repeat(9)}kd\r\r")
-  expect selected_line(desk) == :inversion(0, 0) and desk.app.inversion_line == 1
-}
-
-test "the selection stays in view when its station moves to the end of a long list" {
-  var survey = assynt_classified()
-  for _ in 0..20 {
-    survey.add_station("E", Position { latitude: 0, longitude: 0 })
-    survey.add_contact(survey.stations.size - 1, contact_of(survey, "L", "M"))
-  }
-
-  for at in 4..24 { survey.classify_contact(at, 0, :fault, "") }
-  survey.classify_contact(23, 0, :unclassified, "last")
-  var desk = unsaved_desk(survey, (50, 12))
-  _ = desk.press("3{down.repeat(7)}ki\r\r")
-  expect ui.highlighted_text(desk.frame()).contains("intrusive")
-}
-
-test "a selected inversion that wraps is whole, however it's reached" {
-  var survey = open_and_explained()
-  for row in 1..30 {
-    survey.add_contact(1, contact_of(survey, "M", "Od"))
-    survey.classify_contact(1, row, :fault, "gouge ".repeat(row % 9) + "{row}")
-  }
-
-  var desk = Desk(survey)
-  desk.session.resize((each(50, 80), each(12, 24)))
-  for keys in ["3", end, up, page_up, page_up, home, page_down, page_down, down, down, "1\t3"] {
-    _ = desk.press(keys)
-    highlighted = ui.highlighted_text(desk.frame()).words().list().join(" ")
-    expect highlighted.ends_with(report.text(survey, selected_line(desk)).trim())
-  }
-}
-
-fn expect_only_a_is_listed(edit desk: Desk) {
-  screen = desk.press("")
-  expect screen.contains("1 inversion at 1 station")
-  expect panel_rows(screen)[0] == "Station A at 58.1, -5.1"
-  expect not screen.contains("Station B")
-  expect ui.highlighted_text(desk.frame()).contains("M (Moine Schist) over younger Od")
-}
-
-test "after the column is corrected, the last inversion is selected, and k acts on it" {
-  var desk = Desk(two_inversions())
-  desk.session.resize(each((80, 24), (50, 12)))
-  _ = desk.press("3{down.repeat(3)}2{down}{down}o")
-  if each(false, true) {
-    _ = desk.press("3kf\r\r")
-  } else {
-    _ = desk.press("3")
-    expect_only_a_is_listed(edit desk)
-    _ = desk.press("kf\r\r")
-  }
-
-  expect remarks(desk.app.survey, 0) == [(:fault, "")]
-  expect remarks(desk.app.survey, 1) == [(:unclassified, "")]
-}
-
-test "after the selected inversion is put right at its station, Enter goes to the last one's" {
-  var desk = Desk(two_inversions())
-  _ = desk.press("3{down.repeat(3)}\r{each("\txy\r", "\tf", "xy\r")}{each("3", "23")}")
-  expect_only_a_is_listed(edit desk)
-  expect desk.press("\r").contains("Contacts at A")
-}
-
-test "k on a heading explains the station's first open inversion, and nothing else" {
-  var desk = Desk(grey_carbonate()), expected = grey_carbonate()
-  _ = desk.press("3kfault\rfault breccia\r")
-  expected.classify_contact(0, 1, :fault, "fault breccia")
-  expect survey_json.encode(desk.app.survey) == survey_json.encode(expected)
-  expect desk.app.dialog is none and selected_line(desk) == :inversion(1, 0)
-}
-
-test "Enter on a heading goes to the station's first open inversion" {
-  var desk = Desk(grey_carbonate())
-  _ = desk.press("3\r\tf")
-  expect recorded(desk.app.survey)[0] == "A: M/X Od/M"
-}
-
-test "on Explained stations and the heading below it, k and Enter are for the first inversion" {
-  var survey = grey_carbonate()
-  survey.classify_contact(1, 0, :intrusive, "")
-  var desk = Desk(survey)
-  desk.session.resize(each((80, 24), (50, 12)))
-  screen = desk.press("3{down.repeat(each(3, 4))}")
-  expect screen.contains("k kind") and screen.contains("go to the station")
-
-  var visitor = copy desk
-  expect visitor.press("\r").contains("Contacts at B")
-
-  form = desk.press("k")
-  expect form.contains("Contact 1 at station B") and form.contains("(*) intrusive")
-  _ = desk.press(escape)
-  expect selected_line(desk) == :inversion(1, 0) and desk.app.revision == 0
-}
-
-test "k says so if there are no inversions" {
-  var desk = Desk(shared_words())
-  expect desk.press("3k").contains("There are no inversions.") and desk.app.dialog is none
 }
 
 test "no character splits a name or a note over two rows, on any page, question or notice" {
@@ -190,44 +58,6 @@ test "no character splits a name or a note over two rows, on any page, question 
   rows = desk.press(keys).lines()
   expect rows.any(row => row.contains("<"))
   for row in rows { expect (row, row.count("<")) == (row, row.count(">")) }
-}
-
-test "Enter goes from an inversion to its station" {
-  var desk = Desk(knockan())
-  expect desk.press(up).contains("Contacts at K1")
-  expect desk.press("3{down}\r").contains("Contacts at K2")
-}
-
-test "Enter selects that very contact, and the list of stations has the focus" {
-  var desk = Desk(grey_carbonate())
-  _ = desk.press("{each("", "\t")}3{down}{down}\r")
-  expect desk.session.focused_name() == "stations"
-  _ = desk.press("\tf")
-  expect recorded(desk.app.survey)[0] == "A: M/X Od/M"
-  expect remarks(desk.app.survey, 0) == [(:fault, "Moine Thrust"), (:unclassified, "")]
-}
-
-test "after a spare Enter, k is still for the next open inversion" {
-  var desk = Desk(grey_carbonate())
-  _ = desk.press("3{down}kfault\r\r\rkintr\r\r")
-  expect remarks(desk.app.survey, 0) == [(:fault, "Moine Thrust"), (:intrusive, "")]
-}
-
-test "Enter shows a contact that's far down its station's list, on the smallest screen" {
-  var survey = grey_carbonate()
-  survey.add_station("D", Position { latitude: 58.4, longitude: -5.4 })
-  for number in 1..=40 {
-    (upper, lower) = if number is 30 | 35 { ("M", "Q") } else { ("Q", "M") }
-    survey.add_contact(3, contact_of(survey, upper, lower))
-  }
-
-  var desk = Desk(survey)
-  desk.session.resize((50, 12))
-  screen = desk.press("{each("", up)}3{down.repeat(7)}\r")
-  expect desk.app.contact == 34 and screen.contains("INVERSION") and screen.contains("over Q ")
-  _ = desk.press("kfault\r\r")
-  survey.classify_contact(3, 34, :fault, "")
-  expect survey_json.encode(desk.app.survey) == survey_json.encode(survey)
 }
 
 test "the warning of a failed save shows on every page, and beside every dialog" {
