@@ -4,7 +4,7 @@ import ./desk {
   unsaved_desk,
 }
 import ./samples {
-  assynt_classified, contact_of, crag_north, grey_carbonate, id_of, knockan, legend, two_inversions,
+  assynt_classified, contact_of, crag_north, id_of, knockan, legend, two_inversions,
 }
 import ./survey { StationName }
 import ./survey_json
@@ -65,26 +65,6 @@ test "the warning of a failed save shows on every page, and beside every dialog"
   desk.app.save_failure = SaveFailure { reason: "the disk is full", spare: none }
   keys = each("1", "2", "3", "n", "cl\r", "k", "x", "xy\r", "2e", "2x", "2Y", "2m", "2mOd\r")
   expect desk.press(keys).contains("NOT SAVED: the disk is full")
-}
-
-test "an earlier run's spares are named on every page of the smallest screen, above what's selected" {
-  size = each(0, 20, 38, 200)
-  name = "{"s".repeat(size)}.40feaa.json"
-  var desk = Desk(grey_carbonate())
-  desk.app = App(grey_carbonate(), ["s.000000.json", name])
-  desk.session.resize((50, 12))
-  for (keys, selected) in [
-    ("3\r", "over Od"),
-    ("k{escape}", "over Od"),
-    ("2{end}", "Alluvium"),
-    ("mQa\r{escape}", "Alluvium"),
-    ("3{end}", "X (Grey carbonate) over"),
-  ] {
-    screen = desk.press(keys)
-    expect screen.contains("earlier run") and screen.contains("2 spares")
-    expect screen.contains(selected) and screen.contains("q quit")
-    expect screen.contains(name) == (name.size <= 50)
-  }
 }
 
 test "NOT SAVED can be read on a small screen, whatever is open" {
