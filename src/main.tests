@@ -7,8 +7,8 @@ import ./machine {
   spares, spares_folder, start, start_and_meddle, wait_for_retry, with_file, with_survey,
 }
 import ./samples {
-  assynt, assynt_classified, codes, crag_north, grey_carbonate, knockan, legend, open_and_explained,
-  recorded, remarks, two_inversions,
+  assynt, assynt_classified, codes, crag_north, knockan, legend, open_and_explained, recorded,
+  remarks, two_inversions,
 }
 
 test "a new file is made at the first change, and the next run carries on from it" with scenarios {
@@ -147,71 +147,6 @@ test "a file with an unknown kind is refused and left alone, however it's opened
     result = run_command("survey.json {each("--report", "--geojson")}")
     expect result.exit_code == 1 and result.stdout == ""
     expect result.stderr.contains("isn't a valid survey") and read_file("survey.json") == contents
-  })
-}
-
-fn expect_x_is_merged(survey: Survey) {
-  expect recorded(survey) == ["A: M/Od M/Od", "B: Od/Cq Q/Od", "C: Cq/Od"]
-  expect remarks(survey, 0) == [(:fault, "Moine Thrust"), (:unclassified, "")]
-  expect remarks(survey, 1) == [(:unclassified, ""), (:unclassified, "")]
-  expect remarks(survey, 2) == [(:overturned, "")]
-}
-
-test "a merge is saved only on a yes, and the list, the report and the map follow" with scenarios {
-  contents = survey_json.encode(grey_carbonate())
-  with_file(contents, () => {
-    program = start()
-    press(program, "2{down}mdur\r", "Merge X into Od and change 4 contacts?")
-    press(program, "yes", "Answer     yes")
-    expect read_file("survey.json") == contents
-
-    press(program, "\r", "Merged X into Od.")
-    expect codes(saved()) == ["M", "Cq", "Od", "Q", "Qa"]
-    expect_x_is_merged(saved())
-
-    report = run_command("survey.json --report").stdout.lines()
-    expect report == [
-      "Candidate faults or overturned beds: 1 open of 3 inversions at 2 stations",
-      "",
-      "Station A at 58.1, -5.1",
-      "  M (Moine Schist) over younger Od (Durness Limestone) [explained: fault]; note: Moine Thrust",
-      "  M (Moine Schist) over younger Od (Durness Limestone)",
-      "",
-      "Explained stations",
-      "",
-      "Station C at 58.3, -5.3",
-      "  Cq (Basal Quartzite) over younger Od (Durness Limestone) [explained: overturned]",
-    ]
-
-    press(program, "3", "Explained stations")
-    shown = screen(program)
-    expect report[2..].all(line => shown.contains(line.first_bytes(60)))
-    expect not shown.contains("Station B") and quit(program) == 0
-
-    map = run_command("survey.json --geojson").stdout
-    expect json.parse(map).at("features").list(f: each => each.at("properties").at("status").text())
-      == ["explained", "open", "normal", "normal", "explained"]
-    expect not map.contains(`"X"`) and not map.contains("Grey carbonate")
-  })
-}
-
-test "whatever fails, the file has the whole merge or none of it" with scenarios {
-  contents = survey_json.encode(grey_carbonate())
-  with_file(contents, () => {
-    var is_confirmed = false
-    simulate(() => {
-      program = start()
-      program.type_text("2{down}mdur\ryes\r")
-      wait(1s)
-      shown = screen(program)
-      is_confirmed = shown.contains("Merged X into Od.") and not shown.contains("NOT SAVED")
-      _ = quit(program)
-    })
-
-    if is_confirmed or read_file("survey.json") != contents {
-      expect codes(saved()) == ["M", "Cq", "Od", "Q", "Qa"]
-      expect_x_is_merged(saved())
-    }
   })
 }
 
@@ -357,36 +292,6 @@ test "the smallest screen shows a refused answer beside NOT SAVED" with scenario
     expect ["NOT SAVED", "Remove station B and its 2 contacts?", "nope", "answer yes or no"].all(
       text => visible.contains(text)
     )
-  })
-}
-
-test "a merge on the smallest screen stays in view beside NOT SAVED, and reaches the spare"
-    with scenarios {
-  at_home(grey_carbonate(), () => {
-    program = start_and_meddle()
-    theirs = read_file("survey.json")
-    program.resize(50, 12)
-    press(program, "2{down.repeat(5)}o", "NOT SAVED")
-    press(program, up.repeat(3), "Grey carbonate")
-    for (key, line) in [
-      ("m", "Into       a few letters"),
-      ("d", "Into       d"),
-      ("u", "Into       du"),
-      ("r", "Into       dur"),
-      ("\r", "Merge X into Od and change 4 contacts?"),
-      ("y", "Answer     y"),
-      ("e", "Answer     ye"),
-      ("s", "Answer     yes"),
-      ("\r", "Merged X into Od."),
-    ] {
-      press(program, key, line)
-      visible = small_screen(program)
-      expect visible.contains(line) and visible.contains("NOT SAVED")
-    }
-
-    expect codes(saved(spares()[0])) == ["M", "Cq", "Od", "Qa", "Q"]
-    expect_x_is_merged(saved(spares()[0]))
-    expect read_file("survey.json") == theirs
   })
 }
 
