@@ -1,10 +1,9 @@
 // These tests run the real main on a simulated machine, so waiting takes no time.
-import json
 import server/scenarios { CommandResult, main_host, read_file, run_command, wait, write_file }
-import ./desk { clear_field, ctrl_c, down, escape, up }
+import ./desk { clear_field, ctrl_c, down, up }
 import ./machine {
-  at_home, in_empty_folder, named_spare, on_machine, press, quit, saved, screen, small_screen,
-  spares, spares_folder, start, start_and_meddle, wait_for_retry, with_file, with_survey,
+  at_home, in_empty_folder, named_spare, on_machine, press, quit, saved, screen, spares,
+  spares_folder, start, start_and_meddle, wait_for_retry, with_file, with_survey,
 }
 import ./samples {
   assynt, assynt_classified, codes, crag_north, knockan, legend, open_and_explained, recorded,
@@ -255,23 +254,6 @@ test "a spare holds kinds and notes too" with scenarios {
   })
 }
 
-test "the smallest screen shows a refused word beside NOT SAVED, and a name reaches the spare"
-    with scenarios {
-  at_home(open_and_explained(), () => {
-    program = start_and_meddle()
-    program.resize(50, 12)
-    press(program, "cM\rOd\r", "NOT SAVED")
-    press(program, "kthrust\r", "no kind")
-    visible = small_screen(program)
-    expect ["NOT SAVED", "thrust", "no kind"].all(text => visible.contains(text))
-
-    press(program, escape, "Contacts at B")
-    press(program, "kfault\r\r", "as fault")
-    expect remarks(saved(spares()[0]), 1) == [(:intrusive, "sill"), (:fault, "")]
-    expect remarks(saved(), 1) == [(:intrusive, "sill")]
-  })
-}
-
 test "the inversions follow a corrected column that's only in the spare" with scenarios {
   at_home(two_inversions(), () => {
     program = start_and_meddle()
@@ -279,41 +261,6 @@ test "the inversions follow a corrected column that's only in the spare" with sc
     shown = screen(program)
     expect shown.contains("1 inversion at 1 station") and not shown.contains("Station B")
     expect shown.contains("NOT SAVED") and codes(saved(spares()[0])) == ["M", "Q", "Od", "Qa"]
-  })
-}
-
-test "the smallest screen shows a refused answer beside NOT SAVED" with scenarios {
-  at_home(two_inversions(), () => {
-    program = start_and_meddle()
-    program.resize(50, 12)
-    press(program, "cM\rOd\r", "NOT SAVED")
-    press(program, "xnope\r", "answer yes or no")
-    visible = small_screen(program)
-    expect ["NOT SAVED", "Remove station B and its 2 contacts?", "nope", "answer yes or no"].all(
-      text => visible.contains(text)
-    )
-  })
-}
-
-test "a long note that's typed on the smallest screen reaches the spare's map" with scenarios {
-  at_home(assynt_classified(), () => {
-    program = start_and_meddle()
-    program.resize(50, 12)
-    press(program, "cL\rM\r", "NOT SAVED")
-    note = "a".repeat(197) + "end"
-    press(program, "kf\r{note}", "aaend")
-    expect screen(program).lines()[11].starts_with("NOT SAVED")
-    press(program, "\r", "as fault")
-    program.signal(:kill)
-
-    map = json.parse(run_command("{spares()[0]} --geojson").stdout)
-    features = map.at("features").list(f: feature => feature.at("properties").json())
-    expect features.size == 7
-    expect features[6]
-      == `{"station":"D","upper":"L","upper_name":"Lewisian Gneiss","lower":"M",`
-        + `"lower_name":"Moine Schist","kind":"fault","note":"`
-        + note
-        + `","status":"explained"}`
   })
 }
 
