@@ -229,7 +229,7 @@ test "the fuzzy matches are listed in their groups, with the closest first in ea
 }
 
 // A quick run draws only a few short legends.
-test "that holds for any two pieces, in a legend that has every name of three" {
+test "the matches for any two pieces are in their groups, in a legend with every name of three" {
   is_respelled = each(false, true)
   var units = List<(Pieces, Pieces)>()
   for a in Piece.all {

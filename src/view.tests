@@ -1,14 +1,27 @@
+// What all the pages have in common. Each page and each dialog has its own file of tests.
 import ./column { Unit }
 import ./desk { Desk, down, escape, left, right }
 import ./samples { assynt_classified, id_of, knockan, legend, two_inversions }
 import ./survey { StationName }
 import ./survey_json
 
-test "a notice goes after a few seconds" {
-  var desk = Desk(legend())
-  expect desk.press("2Y").contains("is now younger")
-  desk.session.advance(notice_time)
-  expect not desk.press("").contains("is now younger")
+test "Left and Right go through the pages and stop at the ends, but not behind a form" {
+  var desk = Desk(two_inversions())
+  for (key, page) in [
+    (right, Page.column),
+    (right, Page.inversions),
+    (right, Page.inversions),
+    (left, Page.column),
+    (left, Page.stations),
+    (left, Page.stations),
+  ] {
+    _ = desk.press(key)
+    expect desk.app.page == page
+  }
+
+  expect desk.press("n{left}{right}{right}").contains("New station")
+  expect desk.press(escape).contains("Contacts at B")
+  expect desk.app.dialog is none and desk.app.revision == 0
 }
 
 test "on a narrow screen the summary is whole, and the tabs keep their numbers" {
@@ -24,6 +37,13 @@ test "on a narrow screen the summary is whole, and the tabs keep their numbers" 
     expect top.strip_suffix(summary) is some(tabs)
       and ["1", "2", "3"].all(key => tabs.contains(key))
   }
+}
+
+test "a notice goes after a few seconds" {
+  var desk = Desk(legend())
+  expect desk.press("2Y").contains("is now younger")
+  desk.session.advance(notice_time)
+  expect not desk.press("").contains("is now younger")
 }
 
 test "no character splits a name or a note over two rows, on any page, question or notice" {
@@ -84,23 +104,4 @@ test "every page and dialog can be drawn at any size" (columns: u8, rows: u8, sc
   desk.session.resize((Int(columns), Int(rows)))
   keys = ["1", "2", "3", "n", "cl\r", "k", "k\rwet\r", "x", "2e", "2m", "2mOd\r"]
   _ = desk.press(keys[screen % keys.size])
-}
-
-test "Left and Right go through the pages and stop at the ends, but not behind a form" {
-  var desk = Desk(two_inversions())
-  for (key, page) in [
-    (right, Page.column),
-    (right, Page.inversions),
-    (right, Page.inversions),
-    (left, Page.column),
-    (left, Page.stations),
-    (left, Page.stations),
-  ] {
-    _ = desk.press(key)
-    expect desk.app.page == page
-  }
-
-  expect desk.press("n{left}{right}{right}").contains("New station")
-  expect desk.press(escape).contains("Contacts at B")
-  expect desk.app.dialog is none and desk.app.revision == 0
 }
