@@ -368,7 +368,7 @@ test "the survey, the screen and the map agree with a notebook after every step"
 }
 
 // A quick run draws only a few short lists, so this has every kind of step, away from the top row.
-test "they agree through a day that has every kind of step" {
+test "the program agrees with the notebook through a day that has every kind of step" {
   work_through([
     :add_unit(2, 5),
     :add_unit(0, 6),
@@ -402,7 +402,7 @@ test "they agree through a day that has every kind of step" {
   ])
 }
 
-test "they agree through a merge of any two units, and then of the kept one into the oldest" {
+test "the program agrees with the notebook as any two units merge, and then into the oldest" {
   (merged, kept) = (each(0..6), each(0..6))
   work_through([
     :classify(1, 1, :fault, 3, true),

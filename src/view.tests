@@ -1,4 +1,4 @@
-// What all the pages have in common. Each page and each dialog has its own file of tests.
+// What all the pages have in common. The pages and the dialogs have their own files of tests.
 import ./column { Unit }
 import ./desk { Desk, down, escape, left, right }
 import ./samples { assynt_classified, id_of, knockan, legend, two_inversions }
