@@ -97,12 +97,12 @@ If another program replaces or removes the file after your last change, there's 
 - On an inversion, k and Enter lead to that very contact.
 - The JSON that's made of a survey reads back the same. After every key, either your latest change has been saved without an error, or NOT SAVED is on. A spare is named only if the whole survey was saved there, and is removed only once your own file has all the work.
 
-**The rest is tested,** and you shouldn't count on more than that for:
-- the keys and the screen, including that a key starts the right action, that a form passes on what you typed, that a question has the right words, and that no order of keys stops the program
-- finding a unit by part of its code or name, the order of those matches, and which spellings read the same
-- reading a position or a file that was edited by hand, printing the report, and writing the map as JSON
-- the files on the disk, through a kill, a power cut, a full disk or two copies of the program at once
-- making a spare, leaving other runs' spares alone, and the warning about them.
+**These parts are only tested,** even where a rule above depends on them.
+- The keys and the screen are only tested. That includes that a key starts the right action, that a form stays with its row and passes on what you typed, that a question has the right words, and that no order of keys stops the program.
+- So are finding a unit by part of its code or name, the order of those matches, and which spellings read the same.
+- So are reading a position or a file that was edited by hand, printing the report, and writing the map as JSON.
+- So is what reaches the disk, including after a kill, a power cut, a full disk or two copies of the program at once.
+- So are making a spare, leaving other runs' spares alone, and the warning about them.
 
 The tests compare generated days of work with a plain notebook, and run the built program on 500 units, 10,000 stations and 30,000 contacts.
 
